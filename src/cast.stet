@@ -17,6 +17,16 @@ pub table Guest | first_name: Str | room: Int | own_bag: Bag {
   eva           | "Eva"           | 105       | :encyclopedia
 }
 
+// Something that can be noticed about a bag without opening it.
+pub type Feature = noisy | heavy | has_lenses
+
+pub table has_feature(bag: Bag, feature: Feature) -> Bool {
+  :alarm_clock or :castanets   | :noisy      => true
+  :binoculars or :encyclopedia | :heavy      => true
+  :binoculars or :goggles      | :has_lenses => true
+  _                            | _           => false
+}
+
 test "each guest has a bag and a room of their own" {
   (one, other) = (each(Guest.all), each(Guest.all))
   expect (one.own_bag == other.own_bag) == (one == other)
