@@ -1,7 +1,9 @@
+import ./hands { catalog }
+
 const arrival = Hands.on_arrival()
 const ada_and_dev_swapped = Hands { ..arrival, ada: :goggles, dev: :alarm_clock }
 
-fn outcome_count(scene: Scene) -> Int { Hands.all().count(after => scene.allows(arrival, after)) }
+fn outcome_count(scene: Scene) -> Int { catalog.all.count(after => scene.allows(arrival, after)) }
 
 test "guests who meet may pick up their bags in any order" {
   expect outcome_count(Scene { place: :pool, party: [] }) == 1

@@ -43,10 +43,13 @@ pub fn Hands.holder_of(self, bag: Bag) -> Guest {
   Guest.all.first_where(guest => @bag_of(guest) == bag) else panic("somebody has each bag")
 }
 
-// Returns the 120 ways to hand out the bags.
-pub fn Hands.all() -> List<Hands> {
-  claim every hands: Hands { result.has(hands) }
+// The 120 ways to hand out the bags. They're listed once, when the program is built.
+pub const catalog = Catalog.new()
 
+pub type Catalog { pub readonly all: List<Hands> }
+  claim every hands: Hands { @all.has(hands) }
+
+fn Catalog.new() -> Catalog {
   var found = List<Hands>()
   for number in 0..5.pow(5) {
     invariant every hands: Hands {
@@ -56,7 +59,7 @@ pub fn Hands.all() -> List<Hands> {
     if from_number(number) is some(hands) { found.push(hands) }
   }
 
-  found
+  Catalog { all: found }
 }
 
 // Reads a number's five digits in base 5 as the bags of the five guests.
@@ -78,10 +81,10 @@ spec fn number_of(hands: Hands) -> Int {
 }
 
 test "there are 120 ways to hand out the bags, and each is listed once" {
-  expect Hands.all().size == 120 and Set.of(Hands.all()).size == 120
+  expect catalog.all.size == 120 and Set.of(catalog.all).size == 120
 }
 
 test "each bag can be traced to the guest who holds it" {
-  (hands, guest) = (each(Hands.all()), each(Guest.all))
+  (hands, guest) = (each(catalog.all), each(Guest.all))
   expect hands.holder_of(hands.bag_of(guest)) == guest
 }

@@ -2,7 +2,7 @@
 // clues. That's how a remark comes to rule things out earlier in the day as well as later.
 import ./cast { Bag, Guest }
 import ./day { Scene, Story, fits, hands_before }
-import ./hands { Hands }
+import ./hands { Hands, catalog }
 
 // Returns the stories that fit these scenes.
 pub fn stories(scenes: [Scene]) -> List<Story> {
@@ -22,28 +22,26 @@ pub fn stories(scenes: [Scene]) -> List<Story> {
 pub fn continued(beginnings: [Story], scene: Scene) -> List<Story> {
   claim every story: Story { result.has(story) == continues(story, beginnings, scene) }
 
-  all_hands = Hands.all()
   var found = List<Story>()
   for done, beginning in beginnings {
     invariant every story: Story {
       found.has(story) == continues(story, beginnings[..done], scene)
     }
 
-    found += continuations(beginning, scene, all_hands)
+    found += continuations(beginning, scene)
   }
 
   found
 }
 
-fn continuations(beginning: Story, scene: Scene, all_hands: [Hands]) -> List<Story> {
-  proved require every hands: Hands { all_hands.has(hands) }
+fn continuations(beginning: Story, scene: Scene) -> List<Story> {
   claim every story: Story { result.has(story) == continues(story, [beginning], scene) }
 
   before = hands_before(beginning, beginning.size)
   var found = List<Story>()
-  for done, after in all_hands {
+  for done, after in catalog.all {
     invariant every story in found { continues(story, [beginning], scene) }
-    invariant every hands in all_hands[..done] {
+    invariant every hands in catalog.all[..done] {
       if scene.allows(before, hands) { found.has(beginning + [hands]) }
     }
 
@@ -54,7 +52,7 @@ fn continuations(beginning: Story, scene: Scene, all_hands: [Hands]) -> List<Sto
     if continues(story, [beginning], scene) { found.has(story) }
   } by {
     if continues(story, [beginning], scene) {
-      prove all_hands.has(story[story.size - 1])
+      prove catalog.all.has(story[story.size - 1])
       prove story == beginning + [story[story.size - 1]]
     }
   }
