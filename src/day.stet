@@ -2,6 +2,7 @@
 import ./cast { Bag, Feature, Guest, has_feature }
 import ./hands { Hands }
 
+// These are in the order that they come in a day.
 pub type Place =
   | check_in
   | shuttle
@@ -31,6 +32,14 @@ pub fn Clue.is_true(self, before: Hands, after: Hands) -> Bool {
     :notices(guest, feature) => has_feature(after.bag_of(guest), feature)
     :took(guest, other) => after.bag_of(guest) == before.bag_of(other)
     :switched(guest) => after.bag_of(guest) != before.bag_of(guest)
+  }
+}
+
+// Returns the guest whose bag the clue is about.
+pub fn Clue.subject(self) -> Guest {
+  match self {
+    :holds(guest, _) | :lacks(guest, _) | :notices(guest, _) | :took(guest, _) | :switched(guest) =>
+      guest
   }
 }
 

@@ -1,0 +1,139 @@
+// Makes up days that are worth playing, and checks that each can be solved.
+import random { Rng }
+import ./cast { Bag, Feature, Guest, has_feature }
+import ./day { Clue, Place, Scene, Story, fits, hands_before }
+import ./hands { Hands, catalog }
+import ./ledger
+import ./questions { can_settle, open_questions }
+
+pub table Level | title: Str | meetings: Size | trios: Size | questions: Size | min_endings: Size {
+  trainee       | "Trainee"  | 5              | 1           | 1               | 2
+  clerk         | "Clerk"    | 7              | 3           | 2               | 4
+  manager       | "Manager"  | 9              | 5           | 3               | 7
+}
+
+// A day with more stories than this is too tangled to reason about, and slow to check.
+const max_stories = 40
+
+// Each level has a different day for each number.
+pub type DayNumber = Int where 1 <= it <= 999_999
+
+pub type Puzzle {
+  pub readonly level: Level,
+  pub readonly number: DayNumber,
+  pub readonly scenes: List<Scene>,
+  pub readonly truth: Story,
+}
+  // What really happened obeys the rules, and every remark about it is true.
+  claim fits(@truth, @scenes)
+  // The player's questions are enough to leave one ending.
+  claim can_settle(ledger.stories(@scenes), @level.questions)
+  claim @scenes.size > 0
+
+// Returns none if this isn't a true story, or if it would take luck to work out its ending.
+pub fn Puzzle.checked(
+  level: Level,
+  number: DayNumber,
+  take scenes: List<Scene>,
+  take truth: Story,
+) -> Puzzle? {
+  if scenes.is_empty() or not fits(truth, scenes) { return none }
+  if not can_settle(ledger.stories(scenes), level.questions) { return none }
+  Puzzle { level, number, scenes, truth }
+}
+
+// Tries random days until one makes a good puzzle.
+pub fn Puzzle.generate(level: Level, number: DayNumber) -> Puzzle {
+  var rng = random.stream(number, Int(level))
+  loop {
+    var scenes = itinerary(level, edit rng)
+    possible = add_remarks(edit scenes, edit rng) else continue
+    if not is_interesting(possible, level) { continue }
+
+    // Any of the stories may be the true one, so the player can't gain by knowing how days are
+    // made.
+    truth = pick(possible, edit rng)
+    if Puzzle.checked(level, number, scenes, truth) is some(puzzle) { return puzzle }
+  }
+}
+
+// Returns a day's scenes, with no remarks yet. Each day has the shuttle, the pool and lunch.
+fn itinerary(level: Level, edit rng: Rng) -> List<Scene> {
+  fixtures: List<Place> = [:shuttle, :pool, :lunch]
+  outings = Place.all.filter(place => place != :check_in and not fixtures.has(place))
+  places = fixtures + rng.sample(outings, level.meetings - fixtures.size)
+  var party_sizes = List.filled_by(level.meetings, i => if i < level.trios { 3 } else { 2 })
+  rng.shuffle(edit party_sizes)
+
+  var scenes: List<Scene> = [Scene { place: :check_in, party: [] }]
+  for i, place in places.sorted_by(place => Int(place)) {
+    party = rng.sample(Guest.all, party_sizes[i]).sorted_by(guest => Int(guest))
+    scenes.push(Scene { place, party })
+  }
+
+  scenes
+}
+
+// Acts the day out, and notes what people say along the way. Returns the stories that fit, or
+// none if there come to be too many.
+fn add_remarks(edit scenes: List<Scene>, edit rng: Rng) -> List<Story>? {
+  var possible: List<Story> = [[]], before = Hands.on_arrival()
+  for moment, edit scene in scenes {
+    after = pick(catalog.all.filter(hands => scene.allows(before, hands)), edit rng)
+    possible = ledger.continued(possible, scene)
+    for _ in 0..pick([0, 1, 1, 1, 2], edit rng) {
+      // A remark has to be news, and nobody makes two in one scene.
+      remarks = candidate_remarks(scene, before, after, edit rng).filter(clue => {
+        scene.clues.all(made => made.subject() != clue.subject())
+          and possible.any(story => not clue.is_true(hands_before(story, moment), story[moment]))
+      })
+
+      remark = rng.choice(remarks) else break
+      possible.retain(story => remark.is_true(hands_before(story, moment), story[moment]))
+      scene.clues.push(remark)
+    }
+
+    if possible.size > max_stories { return none }
+    before = after
+  }
+
+  possible
+}
+
+// Returns true things that might be said, with about as many of each kind.
+fn candidate_remarks(scene: Scene, before: Hands, after: Hands, edit rng: Rng) -> List<Clue> {
+  var clues = List<Clue>()
+  for guest in Guest.all {
+    clues.push(:holds(guest, after.bag_of(guest)))
+    clues.push(:lacks(guest, pick([guest.own_bag, pick(Bag.all, edit rng)], edit rng)))
+    for feature in Feature.all { clues.push(:notices(guest, feature)) }
+    if scene.party.size > 2 { clues.push(:switched(guest)) }
+  }
+
+  clues.filter(clue => clue.is_true(before, after))
+}
+
+// A day is interesting if most bags go astray, every question is needed, and it matters which ones
+// are asked.
+fn is_interesting(possible: [Story], level: Level) -> Bool {
+  if not (level.min_endings <= ledger.ending_count(possible) <= 3.pow(level.questions)) {
+    return false
+  }
+
+  if possible.any(story => stray_count(ledger.ending(story)) < 3) { return false }
+  if can_settle(possible, level.questions - 1) { return false }
+
+  open = open_questions(possible)
+  sound = open.count(question => question.is_sound(possible, level.questions))
+  sound > 0 and sound * 2 <= open.size
+}
+
+fn stray_count(hands: Hands) -> Size {
+  Guest.all.count(guest => hands.bag_of(guest) != guest.own_bag)
+}
+
+fn pick<T: Copy>(items: [T], edit rng: Rng) -> T {
+  require not items.is_empty()
+
+  items[rng.below(items.size)]
+}

@@ -1,0 +1,54 @@
+import ./questions { Question }
+
+// Plays out every answer to the first sound question, and returns the most that it comes to ask.
+fn most_questions_asked(possible: [Story], allowed: Size) -> Size {
+  if ledger.ending_count(possible) == 1 { return 0 }
+  question: Question = open_questions(possible)
+      .first_where(open => open.is_sound(possible, allowed))
+    else panic("no question is sound")
+  1
+    + (possible
+        .map(truth => {
+          answer = Clue.took(question.guest, question.answer_in(truth))
+          left = possible.filter(
+            story => answer.is_true(hands_before(story, question.moment), story[question.moment])
+          )
+          most_questions_asked(left, allowed - 1)
+        })
+        .max()
+      else panic("no story fits"))
+}
+
+test "a day needs all of its questions and no more, whichever story is true" {
+  level = each(Level.all)
+  puzzle = Puzzle.generate(level, each(1, 2, 3, 4, 5, 999_999))
+  possible = ledger.stories(puzzle.scenes)
+  expect possible.has(puzzle.truth) and ledger.ending_count(possible) >= level.min_endings
+  expect most_questions_asked(possible, level.questions) == level.questions
+  expect stray_count(ledger.ending(puzzle.truth)) >= 3
+}
+
+test "a day runs in order from check-in, by way of the shuttle, the pool and lunch" {
+  level = each(Level.all)
+  scenes = Puzzle.generate(level, each(1..=3)).scenes
+  places = scenes.map(scene => scene.place)
+  expect scenes.size == level.meetings + 1 and scenes[0] == Scene { place: :check_in, party: [] }
+  expect every i in 1..places.size { Int(places[i - 1]) < Int(places[i]) }
+  expect places.has(:shuttle) and places.has(:pool) and places.has(:lunch)
+  expect scenes[1..].all(scene => 2 <= Set.of(scene.party).size <= 3 and scene.clues.size <= 2)
+}
+
+test "a day's number always gives the same day" {
+  expect Puzzle.generate(:clerk, 7) == Puzzle.generate(:clerk, 7)
+  expect Puzzle.generate(:clerk, 7).scenes != Puzzle.generate(:clerk, 8).scenes
+}
+
+test "the check refuses a lying witness, and a day that takes luck" {
+  unmixed: Story = [Hands.on_arrival()]
+  pair = Scene { place: :pool, party: [:ada, :ben] }
+  trio = Scene { place: :pool, party: [:ada, :ben, :eva] }
+  expect Puzzle.checked(:trainee, 1, [pair], unmixed) is not none
+  expect Puzzle.checked(:trainee, 1, [Scene { ..pair, clues: [:switched(:ada)] }], unmixed) is none
+  expect Puzzle.checked(:trainee, 1, [trio], unmixed) is none
+  expect Puzzle.checked(:clerk, 1, [trio], unmixed) is not none
+}
