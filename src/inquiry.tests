@@ -1,0 +1,54 @@
+import ./samples { goggles_day }
+
+fn whole_day(take puzzle: Puzzle) -> Inquiry {
+  var inquiry = Inquiry(puzzle)
+  while not inquiry.has_heard_all() { inquiry.hear_next_scene() }
+  inquiry
+}
+
+test "a remark counts only once it has been heard" {
+  var inquiry = Inquiry(goggles_day())
+  inquiry.hear_next_scene()
+  expect ledger.possible_bags(inquiry.stories(), 1, :ada) == [:alarm_clock, :goggles]
+  expect inquiry.advice() == :hear_the_rest
+  inquiry.hear_next_scene()
+  expect ledger.possible_bags(inquiry.stories(), 1, :ada) == [:goggles]
+}
+
+test "each answer is true, and narrows the endings" {
+  var inquiry = whole_day(goggles_day())
+  expect ledger.ending_count(inquiry.stories()) == 4
+  inquiry.ask(Question { moment: 3, guest: :eva })
+  expect inquiry.heard[3].clues == [:took(:eva, :ben)] and inquiry.questions_left() == 1
+  inquiry.ask(Question { moment: 4, guest: :ada })
+  expect inquiry.heard[4].clues == [:took(:ada, :ada)] and inquiry.advice() == :settled
+  expect inquiry.stories() == [inquiry.puzzle.truth]
+}
+
+test "a question whose answer is known costs nothing" {
+  var inquiry = whole_day(goggles_day())
+  expect inquiry.ask(Question { moment: 1, guest: :ada }) fails :already_known
+  expect inquiry.ask(Question { moment: 3, guest: :cleo }) fails :already_known
+  expect inquiry.questions_left() == 2
+}
+
+test "a question that's asked too soon may be missed later" {
+  var inquiry = Inquiry(goggles_day())
+  inquiry.hear_next_scene()
+  inquiry.ask(Question { moment: 1, guest: :ada })
+  while not inquiry.has_heard_all() { inquiry.hear_next_scene() }
+  expect inquiry.advice() == :needs_luck
+  inquiry.ask(Question { moment: 3, guest: :ben })
+  expect inquiry.ask(Question { moment: 4, guest: :ada }) fails :no_questions_left
+}
+
+test "following the advice leaves just the true ending, whichever story is true" {
+  (level, number) = (each(Level.all), each(11, 12, 13))
+  scenes = Puzzle.generate(level, number).scenes
+  for truth in ledger.stories(scenes) {
+    var inquiry =
+      whole_day(Puzzle.checked(level, number, scenes, truth) else panic("it's not fair"))
+    while inquiry.advice() is :ask(question) { inquiry.ask(question) }
+    expect inquiry.stories().all(story => ledger.ending(story) == ledger.ending(truth))
+  }
+}
