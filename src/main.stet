@@ -4,6 +4,8 @@ import io
 import screen_io { ScreenIo }
 import terminal
 import extra/term_ui as ui
+import ./app { App }
+import ./puzzle { Puzzle }
 import ./view
 
 // Work out who ended the day with whose bag.
@@ -13,10 +15,11 @@ data Options is cli.Cli {}
 const time_to_stop = 5s
 
 // Takes over the terminal, runs the view until it ends, and then puts the terminal back.
-fn run_on_screen() -> ui.Ending {
+fn run_on_screen(edit app: App) -> ui.Ending {
   (ending, received) = terminal.full_screen(time_to_stop, screen => with ScreenIo = screen.io() {
-    ui.run_without_undo(ui.Options {}, (edit provider) => with ui.View = edit provider {
-      view.show()
+    options = ui.Options { uses_mouse: false, uses_alt: false }
+    ui.run(edit app, options, (edit draft, edit provider) => with ui.View = edit provider {
+      view.show(edit draft)
     })
   })
 
@@ -27,7 +30,10 @@ fn run_on_screen() -> ui.Ending {
 
 fn main() -> u8 {
   _ = cli.read<Options>("bluebags") catch e { return cli.report(e) }
-  ending = run_on_screen() catch e { return io.report(1, "bluebags: can't use the terminal: {e}") }
+  var app = App(Puzzle.generate(:clerk, 1))
+  ending = run_on_screen(edit app) catch e {
+    return io.report(1, "bluebags: can't use the terminal: {e}")
+  }
 
   match ending {
     :quit => 0

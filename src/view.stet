@@ -1,13 +1,75 @@
 // What the screen shows, and what each key does.
 import extra/term_ui as ui
-import ./cast { Guest }
+import ./app { App }
+import ./chart { Chart }
+import ./day { Scene }
+import ./ink { accent, faint, line, page_columns, page_rows, plain }
+import ./ledger
+import ./words
 
-pub fn show() {
-  ui.label("Five Identical Blue Bags")
-  for guest in Guest.all {
-    ui.label("{guest.first_name} packed the {guest.own_bag.contents}.")
+// This runs again after every key, so it changes the state only inside a handler.
+pub fn show(edit app: App) {
+  ui.with_size((columns, rows) => {
+    if columns < page_columns or rows < page_rows {
+      ui.text("This game needs a window of {page_columns} by {page_rows}. Enlarge it, or press q.")
+      return
+    }
+
+    margins = ((columns - page_columns) / 2 + 1, (rows - page_rows) / 2)
+    ui.column(height: :fill, padding: margins, () => day_screen(edit app))
+  })
+
+  if ui.is_pressed(:char('q')) { ui.quit() }
+}
+
+fn day_screen(edit app: App) {
+  inquiry = app.inquiry
+  shown = Chart {
+    scenes: inquiry.heard,
+    stories: inquiry.stories(),
+    cursor: (app.moment, app.guest),
   }
 
-  if ui.is_pressed(:char('q'), help: "quit") { ui.quit() }
-  ui.key_help()
+  masthead(app, ledger.ending_count(shown.stories).with_noun("possibility", "possibilities"))
+  line(chart.guest_names())
+  for moment, scene in inquiry.puzzle.scenes {
+    line(
+      if moment < inquiry.heard.size {
+        shown.scene_row(moment)
+      } else {
+        chart.upcoming_row(scene.place)
+      }
+    )
+  }
+
+  line(shown.summary_row(if inquiry.has_heard_all() { "Evening" } else { "So far" }))
+  scene_report(inquiry.heard[app.moment])
+  ui.spacer()
+  ui.text(app.notice, style: ink.blue)
+  line(chart.legend())
+  ink.key_line([("Space", "next"), ("←↑↓→", "move"), ("q", "quit")])
+
+  if ui.is_pressed(:char(' ')) or ui.is_pressed(:down) { app.step_forward() }
+  if ui.is_pressed(:up) { app.step_back() }
+  if ui.is_pressed(:left) { app.step_sideways(-1) }
+  if ui.is_pressed(:right) { app.step_sideways(1) }
+}
+
+fn masthead(app: App, status: Str) {
+  puzzle = app.inquiry.puzzle
+  ui.row(() => {
+    line([accent("Five Identical Blue Bags"), faint("  {puzzle.level.title}, day {puzzle.number}")])
+    ui.spacer()
+    ui.label(status)
+  })
+}
+
+fn scene_report(scene: Scene) {
+  setting = words.setting(scene.place)
+  ink.heading("{setting.time} {setting.title}")
+  ui.label(words.introduction(scene))
+  for clue in scene.clues {
+    meaning = if words.meaning(clue) is some(text) { " ({text})" } else { "" }
+    line([plain(words.quotation(clue, scene.place)), faint(meaning)])
+  }
 }

@@ -1,5 +1,58 @@
-test "the screen introduces the guests" {
-  var session = ui.Session.new((80, 24))
-  frame = session.render((edit provider) => with ui.View = edit provider { show() })
-  expect frame.text().contains("Dev packed the diving goggles.")
+// A Session runs the view with no terminal.
+import extra/tui
+import ./samples { goggles_day }
+
+const up = "\x1b[A"
+const right = "\x1b[C"
+const left = "\x1b[D"
+
+fn render(edit session: ui.Session, edit app: App) -> tui.Frame {
+  session.render((edit provider) => with ui.View = edit provider { show(edit app) })
+}
+
+// Types these keys on the sample day.
+fn frame_after(keys: Str, size: (Int, Int) = (80, 24)) -> tui.Frame {
+  var app = App(goggles_day()), session = ui.Session.new(size)
+  _ = render(edit session, edit app)
+  session.send_keys(keys, uses_alt: false)
+  render(edit session, edit app)
+}
+
+fn screen_after(keys: Str) -> Text { frame_after(keys).text() }
+
+// Returns the words of the first row that has this label, with single spaces between them.
+fn row(screen: Str, label: Str) -> Text {
+  found =
+    screen.lines().first_where(text => text.contains(label)) else panic("no {label} in {screen}")
+  found.replace("─", " ").words().list().join(" ")
+}
+
+test "a scene shows who met, and what each of them could be holding" {
+  screen = screen_after(" ")
+  expect row(screen, "Shuttle") == "▸ 8:30 Shuttle [AD] B C [AD] E"
+  expect screen.contains("Ada and Dev sling their bags") and screen.contains("2 possibilities")
+}
+
+test "a scene that's still to come gives nothing away" {
+  expect row(screen_after(" "), "Pool") == "10:30 Pool"
+  expect not screen_after(" ").contains("Ben:")
+}
+
+test "a remark changes the rows above it and below it" {
+  screen = screen_after("  ")
+  expect screen.contains("Ben: “I'm sure I never packed the diving goggles.” (has D)")
+  expect row(screen, "Shuttle") == "8:30 Shuttle [D] ┼ ┼ [A] │"
+  expect row(screen_after("    "), "Evening") == "Evening BC DE BC A DE"
+}
+
+test "the cursor stays on the scenes that have been heard" {
+  expect ui.highlighted_text(frame_after(" {right}")).trim() == "B"
+  expect ui.highlighted_text(frame_after(" {up}{up}{left}")).trim() == "E"
+  expect screen_after("     ").contains("That's the whole day.")
+}
+
+test "a small window says what size is needed" {
+  expect frame_after("", (79, 24)).text().contains("80 by 24")
+  expect frame_after("", (80, 23)).text().contains("80 by 24")
+  expect frame_after("", (200, 60)).text().contains("Check-in")
 }
