@@ -1,10 +1,19 @@
 // The state of the interface, and what the player can do to it. This module draws nothing.
 import ./cast { Guest }
 import ./inquiry { Inquiry }
+import ./ledger
 import ./puzzle { Puzzle }
+import ./questions { Question }
+import ./words
+
+// While `confirming`, the player is about to spend a question on the cell under the cursor.
+pub type Mode = browsing | confirming
 
 pub data App {
   inquiry: Inquiry,
+  mode: Mode = :browsing,
+  // Each question that a hint has pointed to.
+  hints: List<Question> = [],
   // The cursor, which is on one guest in a scene that has been heard.
   moment: Size = 0,
   guest: Guest = :ada,
@@ -30,7 +39,7 @@ pub fn App.step_forward(edit self) {
   if @moment + 1 < @inquiry.heard.size {
     @moment += 1
   } else if @inquiry.has_heard_all() {
-    @notice = "That's the whole day."
+    @notice = "That's the whole day. {@outlook()}"
   } else {
     @inquiry.hear_next_scene()
     @moment += 1
@@ -42,4 +51,68 @@ pub fn App.step_forward(edit self) {
 pub fn App.step_sideways(edit self, columns: Int) {
   @notice.clear()
   @guest = Guest.all[(Int(@guest) + columns).floor_mod(Guest.all.size)]
+}
+
+pub fn App.question(self) -> Question { Question { moment: @moment, guest: @guest } }
+
+// Offers to ask about the cell under the cursor, or says why that can't be done.
+pub fn App.propose_question(edit self) {
+  name = @guest.first_name
+  if not @inquiry.heard[@moment].party.has(@guest) {
+    @notice = "{name}'s bag wasn't in a mix-up here. Ask about somebody in [brackets]."
+    return
+  }
+
+  match @inquiry.refusal(@question()) {
+    some(:already_known) =>
+      @notice = "The clues already show which bag {name} picked up. Save your question."
+    some(:no_questions_left) => @notice = "You have no questions left."
+    none => {
+      @mode = :confirming
+      @notice = @question_prompt()
+    }
+  }
+}
+
+fn App.question_prompt(self) -> Text {
+  witness = words.setting(@inquiry.heard[@moment].place).witness
+  names = @question().possible_answers(@inquiry.stories()).map(guest => "{guest.first_name}")
+  warning = if @inquiry.has_heard_all() { "" } else { " A later remark may tell you for free." }
+  "Ask the {witness} who put down the bag that {@guest.first_name} picked up?\nIt was {words.listed(names, "or")}.{warning}"
+}
+
+pub fn App.confirm_question(edit self) {
+  @inquiry.ask(@question()) catch _ { panic("only a question that can be asked is proposed") }
+  @mode = :browsing
+  @notice = if @inquiry.has_heard_all() { @outlook() } else { "" }
+}
+
+pub fn App.go_back(edit self) {
+  @mode = :browsing
+  @notice.clear()
+}
+
+// Says where things stand, once the whole day has been heard.
+fn App.outlook(self) -> Text {
+  possible = @inquiry.stories()
+  if ledger.is_settled(possible) { return "Only one ending is left." }
+  endings = "It could have ended in {ledger.ending_count(possible)} ways"
+  match @inquiry.questions_left() {
+    0 => "{endings}, and you'll have to guess."
+    else => "{endings}. Which mix-ups still matter by evening? Move to one, and press Enter to ask about it."
+  }
+}
+
+pub fn App.give_hint(edit self) {
+  @notice = match @inquiry.advice() {
+    :hear_the_rest => "Hear the whole day first. Remarks are free, and questions aren't."
+    :settled => @outlook()
+    :needs_luck if @inquiry.questions_left() == 0 => @outlook()
+    :needs_luck => "No question is sure to settle it now, though a lucky answer might help."
+    :ask(question) => {
+      (@moment, @guest) = (question.moment, question.guest)
+      @hints.push_unique(question)
+      "Try asking about {@guest.first_name} here. Whatever the answer is, you'll be able to finish."
+    }
+  }
 }

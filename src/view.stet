@@ -30,7 +30,8 @@ fn day_screen(edit app: App) {
     cursor: (app.moment, app.guest),
   }
 
-  masthead(app, ledger.ending_count(shown.stories).with_noun("possibility", "possibilities"))
+  possibilities = ledger.ending_count(shown.stories).with_noun("possibility", "possibilities")
+  masthead(app, "{possibilities}, {inquiry.questions_left().with_noun("question", "questions")}")
   line(chart.guest_names())
   for moment, scene in inquiry.puzzle.scenes {
     line(
@@ -47,12 +48,33 @@ fn day_screen(edit app: App) {
   ui.spacer()
   ui.text(app.notice, style: ink.blue)
   line(chart.legend())
-  ink.key_line([("Space", "next"), ("←↑↓→", "move"), ("q", "quit")])
+  match app.mode {
+    :browsing => browsing_keys(edit app)
+    :confirming => confirming_keys(edit app)
+  }
+}
 
+fn browsing_keys(edit app: App) {
+  ink.key_line([
+    ("Space", "next"),
+    ("←↑↓→", "move"),
+    ("Enter", "ask"),
+    ("h", "hint"),
+    ("q", "quit"),
+  ])
   if ui.is_pressed(:char(' ')) or ui.is_pressed(:down) { app.step_forward() }
   if ui.is_pressed(:up) { app.step_back() }
   if ui.is_pressed(:left) { app.step_sideways(-1) }
   if ui.is_pressed(:right) { app.step_sideways(1) }
+  if ui.is_pressed(:enter) { app.propose_question() }
+  if ui.is_pressed(:char('h')) { app.give_hint() }
+}
+
+// Enter doesn't confirm, so that a key that's held down can't spend a question.
+fn confirming_keys(edit app: App) {
+  ink.key_line([("y", "spend a question"), ("n", "never mind")])
+  if ui.is_pressed(:char('y')) { app.confirm_question() }
+  if ui.is_pressed(:char('n')) or ui.is_pressed(:escape) { app.go_back() }
 }
 
 fn masthead(app: App, status: Str) {

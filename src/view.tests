@@ -56,3 +56,28 @@ test "a small window says what size is needed" {
   expect frame_after("", (80, 23)).text().contains("80 by 24")
   expect frame_after("", (200, 60)).text().contains("Check-in")
 }
+
+test "a question is spent only when it's confirmed" {
+  prompt = screen_after("   \r")
+  expect prompt.contains("Ask the waitress who put down the bag that Ben picked up?")
+  expect prompt.contains("It was Ben or Eva. A later remark may tell you for free.")
+  expect screen_after("   \r{each("\r", "n", "\x1b", "ny")}").contains("2 questions")
+
+  answered = screen_after("   \ry")
+  expect answered.contains("The waitress: “Ben left with the bag that Eva put down.”")
+  expect answered.contains("1 possibility, 1 question")
+  expect row(answered, "Lunch") == "▸12:00 Lunch B [E]” C A [D]"
+}
+
+test "a question that can't be asked says why" {
+  expect screen_after(" {right}\r").contains("Ben's bag wasn't in a mix-up here.")
+  expect screen_after("  {up}\r").contains("The clues already show which bag Ada picked up.")
+  expect screen_after(" \ry  \ry \r").contains("You have no questions left.")
+}
+
+test "hints lead to one ending" {
+  expect screen_after("h").contains("Hear the whole day first.")
+  expect screen_after("    h\ryh\ry").contains("Only one ending is left.")
+  expect screen_after(" \ry   h").contains("No question is sure to settle it now")
+  expect screen_after(" \ry   \ryh").contains("2 ways, and you'll have to guess.")
+}
