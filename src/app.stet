@@ -1,7 +1,8 @@
 // The state of the interface, and what the player can do to it. This module draws nothing.
-import ./cast { Guest }
+import ./cast { Bag, Guest }
 import ./inquiry { Inquiry }
 import ./ledger
+import ./pins { Pin }
 import ./puzzle { Puzzle }
 import ./questions { Question }
 import ./words
@@ -12,6 +13,8 @@ pub type Mode = browsing | confirming
 pub data App {
   inquiry: Inquiry,
   mode: Mode = :browsing,
+  // Her guesses, oldest first. They can all be right at once, for all that she has heard.
+  pinned: List<Pin> = [],
   // Each question that a hint has pointed to.
   hints: List<Question> = [],
   // The cursor, which is on one guest in a scene that has been heard.
@@ -42,6 +45,7 @@ pub fn App.step_forward(edit self) {
     @notice = "That's the whole day. {@outlook()}"
   } else {
     @inquiry.hear_next_scene()
+    @review_pins()
     @moment += 1
     if @inquiry.heard[@moment].party.first() is some(guest) { @guest = guest }
   }
@@ -85,6 +89,7 @@ pub fn App.confirm_question(edit self) {
   @inquiry.ask(@question()) catch _ { panic("only a question that can be asked is proposed") }
   @mode = :browsing
   @notice = if @inquiry.has_heard_all() { @outlook() } else { "" }
+  @review_pins()
 }
 
 pub fn App.go_back(edit self) {
@@ -115,4 +120,38 @@ pub fn App.give_hint(edit self) {
       "Try asking about {@guest.first_name} here. Whatever the answer is, you'll be able to finish."
     }
   }
+}
+
+// Pins this bag to the cell under the cursor, or unpins it if it's there already.
+pub fn App.toggle_pin(edit self, bag: Bag) {
+  claim @inquiry == old @inquiry
+
+  @notice.clear()
+  pin = Pin { moment: @moment, guest: @guest, bag }
+  if @pinned.has(pin) { return @pinned.retain(other => other != pin) }
+  pins.place(edit @pinned, pin, @inquiry.stories()) catch reason {
+    denial = "{@guest.first_name} can't have the {bag.contents} here"
+    @notice = match reason {
+      :against_the_clues => "{denial}. The clues rule it out."
+      :against_other_pins => "{denial} if your other pins are right."
+    }
+  }
+}
+
+pub fn App.clear_pins(edit self) {
+  claim @inquiry == old @inquiry
+
+  @notice.clear()
+  @pinned.clear()
+}
+
+// Takes out the pins that a new clue has disproved, and says so ahead of any other notice.
+fn App.review_pins(edit self) {
+  kept = pins.surviving(@pinned, @inquiry.stories())
+  lost = @pinned.size - kept.size
+  if lost > 0 {
+    @notice = "That knocks out {lost.with_noun("pin", "pins")}. {@notice}"
+  }
+
+  @pinned = kept
 }

@@ -5,12 +5,18 @@ import ./cast { Bag, Guest }
 import ./day { Place, Scene, Story }
 import ./ink { accent, faint, plain, strong }
 import ./ledger
+import ./pins { Pin }
 import ./words
 
 const label_width = 20
 const cell_width = 11
 
-pub data Chart { scenes: List<Scene>, stories: List<Story>, cursor: (Size, Guest)? = none }
+pub data Chart {
+  scenes: List<Scene>,
+  stories: List<Story>,
+  pinned: List<Pin> = [],
+  cursor: (Size, Guest)? = none,
+}
 
 pub fn guest_names() -> List<Run> {
   [plain(" ".repeat(label_width))][..]
@@ -18,7 +24,7 @@ pub fn guest_names() -> List<Run> {
 }
 
 // The guests who met are in brackets, and joined by a line. The others keep the bags that they had,
-// so their cells are filled in only on the cursor's row.
+// so their cells are filled in only where there's a remark, a pin or the cursor.
 pub fn Chart.scene_row(self, moment: Size) -> List<Run> {
   scene = @scenes[moment]
   is_current = @cursor is some((row, _)) and row == moment
@@ -30,10 +36,13 @@ pub fn Chart.scene_row(self, moment: Size) -> List<Run> {
     has_right = scene.party.any(other => Int(other) > Int(guest))
     is_in_party = scene.party.has(guest)
     is_quoted = scene.clues.any(clue => clue.subject() == guest)
+    is_pinned = @pinned.any(pin => pin.moment == moment and pin.guest == guest)
+    var contents = @letters(moment, guest)
+    if is_pinned { contents.push(strong("*")) }
     var cell: List<Run> = if is_in_party {
-      [plain("[")][..] + @letters(moment, guest) + [plain("]")]
-    } else if is_current or is_quoted or moment == 0 {
-      [plain(" ")][..] + @letters(moment, guest) + [plain(" ")]
+      [plain("[")][..] + contents + [plain("]")]
+    } else if is_current or is_quoted or is_pinned or moment == 0 {
+      [plain(" ")][..] + contents + [plain(" ")]
     } else {
       [faint(if has_left and has_right { "┼" } else { "│" })]
     }
@@ -63,8 +72,12 @@ pub fn legend() -> List<Run> {
   Bag.all.flat_map(bag => [ink.letter(bag), faint(" {bag.contents}  ")])
 }
 
+// A bag that only the pins rule out is in lower case.
 fn Chart.letters(self, moment: Size, guest: Guest) -> List<Run> {
-  ledger.possible_bags(@stories, moment, guest).map(bag => ink.letter(bag))
+  if_pins_are_right = ledger.possible_bags(pins.matching(@stories, @pinned), moment, guest)
+  ledger.possible_bags(@stories, moment, guest).map(bag => {
+    if if_pins_are_right.has(bag) { ink.letter(bag) } else { faint("{bag.letter.lower_ascii()}") }
+  })
 }
 
 fn label(place: Place) -> Text {

@@ -1,10 +1,12 @@
 // What the screen shows, and what each key does.
 import extra/term_ui as ui
 import ./app { App }
+import ./cast { Bag }
 import ./chart { Chart }
 import ./day { Scene }
 import ./ink { accent, faint, line, page_columns, page_rows, plain }
 import ./ledger
+import ./pins
 import ./words
 
 // This runs again after every key, so it changes the state only inside a handler.
@@ -27,6 +29,7 @@ fn day_screen(edit app: App) {
   shown = Chart {
     scenes: inquiry.heard,
     stories: inquiry.stories(),
+    pinned: app.pinned,
     cursor: (app.moment, app.guest),
   }
 
@@ -46,7 +49,7 @@ fn day_screen(edit app: App) {
   line(shown.summary_row(if inquiry.has_heard_all() { "Evening" } else { "So far" }))
   scene_report(inquiry.heard[app.moment])
   ui.spacer()
-  ui.text(app.notice, style: ink.blue)
+  ui.text(if app.notice.is_empty() { pin_summary(shown) } else { app.notice }, style: ink.blue)
   line(chart.legend())
   match app.mode {
     :browsing => browsing_keys(edit app)
@@ -54,10 +57,18 @@ fn day_screen(edit app: App) {
   }
 }
 
+fn pin_summary(shown: Chart) -> Text {
+  if shown.pinned.is_empty() { return "" }
+  count = ledger.ending_count(pins.matching(shown.stories, shown.pinned))
+  "If your pins are right, that leaves {count.with_noun("possibility", "possibilities")}."
+}
+
 fn browsing_keys(edit app: App) {
   ink.key_line([
     ("Space", "next"),
     ("←↑↓→", "move"),
+    ("a-e", "pin"),
+    ("x", "unpin"),
     ("Enter", "ask"),
     ("h", "hint"),
     ("q", "quit"),
@@ -68,6 +79,12 @@ fn browsing_keys(edit app: App) {
   if ui.is_pressed(:right) { app.step_sideways(1) }
   if ui.is_pressed(:enter) { app.propose_question() }
   if ui.is_pressed(:char('h')) { app.give_hint() }
+  if ui.is_pressed(:char('x')) { app.clear_pins() }
+  for bag in Bag.all {
+    if ui.is_pressed(:char(bag.letter.lower_ascii())) or ui.is_pressed(:char(bag.letter)) {
+      app.toggle_pin(bag)
+    }
+  }
 }
 
 // Enter doesn't confirm, so that a key that's held down can't spend a question.

@@ -81,3 +81,25 @@ test "hints lead to one ending" {
   expect screen_after(" \ry   h").contains("No question is sure to settle it now")
   expect screen_after(" \ry   \ryh").contains("2 ways, and you'll have to guess.")
 }
+
+test "a pin shows what would follow from it, and leaves the evidence alone" {
+  screen = screen_after("    c")
+  expect row(screen, "Sunset bar") == "▸18:30 Sunset bar [bC*] DE [Bc] A DE"
+  expect row(screen, "Evening") == "Evening bC DE Bc A DE"
+  expect screen.contains("4 possibilities, 2 questions")
+  expect screen.contains("If your pins are right, that leaves 2 possibilities.")
+  expect screen_after("    {each("cc", "Cx")}") == screen_after("    ")
+}
+
+test "a pin that can't be right says why" {
+  expect screen_after("    e")
+    .contains("Ada can't have the encyclopedia here. The clues rule it out.")
+  expect screen_after("    c{right}{right}c")
+    .contains("castanets here if your other pins are right.")
+}
+
+test "a remark or an answer knocks out a wrong pin, and leaves a right one" {
+  expect screen_after(" a ").contains("That knocks out 1 pin.")
+  expect screen_after("    c\ry").contains("That knocks out 1 pin.")
+  expect row(screen_after(" d "), "Shuttle") == "8:30 Shuttle [D*] ┼ ┼ [A] │"
+}
