@@ -1,0 +1,45 @@
+// The end of the day, when each owner is sent to a room to collect their bag.
+import ./cast { Guest }
+import ./inquiry { Inquiry }
+import ./ledger
+
+// For each owner, the guest whose room they're sent to. That may be their own.
+pub type Directions = Map<Guest, Guest>
+
+pub type Flaw = not_sent(Guest) | shared_room(Guest)
+
+// Returns why these directions can't be right on any day, if there's a reason.
+pub fn flaw(directions: Directions) -> Flaw? {
+  claim (result is none) == every owner: Guest {
+    directions.has(owner) and every other: Guest {
+      other == owner or directions.get(other) != directions.get(owner)
+    }
+  }
+
+  for owner in Guest.all {
+    host = directions.get(owner) else return :not_sent(owner)
+    if Guest.all.any(other => other != owner and directions.get(other) == host) {
+      return :shared_room(host)
+    }
+  }
+
+  none
+}
+
+// A win is `lucky` if the clues still left another ending.
+pub type Verdict = deduced | lucky | wrong
+
+pub fn judge(directions: Directions, inquiry: Inquiry) -> Verdict {
+  require inquiry.has_heard_all()
+  spec evening = inquiry.puzzle.truth[inquiry.puzzle.truth.size - 1]
+  claim (result != :wrong) == every owner: Guest {
+    directions.get(owner) is some(host) and evening.bag_of(host) == owner.own_bag
+  }
+
+  truth = ledger.ending(inquiry.puzzle.truth)
+  if Guest.all.any(owner => directions.get(owner) != truth.holder_of(owner.own_bag)) {
+    return :wrong
+  }
+
+  if ledger.is_settled(inquiry.stories()) { :deduced } else { :lucky }
+}
