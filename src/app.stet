@@ -1,5 +1,6 @@
 // The state of the interface, and what the player can do to it. This module draws nothing.
 import ./cast { Bag, Guest }
+import ./desk { Directions, Verdict }
 import ./inquiry { Inquiry }
 import ./ledger
 import ./pins { Pin }
@@ -7,14 +8,18 @@ import ./puzzle { Puzzle }
 import ./questions { Question }
 import ./words
 
-// While `confirming`, the player is about to spend a question on the cell under the cursor.
-pub type Mode = browsing | confirming
+pub type Mode =
+  | browsing
+  | confirming  // She's about to spend a question on the cell under the cursor.
+  | at_desk     // She's choosing a room for the guest that the cursor is on.
+  | finished(Verdict)
 
 pub data App {
   inquiry: Inquiry,
   mode: Mode = :browsing,
   // Her guesses, oldest first. They can all be right at once, for all that she has heard.
   pinned: List<Pin> = [],
+  directions: Directions = Map(),
   // Each question that a hint has pointed to.
   hints: List<Question> = [],
   // The cursor, which is on one guest in a scene that has been heard.
@@ -100,10 +105,13 @@ pub fn App.go_back(edit self) {
 // Says where things stand, once the whole day has been heard.
 fn App.outlook(self) -> Text {
   possible = @inquiry.stories()
-  if ledger.is_settled(possible) { return "Only one ending is left." }
+  if ledger.is_settled(possible) {
+    return "Only one ending is left. Press s to send the owners to their bags."
+  }
+
   endings = "It could have ended in {ledger.ending_count(possible)} ways"
   match @inquiry.questions_left() {
-    0 => "{endings}, and you'll have to guess."
+    0 => "{endings}, and you'll have to guess. Press s to send the owners."
     else => "{endings}. Which mix-ups still matter by evening? Move to one, and press Enter to ask about it."
   }
 }
@@ -154,4 +162,30 @@ fn App.review_pins(edit self) {
   }
 
   @pinned = kept
+}
+
+pub fn App.open_desk(edit self) {
+  if not @inquiry.has_heard_all() {
+    @notice = "The desk opens in the evening. Press Space to hear the rest of the day."
+    return
+  }
+
+  @mode = :at_desk
+  @guest = :ada
+  @notice.clear()
+}
+
+// Sends the owner under the cursor to this guest's room, and moves on to the next owner.
+pub fn App.direct_to(edit self, host: Guest) {
+  @directions[@guest] = host
+  @step_sideways(1)
+}
+
+pub fn App.send_owners(edit self) {
+  match desk.flaw(@directions) {
+    some(:not_sent(owner)) => @notice = "{owner.first_name} still needs a room to go to."
+    some(:shared_room(host)) =>
+      @notice = "Room {host.room} has only one bag, so it needs only one visitor."
+    none => @mode = :finished(desk.judge(@directions, @inquiry))
+  }
 }

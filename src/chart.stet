@@ -23,6 +23,11 @@ pub fn guest_names() -> List<Run> {
     + Guest.all.flat_map(guest => centered([strong(guest.first_name)], " ", " "))
 }
 
+pub fn room_numbers() -> List<Run> {
+  [plain(" ".repeat(label_width))][..]
+    + Guest.all.flat_map(guest => centered([faint("{guest.room}")], " ", " "))
+}
+
 // The guests who met are in brackets, and joined by a line. The others keep the bags that they had,
 // so their cells are filled in only where there's a remark, a pin or the cursor.
 pub fn Chart.scene_row(self, moment: Size) -> List<Run> {

@@ -2,6 +2,7 @@
 import extra/term_ui as ui
 import extra/tui { Run, Style }
 import ./cast { Bag }
+import ./puzzle { Puzzle }
 
 // The game is laid out for a terminal of this size, and sits in the middle of a larger one.
 pub const page_columns = 80
@@ -27,6 +28,14 @@ pub fn letter(bag: Bag) -> Run {
 }
 
 pub fn line(take runs: List<Run>) { ui.styled_text(runs, wraps: false) }
+
+pub fn masthead(puzzle: Puzzle, status: Str) {
+  ui.row(() => {
+    line([accent("Five Identical Blue Bags"), faint("  {puzzle.level.title}, day {puzzle.number}")])
+    ui.spacer()
+    ui.label(status)
+  })
+}
 
 pub fn heading(title: Str) {
   line([

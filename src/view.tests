@@ -103,3 +103,37 @@ test "a remark or an answer knocks out a wrong pin, and leaves a right one" {
   expect screen_after("    c\ry").contains("That knocks out 1 pin.")
   expect row(screen_after(" d "), "Shuttle") == "8:30 Shuttle [D*] ┼ ┼ [A] │"
 }
+
+test "the desk opens only in the evening, and can be left again" {
+  expect screen_after("   s").contains("The desk opens in the evening.")
+  expect row(screen_after("    s4"), "Ada wants") == "Ada wants the alarm clock (A) Room 104, Dev's"
+  expect screen_after("    s4\x1b").contains("Sunset bar")
+}
+
+test "the desk won't send an owner nowhere, or two to one room" {
+  expect screen_after("    s4135\r").contains("Eva still needs a room")
+  expect screen_after("    s41355\r").contains("Room 105 has only one bag")
+}
+
+test "the verdict replays what really happened" {
+  screen = screen_after("    s41352\r")
+  expect row(screen, "Lunch") == "12:00 Lunch │ [E] ┼ ┼ [D]"
+  expect screen.contains("✓ Ada knocks at 104, and Dev hands over the alarm clock.")
+  expect screen.contains("✓ Cleo goes back to 103, and had the castanets all along.")
+  expect screen.contains("a lucky guess")
+}
+
+test "the verdict tells a deduction from one that took hints" {
+  expect screen_after("    \ry{up}{right}\rys41352\r").contains("by pure deduction")
+  expect screen_after("    hh\ryh\rys41352\r").contains("with 2 hints")
+}
+
+test "an owner who's sent to the wrong room is told where the bag was" {
+  screen = screen_after("    s41325\r")
+  expect screen.contains("✗ Dev finds the encyclopedia in 102, and should have tried 105.")
+  expect screen.contains("2 guests are coming back")
+}
+
+test "nothing can be changed once the owners are sent" {
+  expect screen_after("    s41325\r\x1bs41352\r") == screen_after("    s41325\r")
+}

@@ -1,0 +1,92 @@
+// The main screen: the ledger, and below it the scene that the cursor is on.
+import extra/term_ui as ui
+import ./app { App }
+import ./cast { Bag }
+import ./chart { Chart }
+import ./day { Scene }
+import ./ink { faint, line, plain }
+import ./ledger
+import ./pins
+import ./words
+
+pub fn show(edit app: App) {
+  inquiry = app.inquiry
+  shown = Chart {
+    scenes: inquiry.heard,
+    stories: inquiry.stories(),
+    pinned: app.pinned,
+    cursor: (app.moment, app.guest),
+  }
+
+  possibilities = ledger.ending_count(shown.stories).with_noun("possibility", "possibilities")
+  ink.masthead(
+    inquiry.puzzle,
+    "{possibilities}, {inquiry.questions_left().with_noun("question", "questions")}",
+  )
+  line(chart.guest_names())
+  for moment, scene in inquiry.puzzle.scenes {
+    line(
+      if moment < inquiry.heard.size {
+        shown.scene_row(moment)
+      } else {
+        chart.upcoming_row(scene.place)
+      }
+    )
+  }
+
+  line(shown.summary_row(if inquiry.has_heard_all() { "Evening" } else { "So far" }))
+  scene_report(inquiry.heard[app.moment])
+  ui.spacer()
+  ui.text(if app.notice.is_empty() { pin_summary(shown) } else { app.notice }, style: ink.blue)
+  line(chart.legend())
+  if app.mode is :confirming { confirming_keys(edit app) } else { browsing_keys(edit app) }
+}
+
+fn pin_summary(shown: Chart) -> Text {
+  if shown.pinned.is_empty() { return "" }
+  count = ledger.ending_count(pins.matching(shown.stories, shown.pinned))
+  "If your pins are right, that leaves {count.with_noun("possibility", "possibilities")}."
+}
+
+fn browsing_keys(edit app: App) {
+  ink.key_line([
+    ("Space", "next"),
+    ("←↑↓→", "move"),
+    ("a-e", "pin"),
+    ("x", "unpin"),
+    ("Enter", "ask"),
+    ("h", "hint"),
+    ("s", "send"),
+    ("q", "quit"),
+  ])
+  if ui.is_pressed(:char(' ')) or ui.is_pressed(:down) { app.step_forward() }
+  if ui.is_pressed(:up) { app.step_back() }
+  if ui.is_pressed(:left) { app.step_sideways(-1) }
+  if ui.is_pressed(:right) { app.step_sideways(1) }
+  if ui.is_pressed(:enter) { app.propose_question() }
+  if ui.is_pressed(:char('h')) { app.give_hint() }
+  if ui.is_pressed(:char('s')) { app.open_desk() }
+  if ui.is_pressed(:char('x')) { app.clear_pins() }
+  for bag in Bag.all {
+    if ui.is_pressed(:char(bag.letter.lower_ascii())) or ui.is_pressed(:char(bag.letter)) {
+      app.toggle_pin(bag)
+    }
+  }
+}
+
+// Enter doesn't confirm, so that a key that's held down can't spend a question.
+fn confirming_keys(edit app: App) {
+  ink.key_line([("y", "spend a question"), ("n", "never mind")])
+  if ui.is_pressed(:char('y')) { app.confirm_question() }
+  if ui.is_pressed(:char('n')) or ui.is_pressed(:escape) { app.go_back() }
+}
+
+fn scene_report(scene: Scene) {
+  setting = words.setting(scene.place)
+  ink.heading("{setting.time} {setting.title}")
+  ui.label(words.introduction(scene))
+  for clue in scene.clues {
+    meaning = if words.meaning(clue) is some(text) { " ({text})" } else { "" }
+    line([plain(words.quotation(clue, scene.place)), faint(meaning)])
+  }
+}

@@ -1,0 +1,115 @@
+// The evening's two screens: the lost property desk, and what the owners find.
+import extra/term_ui as ui
+import extra/tui { Run, Style }
+import ./app { App }
+import ./cast { Guest }
+import ./chart { Chart }
+import ./desk { Verdict }
+import ./hands { Hands }
+import ./ink { accent, faint, line, plain }
+import ./ledger
+
+pub fn show(edit app: App) {
+  ink.masthead(app.inquiry.puzzle, "Lost property")
+  ui.label("")
+  line(chart.guest_names())
+  line(chart.room_numbers())
+  shown = Chart { scenes: app.inquiry.heard, stories: app.inquiry.stories(), pinned: app.pinned }
+  line(shown.summary_row("Could have"))
+  ui.label("")
+  ink.heading("20:00 The desk is besieged")
+  ui.label("Every bag is upstairs by now. Whose door should each owner knock on?")
+  ui.label("")
+  for owner in Guest.all {
+    line(request(owner, app.directions.get(owner), owner == app.guest))
+  }
+
+  ui.spacer()
+  ui.text(app.notice, style: ink.blue)
+  line(chart.legend())
+  ink.key_line([
+    ("1-5", "room 101-105"),
+    ("↑↓", "owner"),
+    ("Enter", "send them all"),
+    ("Esc", "back"),
+    ("q", "quit"),
+  ])
+
+  for i, key in "12345".char_list() {
+    if ui.is_pressed(:char(key)) { app.direct_to(Guest.all[i]) }
+  }
+
+  if ui.is_pressed(:up) { app.step_sideways(-1) }
+  if ui.is_pressed(:down) { app.step_sideways(1) }
+  if ui.is_pressed(:enter) { app.send_owners() }
+  if ui.is_pressed(:escape) { app.go_back() }
+}
+
+fn request(owner: Guest, host: Guest?, is_current: Bool) -> List<Run> {
+  wish = "{owner.first_name} wants the {owner.own_bag.contents}"
+  room = if host is some(guest) { "Room {guest.room}, {guest.first_name}'s" } else { "Room ___" }
+  [
+    accent(if is_current { "▸ " } else { "  " }),
+    plain("{wish} ("),
+    ink.letter(owner.own_bag),
+    plain(")".pad_end(34 - wish.size)),
+    Run { text: room, style: Style { reverse: is_current } },
+  ]
+}
+
+// This is the only screen that looks at the truth.
+pub fn show_verdict(app: App, verdict: Verdict) {
+  puzzle = app.inquiry.puzzle
+  ink.masthead(puzzle, "What really happened")
+  line(chart.guest_names())
+  replay = Chart { scenes: app.inquiry.heard, stories: [puzzle.truth] }
+  for moment in 0..replay.scenes.size { line(replay.scene_row(moment)) }
+  line(replay.summary_row("Evening"))
+  ink.heading("20:15 Upstairs")
+
+  evening = ledger.ending(puzzle.truth)
+  for owner in Guest.all {
+    line(visit(owner, app.directions.get(owner) else panic("everybody was sent"), evening))
+  }
+
+  ui.spacer()
+  ui.text(closing_words(app, verdict, evening), style: ink.blue)
+  line(chart.legend())
+  ink.key_line([("q", "quit")])
+}
+
+fn visit(owner: Guest, host: Guest, evening: Hands) -> List<Run> {
+  (name, found) = (owner.first_name, evening.bag_of(host))
+  if found != owner.own_bag {
+    right_room = evening.holder_of(owner.own_bag).room
+    return [
+      Run { text: "✗ ", style: Style { color: :red, bold: true } },
+      plain(
+        "{name} finds the {found.contents} in {host.room}, and should have tried {right_room}."
+      ),
+    ]
+  }
+
+  reunion = if host == owner {
+    "{name} goes back to {host.room}, and had the {found.contents} all along."
+  } else {
+    "{name} knocks at {host.room}, and {host.first_name} hands over the {found.contents}."
+  }
+
+  [Run { text: "✓ ", style: Style { color: :green, bold: true } }, plain(reunion)]
+}
+
+fn closing_words(app: App, verdict: Verdict, evening: Hands) -> Text {
+  match verdict {
+    :deduced if app.hints.is_empty() =>
+      "★★★ Five bags home, by pure deduction. The desk closes early."
+    :deduced =>
+      "★★☆ Five bags home, with {app.hints.size.with_noun("hint", "hints")} from the night porter."
+    :lucky => "★☆☆ Five bags home, but it was a lucky guess. Nobody needs to know."
+    :wrong => {
+      misled =
+        Guest.all.count(owner => app.directions.get(owner) != evening.holder_of(owner.own_bag))
+      "☆☆☆ {misled} guests are coming back down, and they want to see the management."
+    }
+  }
+}
