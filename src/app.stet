@@ -4,11 +4,13 @@ import ./desk { Directions, Verdict }
 import ./inquiry { Inquiry }
 import ./ledger
 import ./pins { Pin }
-import ./puzzle { Puzzle }
+import ./puzzle { DayNumber, Level, Puzzle, last_day }
 import ./questions { Question }
 import ./words
 
 pub type Mode =
+  | welcome
+  | reading_help
   | browsing
   | confirming  // She's about to spend a question on the cell under the cursor.
   | at_desk     // She's choosing a room for the guest that the cursor is on.
@@ -32,9 +34,27 @@ pub data App {
 pub fn App.new(take puzzle: Puzzle) -> App {
   App {
     inquiry: Inquiry(puzzle),
-    notice: "Each guest starts with the bag that has their initial. Press Space to go on.",
+    notice: "Each guest starts with the bag that has their initial. Press Space to go on, or ? to learn how to play.",
   }
 }
+
+// Starts at the welcome screen, where the player chooses the level at which to play this day.
+pub fn App.at_welcome(number: DayNumber) -> App {
+  App { ..App(Puzzle.generate(:trainee, number)), mode: :welcome }
+}
+
+pub fn App.start(edit self, level: Level) {
+  self = App(Puzzle.generate(level, @inquiry.puzzle.number))
+}
+
+pub fn App.play_next_day(edit self) {
+  self = App(Puzzle.generate(@inquiry.puzzle.level, @next_day()))
+}
+
+pub fn App.choose_another_level(edit self) { self = App.at_welcome(@next_day()) }
+
+// The first day follows the last.
+fn App.next_day(self) -> DayNumber { @inquiry.puzzle.number % last_day + 1 }
 
 pub fn App.step_back(edit self) {
   @notice.clear()

@@ -45,7 +45,7 @@ pub fn show(edit app: App) {
 fn pin_summary(shown: Chart) -> Text {
   if shown.pinned.is_empty() { return "" }
   count = ledger.ending_count(pins.matching(shown.stories, shown.pinned))
-  "If your pins are right, that leaves {count.with_noun("possibility", "possibilities")}."
+  "If your pins are right, that leaves {count.with_noun("possibility", "possibilities")}. Press x to unpin."
 }
 
 fn browsing_keys(edit app: App) {
@@ -53,10 +53,10 @@ fn browsing_keys(edit app: App) {
     ("Space", "next"),
     ("←↑↓→", "move"),
     ("a-e", "pin"),
-    ("x", "unpin"),
     ("Enter", "ask"),
     ("h", "hint"),
     ("s", "send"),
+    ("?", "help"),
     ("q", "quit"),
   ])
   if ui.is_pressed(:char(' ')) or ui.is_pressed(:down) { app.step_forward() }
@@ -66,6 +66,7 @@ fn browsing_keys(edit app: App) {
   if ui.is_pressed(:enter) { app.propose_question() }
   if ui.is_pressed(:char('h')) { app.give_hint() }
   if ui.is_pressed(:char('s')) { app.open_desk() }
+  if ui.is_pressed(:char('?')) { app.mode = :reading_help }
   if ui.is_pressed(:char('x')) { app.clear_pins() }
   for bag in Bag.all {
     if ui.is_pressed(:char(bag.letter.lower_ascii())) or ui.is_pressed(:char(bag.letter)) {

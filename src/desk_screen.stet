@@ -58,7 +58,7 @@ fn request(owner: Guest, host: Guest?, is_current: Bool) -> List<Run> {
 }
 
 // This is the only screen that looks at the truth.
-pub fn show_verdict(app: App, verdict: Verdict) {
+pub fn show_verdict(edit app: App, verdict: Verdict) {
   puzzle = app.inquiry.puzzle
   ink.masthead(puzzle, "What really happened")
   line(chart.guest_names())
@@ -75,7 +75,9 @@ pub fn show_verdict(app: App, verdict: Verdict) {
   ui.spacer()
   ui.text(closing_words(app, verdict, evening), style: ink.blue)
   line(chart.legend())
-  ink.key_line([("q", "quit")])
+  ink.key_line([("n", "next day"), ("l", "another level"), ("q", "quit")])
+  if ui.is_pressed(:char('n')) { app.play_next_day() }
+  if ui.is_pressed(:char('l')) { app.choose_another_level() }
 }
 
 fn visit(owner: Guest, host: Guest, evening: Hands) -> List<Run> {

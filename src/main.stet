@@ -5,11 +5,16 @@ import screen_io { ScreenIo }
 import terminal
 import extra/term_ui as ui
 import ./app { App }
-import ./puzzle { Puzzle }
+import ./puzzle { DayNumber, Level, Puzzle, last_day }
 import ./view
 
 // Work out who ended the day with whose bag.
-data Options is cli.Cli {}
+data Options {
+  day: DayNumber?,  // play this day, and not a random one
+  level: Level?,    // start at this level, without asking
+}
+
+Options is cli.Cli { day as "--day N", level as "--level" }
 
 // How long the program has to finish after a signal such as SIGTERM.
 const time_to_stop = 5s
@@ -29,8 +34,14 @@ fn run_on_screen(edit app: App) -> ui.Ending {
 }
 
 fn main() -> u8 {
-  _ = cli.read<Options>("bluebags") catch e { return cli.report(e) }
-  var app = App(Puzzle.generate(:clerk, 1))
+  options = cli.read<Options>("bluebags") catch e { return cli.report(e) }
+  day = options.day else (1 + Random.below(last_day))
+  var app = if options.level is some(level) {
+    App(Puzzle.generate(level, day))
+  } else {
+    App.at_welcome(day)
+  }
+
   ending = run_on_screen(edit app) catch e {
     return io.report(1, "bluebags: can't use the terminal: {e}")
   }

@@ -13,6 +13,7 @@ with Env = FakeEnv.new(),
 test "q quits, and the terminal is put back" {
   // If the q were lost, the program would rightly keep running.
   run_as_written()
+  Stdin.after(1s, "1")
   Stdin.after(2s, "q")
   expect main() == 0 and Terminal.mode is :normal
   expect Stdout.out.contains("goggles")
@@ -34,4 +35,17 @@ test "the terminal is put back after SIGTERM" {
 test "it says so if there's no terminal" {
   Terminal.attached = false
   expect main() == 1 and Log.lines.any(line => line.contains("can't use the terminal"))
+}
+
+test "a day and a level can be named on the command line" {
+  run_as_written()
+  Env.arguments = ["--day", "999999", "--level", "manager"]
+  Stdin.after(1s, "q")
+  expect main() == 0 and Stdout.out.contains("Manager, day 999999")
+}
+
+test "a day or a level that doesn't exist is refused" {
+  run_as_written()
+  Env.arguments = [each("--day=0", "--day=1000000", "--level=owner")]
+  expect main() == 2
 }

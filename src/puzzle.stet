@@ -16,7 +16,8 @@ pub table Level | title: Str | meetings: Size | trios: Size | questions: Size | 
 const max_stories = 40
 
 // Each level has a different day for each number.
-pub type DayNumber = Int where 1 <= it <= 999_999
+pub type DayNumber = Int where 1 <= it <= last_day
+pub const last_day = 999_999
 
 pub type Puzzle {
   pub readonly level: Level,

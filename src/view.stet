@@ -4,6 +4,7 @@ import ./app { App }
 import ./day_screen
 import ./desk_screen
 import ./ink { page_columns, page_rows }
+import ./welcome_screen
 
 // This runs again after every key, so it changes the state only inside a handler.
 pub fn show(edit app: App) {
@@ -15,9 +16,11 @@ pub fn show(edit app: App) {
 
     margins = ((columns - page_columns) / 2 + 1, (rows - page_rows) / 2)
     ui.column(height: :fill, padding: margins, () => match app.mode {
+      :welcome => welcome_screen.show(edit app)
+      :reading_help => welcome_screen.show_help(edit app)
       :browsing | :confirming => day_screen.show(edit app)
       :at_desk => desk_screen.show(edit app)
-      :finished(verdict) => desk_screen.show_verdict(app, verdict)
+      :finished(verdict) => desk_screen.show_verdict(edit app, verdict)
     })
   })
 

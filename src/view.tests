@@ -137,3 +137,15 @@ test "an owner who's sent to the wrong room is told where the bag was" {
 test "nothing can be changed once the owners are sent" {
   expect screen_after("    s41325\r\x1bs41352\r") == screen_after("    s41325\r")
 }
+
+test "the instructions fit on the page, and return to the game as it was" {
+  expect screen_after("?").contains("h points to a good") and not screen_after("?").contains("…")
+  expect screen_after("    c?\x1b") == screen_after("    c")
+}
+
+test "the next day starts afresh, at the same level or another" {
+  next = screen_after("    c\rys41352\rn")
+  expect next.contains("Clerk, day 2") and next.contains("2 questions") and not next.contains("*")
+  expect screen_after("    s41352\rl").contains("Choose your shift for day 2")
+  expect screen_after("    s41352\rl3").contains("Manager, day 2")
+}

@@ -1,0 +1,78 @@
+// The first screen, where the player chooses a level, and the page of instructions.
+import extra/term_ui as ui
+import ./app { App }
+import ./cast { Bag }
+import ./ink { accent, line, plain, strong }
+import ./puzzle { Level }
+
+const bag_picture = ["   ╭───╮   ", " ▄▄┴▄▄▄┴▄▄ ", " ███▀▀▀███ ", " █████████ ", " ▀▀▀▀▀▀▀▀▀ "]
+
+const premise = """
+  Five guests have checked in with identical bags, and all day long they keep putting them down together. By evening the lost property desk is besieged, and you're the one behind it.
+
+  Replay the day, listen to what people noticed, ask the staff a question or two, and send each owner to the room where their bag ended up.
+  """
+
+pub fn show(edit app: App) {
+  ui.label("")
+  for row in bag_picture {
+    ui.label(row.repeat(Bag.all.size), style: ink.blue, align: :center)
+  }
+
+  ui.label("F I V E   I D E N T I C A L   B L U E   B A G S", style: ink.blue, align: :center)
+  ui.label("")
+  ui.text(premise)
+  ui.label("")
+  ink.heading("Choose your shift for day {app.inquiry.puzzle.number}")
+  for i, key in "123".char_list() {
+    level = Level.all[i]
+    line([
+      accent("  {key}  "),
+      strong(level.title.pad_end(10)),
+      plain("{level.meetings} mix-ups, {level.questions.with_noun("question", "questions")}"),
+    ])
+    if ui.is_pressed(:char(key)) { app.start(level) }
+  }
+
+  ui.spacer()
+  ink.key_line([("1-3", "start"), ("q", "quit")])
+}
+
+const instructions = [
+  (
+    "Ledger",
+    "Each row is a scene, and shows the bags that each guest could have when it's over. Guests in [brackets] put their bags down together, and each picked one up. Nobody else's bag moved.",
+  ),
+  (
+    "Remarks",
+    "Witnesses always tell the truth. A ” marks a guest that there's a clue about, and the ledger applies it for you, both earlier and later.",
+  ),
+  (
+    "Questions",
+    "Press Enter on a guest in brackets to learn who had put down the bag that they picked up. You have just enough questions, if you choose well. Some doubts are over by evening, and some answers settle two scenes at once.",
+  ),
+  (
+    "Pins",
+    "Press a to e to suppose that a guest has that bag. Bags that would be ruled out turn to lower case. Pins are free, so use them to see what an answer would do to the Evening row before you ask. Press the letter again to unpin it, or x to unpin them all.",
+  ),
+  (
+    "Evening",
+    "When one possibility is left, press s, and send each owner to the room of whoever has their bag. If you're stuck, h points to a good question.",
+  ),
+]
+
+pub fn show_help(edit app: App) {
+  ink.heading("How to play")
+  ui.column(gap: 1, () => {
+    for (topic, text) in instructions {
+      ui.row(() => {
+        ui.label(topic, style: ink.blue, width: :fixed(11))
+        ui.text(text, width: :fill)
+      })
+    }
+  })
+
+  ui.spacer()
+  ink.key_line([("Esc", "back")])
+  if ui.is_pressed(:escape) or ui.is_pressed(:char('?')) { app.go_back() }
+}
