@@ -81,24 +81,32 @@ fn add_remarks(edit scenes: List<Scene>, edit rng: Rng) -> List<Story>? {
   var possible: List<Story> = [[]], before = Hands.on_arrival()
   for moment, edit scene in scenes {
     after = pick(catalog.all.filter(hands => scene.allows(before, hands)), edit rng)
-    possible = ledger.continued(possible, scene)
+    unremarked = ledger.continued(possible, scene)
     for _ in 0..pick([0, 1, 1, 1, 2], edit rng) {
-      // A remark has to be news, and nobody makes two in one scene.
-      remarks = candidate_remarks(scene, before, after, edit rng).filter(clue => {
-        scene.clues.all(made => made.subject() != clue.subject())
-          and possible.any(story => not clue.is_true(hands_before(story, moment), story[moment]))
-      })
-
-      remark = rng.choice(remarks) else break
-      possible.retain(story => remark.is_true(hands_before(story, moment), story[moment]))
-      scene.clues.push(remark)
+      remarks = candidate_remarks(scene, before, after, edit rng)
+        .filter(remark => are_worth_saying(scene.clues + [remark], unremarked, moment))
+      if rng.choice(remarks) is some(remark) { scene.clues.push(remark) }
     }
 
+    possible = unremarked.filter(story => scene.clues.all(clue => is_true_in(story, moment, clue)))
     if possible.size > max_stories { return none }
     before = after
   }
 
   possible
+}
+
+// Each of a scene's remarks has to be about a different guest, and rule out a story that the
+// others don't.
+fn are_worth_saying(remarks: [Clue], possible: [Story], moment: Size) -> Bool {
+  Set.of(remarks.map(remark => remark.subject())).size == remarks.size
+    and remarks.all(remark => possible.any(story => {
+      remarks.all(other => is_true_in(story, moment, other) == (other != remark))
+    }))
+}
+
+fn is_true_in(story: Story, moment: Size, clue: Clue) -> Bool {
+  clue.is_true(hands_before(story, moment), story[moment])
 }
 
 // Returns true things that might be said, with about as many of each kind.

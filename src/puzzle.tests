@@ -52,3 +52,14 @@ test "the check refuses a lying witness, and a day that takes luck" {
   expect Puzzle.checked(:trainee, 1, [trio], unmixed) is none
   expect Puzzle.checked(:clerk, 1, [trio], unmixed) is not none
 }
+
+test "every remark is news, even beside the others in its scene" {
+  scenes = Puzzle.generate(:manager, each(41, 42, 43)).scenes
+  for moment, scene in scenes {
+    for remark in scene.clues {
+      without = Scene { ..scene, clues: scene.clues.filter(other => other != remark) }
+      expect ledger.stories(scenes[..moment] + [without]).size
+        > ledger.stories(scenes[..moment + 1]).size
+    }
+  }
+}
