@@ -46,7 +46,9 @@ pub fn Chart.scene_row(self, moment: Size) -> List<Run> {
     if is_pinned { contents.push(strong("*")) }
     var cell: List<Run> = if is_in_party {
       [plain("[")][..] + contents + [plain("]")]
-    } else if is_current or is_quoted or is_pinned or moment == 0 {
+    } else if is_quoted {
+      contents
+    } else if is_current or is_pinned or moment == 0 {
       [plain(" ")][..] + contents + [plain(" ")]
     } else {
       [faint(if has_left and has_right { "┼" } else { "│" })]
