@@ -66,14 +66,17 @@ pub fn App.step_forward(edit self) {
   @notice.clear()
   if @moment + 1 < @inquiry.heard.size {
     @moment += 1
-  } else if @inquiry.has_heard_all() {
-    @notice = "That's the whole day. {@outlook()}"
-  } else {
+    return
+  }
+
+  if not @inquiry.has_heard_all() {
     @inquiry.hear_next_scene()
-    @review_pins()
     @moment += 1
     if @inquiry.heard[@moment].party.first() is some(guest) { @guest = guest }
   }
+
+  if @inquiry.has_heard_all() { @notice = "That's the whole day. {@outlook()}" }
+  @review_pins()
 }
 
 // The cursor wraps round from the last guest to the first.

@@ -48,7 +48,8 @@ test "a remark changes the rows above it and below it" {
 test "the cursor stays on the scenes that have been heard" {
   expect ui.highlighted_text(frame_after(" {right}")).trim() == "B"
   expect ui.highlighted_text(frame_after(" {up}{up}{left}")).trim() == "E"
-  expect screen_after("     ").contains("That's the whole day.")
+  expect screen_after("     ") == screen_after("    ")
+  expect screen_after("    ").contains("That's the whole day.")
 }
 
 test "a small window says what size is needed" {
@@ -88,7 +89,7 @@ test "a pin shows what would follow from it, and leaves the evidence alone" {
   expect row(screen, "Evening") == "Evening bC DE Bc A DE"
   expect screen.contains("4 possibilities, 2 questions")
   expect screen.contains("If your pins are right, that leaves 2 possibilities.")
-  expect screen_after("    {each("cc", "Cx")}") == screen_after("    ")
+  expect screen_after("    {each("cc", "Cx")}") == screen_after("    {right}{left}")
 }
 
 test "a pin that can't be right says why" {
