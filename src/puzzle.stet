@@ -84,7 +84,7 @@ fn add_remarks(edit scenes: List<Scene>, edit rng: Rng) -> List<Story>? {
     unremarked = ledger.continued(possible, scene)
     for _ in 0..pick([0, 1, 1, 1, 2], edit rng) {
       remarks = candidate_remarks(scene, before, after, edit rng)
-        .filter(remark => are_worth_saying(scene.clues + [remark], unremarked, moment))
+        .filter(remark => are_worth_saying(copy scene.clues + [remark], unremarked, moment))
       if rng.choice(remarks) is some(remark) { scene.clues.push(remark) }
     }
 

@@ -1,6 +1,6 @@
-// Types into the built program, PROGRAM, on a terminal of its own, and checks what it draws.
-//
-// Keep this to starting, a key or two and quitting. Test whole screens with a ui.Session.
+// Plays the longest level in the built program, PROGRAM, on a terminal of its own. It follows the
+// hints, and then sends the owners by what it reads on the screen. The day is random, and a
+// failure prints the screen, which has its number.
 import exec
 import net
 import settings
@@ -15,6 +15,15 @@ fn wait_for(terminal: net.Conn, edit screen: tui.Pane, text: Str) {
   }
 }
 
+// Returns the key for the room that has each bag, from the row that shows who has which.
+fn room_keys(desk: Str) -> Text {
+  row = desk.lines().first_where(line => line.contains("Could have")) else panic("no row in {desk}")
+  held = row.replace("Could have", "").replace(" ", "")
+  "ABCDE".bytes
+    .map(bag => "{1 + (held.find(bag) else panic("a bag is missing from {held}"))}")
+    .join("")
+}
+
 fn main() {
   program = settings.program("PROGRAM") else panic("PROGRAM isn't set")
   options = exec.Start {
@@ -25,13 +34,18 @@ fn main() {
     input_permit: exec.any_input(),
   }
 
-  // To pass arguments, write "{program} ARG" in place of `program`.
   :started(child) = exec.start(program, options) else panic("it didn't start")
   terminal = Exec.stream(child, :input) else panic("it has no terminal")
   var screen = tui.Pane.new(80, 24, 0)
   wait_for(terminal, edit screen, "Choose your shift")
-  terminal.add("1".bytes)
-  wait_for(terminal, edit screen, "diving goggles")
+  terminal.add("3{" ".repeat(9)}".bytes)
+  wait_for(terminal, edit screen, "That's the whole day.")
+  terminal.add("{"h\ry".repeat(3)}h".bytes)
+  wait_for(terminal, edit screen, "Only one ending is left.")
+  terminal.add("s".bytes)
+  wait_for(terminal, edit screen, "send them all")
+  terminal.add("{room_keys(screen.frame(0).text())}\r".bytes)
+  wait_for(terminal, edit screen, "Five bags home, with")
   terminal.add("q".bytes)
 
   // Read to the end, since it can't end while the terminal's buffer is full.
