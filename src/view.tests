@@ -40,7 +40,7 @@ test "a scene that's still to come gives nothing away" {
 
 test "a remark changes the rows above it and below it" {
   screen = screen_after("  ")
-  expect screen.contains("Ben: “I'm sure I never packed the diving goggles.” (has D)")
+  expect screen.contains("Ben: “Who put the diving goggles in my bag?” (has D)")
   expect row(screen, "Shuttle") == "8:30 Shuttle [D] ┼ ┼ [A] │"
   expect row(screen_after("    "), "Evening") == "Evening BC DE BC A DE"
 }

@@ -37,7 +37,7 @@ pub fn introduction(scene: Scene) -> Text {
   "{who} {setting(scene.place).mix_up}."
 }
 
-// Returns who says the clue, and what they say. The place varies the wording.
+// Returns who says the clue, and what they say. The wording varies by place and by guest.
 pub fn quotation(clue: Clue, place: Place) -> Text {
   speaker = match clue {
     :holds(guest, _) | :lacks(guest, _) | :notices(guest, _) => "{guest.first_name}"
@@ -45,7 +45,7 @@ pub fn quotation(clue: Clue, place: Place) -> Text {
   }
 
   options = wordings(clue)
-  "{speaker}: “{options[Int(place) % options.size]}”"
+  "{speaker}: “{options[(Int(place) + Int(clue.subject())) % options.size]}”"
 }
 
 fn wordings(clue: Clue) -> List<Text> {

@@ -4,11 +4,11 @@ test "a scene names who is there" {
 }
 
 test "a remark is worded from its speaker's side" {
-  expect quotation(:holds(:ben, :goggles), :spa)
+  expect quotation(:holds(:ben, :goggles), :beach)
     == "Ben: “I felt for my hat, and found the diving goggles.”"
-  expect quotation(:holds(:dev, :goggles), :spa)
+  expect quotation(:holds(:dev, :goggles), :beach)
     == "Dev: “There, my diving goggles, safe and sound.”"
-  expect quotation(:lacks(:dev, :goggles), :spa) == "Dev: “My key doesn't fit this padlock.”"
+  expect quotation(:lacks(:dev, :goggles), :beach) == "Dev: “My key doesn't fit this padlock.”"
   expect quotation(:lacks(:eva, :goggles), :spa) == "Eva: “The diving goggles? Not in this bag.”"
 }
 
