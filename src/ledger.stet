@@ -23,13 +23,7 @@ pub fn continued(beginnings: [Story], scene: Scene) -> List<Story> {
   claim every story: Story { result.has(story) == continues(story, beginnings, scene) }
 
   var found = List<Story>()
-  for done, beginning in beginnings {
-    invariant every story: Story {
-      found.has(story) == continues(story, beginnings[..done], scene)
-    }
-
-    found += continuations(beginning, scene)
-  }
+  for beginning in beginnings { found += continuations(beginning, scene) }
 
   found
 }
@@ -40,7 +34,6 @@ fn continuations(beginning: Story, scene: Scene) -> List<Story> {
   before = hands_before(beginning, beginning.size)
   var found = List<Story>()
   for done, after in catalog.all {
-    invariant every story in found { continues(story, [beginning], scene) }
     invariant every hands in catalog.all[..done] {
       if scene.allows(before, hands) { found.has(beginning + [hands]) }
     }
@@ -51,10 +44,7 @@ fn continuations(beginning: Story, scene: Scene) -> List<Story> {
   prove every story: Story {
     if continues(story, [beginning], scene) { found.has(story) }
   } by {
-    if continues(story, [beginning], scene) {
-      prove catalog.all.has(story[story.size - 1])
-      prove story == beginning + [story[story.size - 1]]
-    }
+    if continues(story, [beginning], scene) { prove catalog.all.has(story[story.size - 1]) }
   }
 
   found

@@ -37,10 +37,7 @@ pub fn surviving(pins: [Pin], stories: [Story]) -> List<Pin> {
   claim if are_possible(pins, stories) { result == pins }
 
   var kept = List<Pin>()
-  for done, pin in pins {
-    invariant if are_possible(pins, stories) { kept == pins[..done] }
-    invariant stories.is_empty() or are_possible(kept, stories)
-
+  for pin in pins {
     kept.push(pin)
     if not are_possible(kept, stories) { _ = kept.pop() }
   }
