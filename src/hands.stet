@@ -1,5 +1,4 @@
 // Who is holding which bag at one moment.
-import arrays
 import ./cast { Bag, Guest }
 
 // Five different bags for five guests, so each bag is in exactly one place.
@@ -68,8 +67,15 @@ fn from_number(number: Size) -> Hands? {
     if number_of(hands) == number { result == hands }
   }
 
-  [ada, ben, cleo, dev, eva] = arrays.map([625, 125, 25, 5, 1], unit => Bag.all[number / unit % 5])
+  (ada, ben, cleo) = (digit(number, 625), digit(number, 125), digit(number, 25))
+  (dev, eva) = (digit(number, 5), digit(number, 1))
   if are_different(ada, ben, cleo, dev, eva) { Hands { ada, ben, cleo, dev, eva } } else { none }
+}
+
+fn digit(number: Size, unit: Size) -> Bag {
+  require unit > 0
+
+  Bag.all[number / unit % 5]
 }
 
 spec fn number_of(hands: Hands) -> Int {
