@@ -48,21 +48,21 @@ pub data Scene { place: Place, party: List<Guest>, clues: List<Clue> = [] }
 
 // Returns whether the bags could have gone from `before` to `after` in this scene.
 pub fn Scene.allows(self, before: Hands, after: Hands) -> Bool {
-  // A bag changes hands only between two guests who are both there.
-  claim if result {
-    every giver: Guest, taker: Guest {
-      if giver != taker and before.bag_of(giver) == after.bag_of(taker) {
-        @party.has(giver) and @party.has(taker)
-      }
-    }
-  }
-
-  claim if result {
-    every clue in @clues { clue.is_true(before, after) }
-  }
+  // Nothing that keeps to the rules and the clues is ruled out, and everything else is.
+  claim result
+    == (changes_hands_only_among(@party, before, after)
+      and every clue in @clues { clue.is_true(before, after) })
 
   Guest.all.all(guest => after.bag_of(guest) == before.bag_of(guest) or @party.has(guest))
     and @clues.all(clue => clue.is_true(before, after))
+}
+
+spec fn changes_hands_only_among(party: [Guest], before: Hands, after: Hands) -> Bool {
+  every giver: Guest, taker: Guest {
+    if giver != taker and before.bag_of(giver) == after.bag_of(taker) {
+      party.has(giver) and party.has(taker)
+    }
+  }
 }
 
 // One way that the day could have gone, as who holds what after each scene.

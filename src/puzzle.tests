@@ -25,6 +25,8 @@ test "a day needs all of its questions and no more, whichever story is true" {
   possible = ledger.stories(puzzle.scenes)
   expect possible.has(puzzle.truth) and ledger.ending_count(possible) >= level.min_endings
   expect most_questions_asked(possible, level.questions) == level.questions
+  open = open_questions(possible)
+  expect 2 * open.count(question => question.is_sound(possible, level.questions)) <= open.size
   expect stray_count(ledger.ending(puzzle.truth)) >= 3
 }
 
