@@ -205,6 +205,14 @@ pub fn App.direct_to(edit self, host: Guest) {
 }
 
 pub fn App.send_owners(edit self) {
+  // The verdict is on the rooms that she chose, and there's none until each owner has their own.
+  claim identical(@directions, old @directions) and @inquiry == old @inquiry
+  claim if desk.flaw(@directions) is none {
+    @mode is :finished(verdict) and verdict == desk.judge(@directions, @inquiry)
+  } else {
+    @mode == old @mode
+  }
+
   match desk.flaw(@directions) {
     some(:not_sent(owner)) => @notice = "{owner.first_name} still needs a room to go to."
     some(:shared_room(host)) =>

@@ -1,5 +1,6 @@
 // The end of the day, when each owner is sent to a room to collect their bag.
 import ./cast { Guest }
+import ./day { Story, fits }
 import ./inquiry { Inquiry }
 import ./ledger
 
@@ -34,6 +35,13 @@ pub fn judge(directions: Directions, inquiry: Inquiry) -> Verdict {
   spec evening = inquiry.puzzle.truth[inquiry.puzzle.truth.size - 1]
   claim (result != :wrong) == every owner: Guest {
     directions.get(owner) is some(host) and evening.bag_of(host) == owner.own_bag
+  }
+
+  // A win is a deduction if, and only if, no story that fits what she heard ends another way.
+  claim if result != :wrong {
+    (result == :deduced) == every story: Story {
+      if fits(story, inquiry.heard) { story[story.size - 1] == evening }
+    }
   }
 
   truth = ledger.ending(inquiry.puzzle.truth)

@@ -71,7 +71,13 @@ pub fn possible_bags(stories: [Story], moment: Size, guest: Guest) -> List<Bag> 
 // Returns who holds what at the end of a story.
 pub fn ending(story: [Hands]) -> Hands { hands_before(story, story.size) }
 
-pub fn ending_count(stories: [Story]) -> Size { Set.of(stories.map(story => ending(story))).size }
+pub fn ending_count(stories: [Story]) -> Size {
+  // She's told that one possibility is left exactly when a win would count as a deduction.
+  claim (result <= 1) == is_settled(stories)
+  claim (result == 0) == stories.is_empty()
+
+  Set.of(stories.map(story => ending(story))).size
+}
 
 // Returns whether these stories agree on how the day ends. They may differ on how it got there.
 pub fn is_settled(stories: [Story]) -> Bool {
