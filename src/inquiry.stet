@@ -3,7 +3,7 @@
 import ./day { Clue, Scene, Story, fits }
 import ./ledger
 import ./puzzle { Level, Puzzle }
-import ./questions { Question, open_questions }
+import ./questions { Question, first_sound_question }
 
 pub type Inquiry {
   pub readonly puzzle: Puzzle,
@@ -83,7 +83,6 @@ pub fn Inquiry.advice(self) -> Advice {
   if not @has_heard_all() { return :hear_the_rest }
   possible = @stories()
   if ledger.is_settled(possible) { return :settled }
-  sound =
-    open_questions(possible).first_where(question => question.is_sound(possible, @questions_left()))
+  sound = first_sound_question(possible, @questions_left())
   if sound is some(question) { :ask(question) } else { :needs_luck }
 }

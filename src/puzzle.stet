@@ -4,7 +4,7 @@ import ./cast { Bag, Feature, Guest, has_feature }
 import ./day { Clue, Place, Scene, Story, fits, hands_before }
 import ./hands { Hands, catalog }
 import ./ledger
-import ./questions { can_settle, open_questions }
+import ./questions { can_settle, is_solvable, open_questions }
 
 pub table Level | title: Str | meetings: Size | trios: Size | questions: Size | min_endings: Size {
   trainee       | "Trainee"  | 5              | 1           | 1               | 2
@@ -27,8 +27,8 @@ pub type Puzzle {
 }
   // What really happened obeys the rules, and every remark about it is true.
   claim fits(@truth, @scenes)
-  // The player's questions are enough to leave one ending.
-  claim can_settle(ledger.stories(@scenes), @level.questions)
+  // The player's questions are enough to leave one ending, whatever their answers are.
+  claim is_solvable(ledger.stories(@scenes), @level.questions)
   claim @scenes.size > 0
 
 // Returns none if this isn't a true story, or if it would take luck to work out its ending.
@@ -38,6 +38,11 @@ pub fn Puzzle.checked(
   take scenes: List<Scene>,
   take truth: Story,
 ) -> Puzzle? {
+  claim (result is not none)
+    == (not (old scenes).is_empty()
+      and fits(old truth, old scenes)
+      and is_solvable(ledger.stories(old scenes), level.questions))
+
   if scenes.is_empty() or not fits(truth, scenes) { return none }
   if not can_settle(ledger.stories(scenes), level.questions) { return none }
   Puzzle { level, number, scenes, truth }
@@ -45,6 +50,8 @@ pub fn Puzzle.checked(
 
 // Tries random days until one makes a good puzzle.
 pub fn Puzzle.generate(level: Level, number: DayNumber) -> Puzzle {
+  claim result.level == level and result.number == number
+
   var rng = random.stream(number, Int(level))
   loop {
     var scenes = itinerary(level, edit rng)

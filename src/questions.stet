@@ -1,8 +1,8 @@
 // The questions that the player can ask, and which of them are worth asking.
 import ./cast { Guest }
-import ./day { Story, hands_before }
+import ./day { Clue, Story, hands_before }
 import ./hands { Hands }
-import ./ledger { is_settled }
+import ./ledger { ending, is_settled }
 
 // "In this scene, who had put down the bag that this guest picked up?"
 pub data Question { moment: Size, guest: Guest }
@@ -10,6 +10,7 @@ pub data Question { moment: Size, guest: Guest }
 pub fn Question.answer_in(self, story: [Hands]) -> Guest {
   require @moment < story.size
   claim hands_before(story, @moment).bag_of(result) == story[@moment].bag_of(@guest)
+  claim every answer: Guest { is_answer(self, answer, story) == (answer == result) }
 
   hands_before(story, @moment).holder_of(story[@moment].bag_of(@guest))
 }
@@ -31,14 +32,28 @@ pub fn Question.is_open(self, stories: [Story]) -> Bool {
     any other in stories { @answer_in(one) != @answer_in(other) }
   }
 
+  claim result == is_in_doubt(self, stories)
+
   stories.any(story => @answer_in(story) != @answer_in(stories[0]))
 }
 
 pub fn open_questions(stories: [Story]) -> List<Question> {
+  claim every question: Question { result.has(question) == is_in_doubt(question, stories) }
+
   first = stories.first() else return []
   var found = List<Question>()
   for moment in 0..first.size {
-    for guest in Guest.all {
+    invariant every seen: Question {
+      found.has(seen) == (seen.moment < moment and is_in_doubt(seen, stories))
+    }
+
+    for column, guest in Guest.all {
+      invariant every seen: Question {
+        found.has(seen)
+          == ((seen.moment < moment or (seen.moment == moment and Int(seen.guest) < column))
+            and is_in_doubt(seen, stories))
+      }
+
       question = Question { moment, guest }
       if question.is_open(stories) { found.push(question) }
     }
@@ -50,13 +65,109 @@ pub fn open_questions(stories: [Story]) -> List<Question> {
 // Returns whether this many questions are sure to leave one ending, whatever their answers are.
 // Each can be chosen after hearing the answer to the one before.
 pub fn can_settle(stories: [Story], allowed: Size) -> Bool {
-  is_settled(stories)
-    or open_questions(stories).any(question => question.is_sound(stories, allowed))
+  claim result == is_solvable(stories, allowed)
+
+  is_settled(stories) or first_sound_question(stories, allowed) is not none
+}
+
+pub fn first_sound_question(stories: [Story], allowed: Size) -> Question? {
+  claim if result is some(found) {
+    is_good_start(found, stories, allowed)
+  } else {
+    every question: Question { not is_good_start(question, stories, allowed) }
+  }
+
+  open = open_questions(stories)
+  for tried, question in open {
+    invariant every earlier in open[..tried] { not is_good_start(earlier, stories, allowed) }
+
+    if question.is_sound(stories, allowed) { return question }
+  }
+
+  none
 }
 
 // Returns whether the ending is sure to be settled by this many questions, starting with this one.
 pub fn Question.is_sound(self, stories: [Story], allowed: Size) -> Bool {
-  allowed > 0 and @possible_answers(stories).all(answer => {
-    can_settle(stories.filter(story => @answer_in(story) == answer), allowed - 1)
-  })
+  claim result
+    == (allowed > 0
+      and every answer: Guest { is_solvable(left_by(self, answer, stories), allowed - 1) })
+
+  prove every answer: Guest {
+    if not (any story in stories { is_answer(self, answer, story) }) {
+      is_solvable(left_by(self, answer, stories), allowed - 1)
+    }
+  }
+
+  allowed > 0 and @possible_answers(stories)
+    .all(answer => { can_settle(@stories_giving(answer, stories), allowed - 1) })
+}
+
+fn Question.stories_giving(self, answer: Guest, stories: [Story]) -> List<Story> {
+  require every story in stories { @moment < story.size }
+  claim result == left_by(self, answer, stories)
+
+  stories.filter(story => @answer_in(story) == answer)
+}
+
+// What "without luck" means. Either one ending is left, or there's a question to spend that leaves
+// the day solvable whoever the witness names.
+pub spec fn is_solvable(stories: [Story], allowed: Int) -> Bool {
+  have_one_ending(stories)
+    or (allowed > 0 and any question: Question {
+      is_in_doubt(question, stories)
+        and every answer: Guest { is_solvable(left_by(question, answer, stories), allowed - 1) }
+    })
+}
+
+pub spec fn is_good_start(question: Question, stories: [Story], allowed: Int) -> Bool {
+  allowed > 0
+    and is_in_doubt(question, stories)
+    and every answer: Guest { is_solvable(left_by(question, answer, stories), allowed - 1) }
+}
+
+pub spec fn have_one_ending(stories: [Story]) -> Bool {
+  every one in stories {
+    every other in stories { ending(one) == ending(other) }
+  }
+}
+
+// The question is about one of the day's scenes, and no answer is certain.
+pub spec fn is_in_doubt(question: Question, stories: [Story]) -> Bool {
+  (every story in stories { question.moment < story.size }) and every answer: Guest {
+    any story in stories { not is_answer(question, answer, story) }
+  }
+}
+
+pub spec fn left_by(question: Question, answer: Guest, stories: [Story]) -> [Story] {
+  stories.filter(story => is_answer(question, answer, story))
+}
+
+// This goes by the clue that the witness gives, and not by how the search works answers out.
+pub spec fn is_answer(question: Question, answer: Guest, story: [Hands]) -> Bool {
+  question.moment < story.size
+    and Clue.took(question.guest, answer)
+      .is_true(hands_before(story, question.moment), story[question.moment])
+}
+
+// It makes no difference how the stories are listed.
+pub proof fn order_is_ignored(one: [Story], other: [Story], allowed: Int) {
+  require every story: Story { one.has(story) == other.has(story) }
+  claim is_solvable(one, allowed) == is_solvable(other, allowed)
+
+  if allowed > 0 {
+    prove every question: Question, answer: Guest {
+      is_solvable(left_by(question, answer, one), allowed - 1)
+        == is_solvable(left_by(question, answer, other), allowed - 1)
+    } by {
+      order_is_ignored(
+        left_by(question, answer, one),
+        left_by(question, answer, other),
+        allowed - 1,
+      )
+    }
+  }
+
+  prove have_one_ending(one) == have_one_ending(other)
+  prove every question: Question { is_in_doubt(question, one) == is_in_doubt(question, other) }
 }
