@@ -3,7 +3,9 @@
 import ./day { Clue, Scene, Story, fits }
 import ./ledger
 import ./puzzle { Level, Puzzle }
-import ./questions { Question, first_sound_question }
+import ./questions {
+  Question, first_sound_question, have_one_ending, is_good_start, is_solvable, left_by,
+}
 
 pub type Inquiry {
   pub readonly puzzle: Puzzle,
@@ -19,6 +21,7 @@ pub type AskRefusal = already_known | no_questions_left
 
 pub fn Inquiry.new(take puzzle: Puzzle) -> Inquiry {
   claim result.asked.is_empty()
+  claim result.puzzle == old puzzle and result.heard == result.puzzle.scenes[..1]
 
   Inquiry { heard: [puzzle.scenes[0]], asked: [], puzzle }
 }
@@ -35,7 +38,11 @@ pub fn Inquiry.stories(self) -> List<Story> {
 
 pub fn Inquiry.has_heard_all(self) -> Bool { @heard.size == @puzzle.scenes.size }
 
-pub fn Inquiry.questions_left(self) -> Size { @puzzle.level.questions - @asked.size }
+pub fn Inquiry.questions_left(self) -> Size {
+  claim result + @asked.size == @puzzle.level.questions
+
+  @puzzle.level.questions - @asked.size
+}
 
 pub fn Inquiry.hear_next_scene(edit self) {
   require not @has_heard_all()
@@ -65,8 +72,18 @@ pub fn Inquiry.ask(edit self, question: Question) {
     every moment, scene in old @heard {
       answer: Clue = :took(question.guest, question.answer_in(@puzzle.truth))
       @heard[moment].party == scene.party
+        and @heard[moment].place == scene.place
         and @heard[moment].clues
           == if moment == question.moment { scene.clues + [answer] } else { scene.clues }
+    }
+  }
+
+  // It crosses out just the stories that the search expects it to.
+  claim if succeeds {
+    every story: Story {
+      fits(story, @heard)
+        == (fits(story, old @heard)
+          and questions.is_answer(question, question.answer_in(@puzzle.truth), story))
     }
   }
 
@@ -80,9 +97,53 @@ pub fn Inquiry.ask(edit self, question: Question) {
 pub type Advice = hear_the_rest | settled | ask(Question) | needs_luck
 
 pub fn Inquiry.advice(self) -> Advice {
+  claim (result is :hear_the_rest) == (not @has_heard_all())
+  claim if @has_heard_all() {
+    (result is :settled) == have_one_ending(@stories())
+      and (result is :needs_luck) == (not is_solvable(@stories(), @questions_left()))
+  }
+
+  // The question will be answered, and she'll be able to finish whatever the answer is.
+  claim if result is :ask(question) {
+    question.moment < @heard.size and is_good_start(question, @stories(), @questions_left())
+  }
+
   if not @has_heard_all() { return :hear_the_rest }
   possible = @stories()
   if ledger.is_settled(possible) { return :settled }
   sound = first_sound_question(possible, @questions_left())
   if sound is some(question) { :ask(question) } else { :needs_luck }
+}
+
+// Plays a day by following the advice. Nothing has to call this: its claim is the proof that every
+// day can be solved without luck, by the same calls that the game makes.
+pub fn advice_finds_the_true_ending(puzzle: Puzzle) -> Bool {
+  claim result
+
+  var inquiry = Inquiry(puzzle)
+  for heard in 1..puzzle.scenes.size {
+    invariant inquiry.puzzle == puzzle and inquiry.asked.is_empty()
+    invariant inquiry.heard == puzzle.scenes[..heard]
+
+    inquiry.hear_next_scene()
+  }
+
+  prove inquiry.heard == puzzle.scenes
+  for spent in 0..puzzle.level.questions {
+    invariant inquiry.puzzle == puzzle and inquiry.has_heard_all() and inquiry.asked.size == spent
+    invariant is_solvable(inquiry.stories(), puzzle.level.questions - spent)
+
+    :ask(question) = inquiry.advice() else break
+    spec expected = left_by(question, question.answer_in(puzzle.truth), inquiry.stories())
+    prove is_solvable(expected, puzzle.level.questions - spent - 1)
+    inquiry.ask(question) catch _ { return false }
+    proof questions.order_is_ignored(
+      expected,
+      inquiry.stories(),
+      puzzle.level.questions - spent - 1,
+    )
+  }
+
+  prove have_one_ending(inquiry.stories())
+  inquiry.stories().all(story => ledger.ending(story) == ledger.ending(puzzle.truth))
 }

@@ -52,3 +52,6 @@ test "following the advice leaves just the true ending, whichever story is true"
     expect inquiry.stories().all(story => ledger.ending(story) == ledger.ending(truth))
   }
 }
+
+// The proof covers only the calls that return, so this shows that one does.
+expect advice_finds_the_true_ending(goggles_day())
