@@ -5,7 +5,7 @@ import ./inquiry { Inquiry }
 import ./ledger
 import ./pins { Pin }
 import ./puzzle { DayNumber, Level, Puzzle, last_day }
-import ./questions { Question }
+import ./questions { Question, is_in_doubt }
 import ./words
 
 pub type Mode =
@@ -57,12 +57,16 @@ pub fn App.choose_another_level(edit self) { self = App.at_welcome(@next_day()) 
 fn App.next_day(self) -> DayNumber { @inquiry.puzzle.number % last_day + 1 }
 
 pub fn App.step_back(edit self) {
+  claim @inquiry == old @inquiry
+
   @notice.clear()
   if @moment > 0 { @moment -= 1 }
 }
 
 // Moves to the next scene, and plays it if it hasn't been heard yet.
 pub fn App.step_forward(edit self) {
+  claim @inquiry.asked == old @inquiry.asked and @inquiry.puzzle == old @inquiry.puzzle
+
   @notice.clear()
   if @moment + 1 < @inquiry.heard.size {
     @moment += 1
@@ -81,6 +85,8 @@ pub fn App.step_forward(edit self) {
 
 // The cursor wraps round from the last guest to the first.
 pub fn App.step_sideways(edit self, columns: Int) {
+  claim @inquiry == old @inquiry
+
   @notice.clear()
   @guest = Guest.all[(Int(@guest) + columns).floor_mod(Guest.all.size)]
 }
@@ -89,6 +95,16 @@ pub fn App.question(self) -> Question { Question { moment: @moment, guest: @gues
 
 // Offers to ask about the cell under the cursor, or says why that can't be done.
 pub fn App.propose_question(edit self) {
+  claim @inquiry == old @inquiry and @question() == (old self).question()
+
+  // She's offered each question that the clues leave in doubt, for as long as she has one left.
+  claim @mode
+    == if is_in_doubt(@question(), @inquiry.stories()) and @inquiry.questions_left() > 0 {
+      :confirming
+    } else {
+      old @mode
+    }
+
   name = @guest.first_name
   if not @inquiry.heard[@moment].party.has(@guest) {
     @notice = "{name}'s bag wasn't in a mix-up here. Ask about somebody in [brackets]."
@@ -114,6 +130,10 @@ fn App.question_prompt(self) -> Text {
 }
 
 pub fn App.confirm_question(edit self) {
+  claim @inquiry.asked == old @inquiry.asked + [(old self).question()]
+  claim @inquiry.puzzle == old @inquiry.puzzle
+  claim pins.are_possible(@pinned, @inquiry.stories())
+
   @inquiry.ask(@question()) catch _ { panic("only a question that can be asked is proposed") }
   @mode = :browsing
   @notice = if @inquiry.has_heard_all() { @outlook() } else { "" }
@@ -121,6 +141,8 @@ pub fn App.confirm_question(edit self) {
 }
 
 pub fn App.go_back(edit self) {
+  claim @inquiry == old @inquiry
+
   @mode = :browsing
   @notice.clear()
 }
@@ -140,6 +162,15 @@ fn App.outlook(self) -> Text {
 }
 
 pub fn App.give_hint(edit self) {
+  claim @inquiry == old @inquiry
+
+  // The cursor goes to the question that's advised, and only such a hint costs a star.
+  claim if @inquiry.advice() is :ask(question) {
+    @question() == question and @hints.has(question)
+  } else {
+    @hints == old @hints
+  }
+
   @notice = match @inquiry.advice() {
     :hear_the_rest => "Hear the whole day first. Remarks are free, and questions aren't."
     :settled => @outlook()
@@ -178,6 +209,9 @@ pub fn App.clear_pins(edit self) {
 
 // Takes out the pins that a new clue has disproved, and says so ahead of any other notice.
 fn App.review_pins(edit self) {
+  claim @inquiry == old @inquiry
+  claim @pinned == pins.surviving(old @pinned, @inquiry.stories())
+
   kept = pins.surviving(@pinned, @inquiry.stories())
   lost = @pinned.size - kept.size
   if lost > 0 {
@@ -188,6 +222,9 @@ fn App.review_pins(edit self) {
 }
 
 pub fn App.open_desk(edit self) {
+  claim @inquiry == old @inquiry
+  claim @mode == if @inquiry.has_heard_all() { :at_desk } else { old @mode }
+
   if not @inquiry.has_heard_all() {
     @notice = "The desk opens in the evening. Press Space to hear the rest of the day."
     return
@@ -200,6 +237,11 @@ pub fn App.open_desk(edit self) {
 
 // Sends the owner under the cursor to this guest's room, and moves on to the next owner.
 pub fn App.direct_to(edit self, host: Guest) {
+  claim @inquiry == old @inquiry
+  claim every owner: Guest {
+    @directions.get(owner) == if owner == old @guest { host } else { (old @directions).get(owner) }
+  }
+
   @directions[@guest] = host
   @step_sideways(1)
 }
