@@ -8,6 +8,8 @@ import ./puzzle { DayNumber, Level, Puzzle, last_day }
 import ./questions { Question, is_in_doubt }
 import ./words
 
+part secrecy
+
 pub type Mode =
   | welcome
   | reading_help

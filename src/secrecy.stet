@@ -1,0 +1,80 @@
+// The proof that nothing the player does gives away what she hasn't heard. Two games that look
+// alike still do after any action, however their truths and their later scenes differ, unless a
+// witness says something different in them. Nothing in the game calls this.
+part of app
+
+// Everything that she can do before she sends the owners. A new action needs a case here.
+pub type Action =
+  | step_back
+  | step_forward
+  | step_sideways(Int)
+  | propose_question
+  | confirm_question
+  | go_back
+  | give_hint
+  | toggle_pin(Bag)
+  | clear_pins
+  | open_desk
+  | direct_to(Guest)
+  | send_owners
+
+pub fn gives_nothing_away(edit one: App, edit other: App, action: Action) -> ProofOnly<Bool>
+    fails nothing {
+  claim result
+
+  spec should_match = look_alike(one, other) and reveals_the_same(one, other, action)
+  one.perform(action)
+  other.perform(action)
+  prove if should_match { one.inquiry.heard.size == other.inquiry.heard.size }
+  prove if should_match {
+    every moment, scene in one.inquiry.heard { scene == other.inquiry.heard[moment] }
+  }
+
+  prove if should_match { one.inquiry.heard == other.inquiry.heard }
+  prove if should_match { one.inquiry.asked == other.inquiry.asked }
+  prove if should_match { one.pinned == other.pinned }
+  prove if should_match { one.notice == other.notice }
+  proof_only(not should_match or look_alike(one, other))
+}
+
+// They're the same, but for their puzzles' truths and what's in their scenes.
+spec fn look_alike(one: App, other: App) -> Bool {
+  (mine, theirs) = (one.inquiry, other.inquiry)
+  identical(one, App { ..other, inquiry: mine })
+    and mine.heard == theirs.heard
+    and mine.asked == theirs.asked
+    and mine.puzzle.level == theirs.puzzle.level
+    and mine.puzzle.scenes.size == theirs.puzzle.scenes.size
+}
+
+// Three things are meant to tell her something: the next scene, an answer and the verdict.
+spec fn reveals_the_same(one: App, other: App, action: Action) -> Bool {
+  (mine, theirs) = (one.inquiry.puzzle, other.inquiry.puzzle)
+  next = one.inquiry.heard.size
+  match action {
+    :step_forward => one.moment + 1 < next or mine.scenes.get(next) == theirs.scenes.get(next)
+    :confirm_question => any answer: Guest {
+      questions.is_answer(one.question(), answer, mine.truth)
+        and questions.is_answer(one.question(), answer, theirs.truth)
+    }
+    :send_owners => desk.flaw(one.directions) is not none
+    else => true
+  }
+}
+
+fn App.perform(edit self, action: Action) {
+  match action {
+    :step_back => @step_back()
+    :step_forward => @step_forward()
+    :step_sideways(columns) => @step_sideways(columns)
+    :propose_question => @propose_question()
+    :confirm_question => @confirm_question()
+    :go_back => @go_back()
+    :give_hint => @give_hint()
+    :toggle_pin(bag) => @toggle_pin(bag)
+    :clear_pins => @clear_pins()
+    :open_desk => @open_desk()
+    :direct_to(host) => @direct_to(host)
+    :send_owners => @send_owners()
+  }
+}
