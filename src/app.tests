@@ -1,22 +1,6 @@
 // Whole games, played by pressing keys at random on generated days.
-import extra/term_ui as ui
-import ./day { Story }
-import ./view
-
-const keys: List<Text> = [
-  " ", " ", "\x1b[A", "\x1b[A", "\x1b[C", "\x1b[D", "a", "b", "c", "d", "e", "x", "\r", "\ry",
-  "\ry", "h", "h\ry", "?", "\x1b", "\x1b", "s", "3", "s12345\r",
-]
-
-const days: List<Puzzle> = Level.all.map(level => Puzzle.generate(level, 5))
-
-type Player { app: App, session: ui.Session = ui.Session.new((80, 24)) }
-
-fn Player.press(edit self, typed: Str) -> Text {
-  @session.send_keys(typed, uses_alt: false)
-  edit state = @app
-  @session.render((edit provider) => with ui.View = edit provider { view.show(edit state) }).text()
-}
+import ./day { Clue, Scene, Story }
+import ./player { Player, days, typing }
 
 test "whatever is pressed, the screen fits and the rules hold" (
   level: Level,
@@ -27,7 +11,7 @@ test "whatever is pressed, the screen fits and the rules hold" (
   var player = Player { app: App(puzzle) }
   _ = player.press(" ".repeat(head_start % 16))
   for choice in choices {
-    screen = player.press(keys[choice % keys.size])
+    screen = player.press(typing(choice)).text()
     expect not screen.contains("…") and screen.lines().size == 24
 
     inquiry = player.app.inquiry
@@ -37,22 +21,71 @@ test "whatever is pressed, the screen fits and the rules hold" (
   }
 }
 
-test "nothing on the screen depends on the truth, until a question is asked" (
+// Returns a day that begins with the same scenes, but in which this story is what happened. Any
+// later scenes keep only their places.
+fn twin_of(puzzle: Puzzle, story: Story) -> Puzzle {
+  var scenes = puzzle.scenes, truth = story
+  hands = ledger.ending(story)
+  for edit scene in scenes[story.size..] {
+    clues = Guest.all.map(guest => Clue.holds(guest, hands.bag_of(guest)))
+    scene = Scene { place: scene.place, party: [], clues }
+    truth.push(hands)
+  }
+
+  Puzzle.checked(puzzle.level, puzzle.number, scenes, truth) else panic("it's not fair")
+}
+
+// Types the script as far as the verdict, and returns the stories that are left.
+fn stories_after(puzzle: Puzzle, script: [Text]) -> List<Story> {
+  var player = Player { app: App(puzzle) }
+  for typed in script {
+    if player.app.mode is not :finished(_) { _ = player.press(typed) }
+  }
+
+  player.app.inquiry.stories()
+}
+
+// Compares each screen before the verdict, down to its colors.
+fn expect_same_screens(puzzle: Puzzle, twin: Puzzle, script: [Text]) {
+  var one = Player { app: App(puzzle) }, other = Player { app: App(twin) }
+  for typed in script {
+    (mine, theirs) = (one.press(typed), other.press(typed))
+    if one.app.mode is :finished(_) { return }
+    expect mine.text() == theirs.text()
+    expect mine.runs() == theirs.runs()
+  }
+}
+
+test "whatever is pressed, the screen depends only on what has been heard" (
   level: Level,
+  scenes_unheard: u8?,
   story: u8,
   choices: [u8; 20],
 ) {
   puzzle = days[Int(level)]
-  possible = ledger.stories(puzzle.scenes)
-  other_truth: Story = possible[story % possible.size]
-  twin =
-    Puzzle.checked(level, puzzle.number, puzzle.scenes, other_truth) else panic("it's not fair")
-  var one = Player { app: App(puzzle) }, other = Player { app: App(twin) }
-  for typed in [" ".repeat(level.meetings)][..]
-      + choices[..].map(choice => keys[choice % keys.size]) {
-    is_same = one.press(typed) == other.press(typed)
-    if not one.app.inquiry.asked.is_empty() or one.app.mode is :finished(_) { return }
-    expect is_same
+  head_start = " ".repeat(level.meetings - (scenes_unheard else 0) % level.meetings)
+  script = [head_start][..] + choices[..].map(choice => typing(choice))
+  possible = stories_after(puzzle, script)
+  expect_same_screens(puzzle, twin_of(puzzle, possible[story % possible.size]), script)
+}
+
+// A hint, the offer of a question, a pin, the desk and the instructions.
+const look_around: List<Text> = ["h", "\r", "n", "abcde", "s", "1\r", "\x1b", "?"]
+
+test "after each answer, the screen is the same for every story that's left" {
+  level = each(Level.all)
+  (puzzle, answers) = (days[Int(level)], each(0..=level.questions))
+  script = [" ".repeat(level.meetings) + "h\ry".repeat(answers)][..] + look_around
+  for story in stories_after(puzzle, script) {
+    expect_same_screens(puzzle, twin_of(puzzle, story), script)
+  }
+}
+
+test "after each scene, the screen gives away nothing of the later ones" {
+  puzzle = days[Int(Level.clerk)]
+  script = [" ".repeat(each(0..puzzle.level.meetings))][..] + look_around
+  for story in stories_after(puzzle, script) {
+    expect_same_screens(puzzle, twin_of(puzzle, story), script)
   }
 }
 
