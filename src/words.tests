@@ -1,3 +1,6 @@
+import ./english
+import ./hands { Hands, catalog }
+
 test "a scene names who is there" {
   expect introduction(Scene { place: :lunch, party: [:ada, :cleo, :eva] })
     == "Ada, Cleo and Eva push their bags under the same table."
@@ -29,4 +32,33 @@ test "a remark's meaning is spelled out" {
 test "every sentence fits on a row, beside its meaning" (clue: Clue, place: Place) {
   expect "{quotation(clue, place)} ({meaning(clue) else ""})".char_count() <= 78
   expect introduction(Scene { place, party: [:ada, :cleo, :eva] }).char_count() <= 78
+}
+
+fn clues_about(guest: Guest) -> List<Clue> {
+  [Clue.switched(guest)][..]
+    + Bag.all.map(bag => Clue.holds(guest, bag))
+    + Bag.all.map(bag => Clue.lacks(guest, bag))
+    + Feature.all.map(feature => Clue.notices(guest, feature))
+    + Guest.all.map(other => Clue.took(guest, other))
+}
+
+// Nobody has their own bag, so who put one down can't be mistaken for who owns it.
+const passed_round = Hands {
+  ada: :binoculars,
+  ben: :castanets,
+  cleo: :goggles,
+  dev: :encyclopedia,
+  eva: :alarm_clock,
+}
+
+test "every wording of every clue is true in English exactly when the clue is" {
+  (guest, place) = (each(Guest.all), each(Place.all))
+  for clue in clues_about(guest) {
+    for before in [Hands.on_arrival(), passed_round] {
+      statement = english.understand(quotation(clue, place), before)
+      expect statement.guest == guest and clue.subject() == guest
+      expect catalog.all.all(after => statement.is_true(after) == clue.is_true(before, after))
+      if meaning(clue) is some(note) { expect english.bags_by_note(note) == statement.bags }
+    }
+  }
 }
