@@ -1,0 +1,88 @@
+// Reads the whole main screen back, on generated days.
+import ./cast { Guest }
+import ./chart_reader { Reading }
+import ./day { Story, hands_before }
+import ./english
+import ./player { Player, days, typing }
+import ./puzzle { Level }
+
+fn guests_named_in(text: Str) -> List<Guest> {
+  Guest.all.filter(guest => text.contains(guest.first_name))
+}
+
+fn count_endings(stories: [Story]) -> Size {
+  Set.of(stories.map(story => story[story.size - 1])).size
+}
+
+fn expect_true_screen(app: App, screen: Str) {
+  (puzzle, heard) = (app.inquiry.puzzle, app.inquiry.heard)
+  rows = screen.lines()
+  stories = ledger.stories(heard)
+  expect rows[0].contains(" {count_endings(stories)} possibilit")
+  expect rows[0].contains(" {puzzle.level.questions - app.inquiry.asked.size} question")
+  if screen.contains("could have ended in") {
+    expect screen.contains("ended in {count_endings(stories)} ways")
+  }
+
+  if screen.contains("Only one ending") { expect count_endings(stories) == 1 }
+
+  reading = Reading { header: rows[1], scenes: heard, stories, pinned: app.pinned }
+  for moment in 0..heard.size {
+    reading.expect_scene_row(rows[2 + moment], moment, moment == app.moment)
+  }
+
+  below = rows[2 + puzzle.scenes.size..]
+  reading.expect_summary_row(below[0])
+
+  // The report names who met, and has a line for each clue, which is true of what happened.
+  scene = heard[app.moment]
+  expect guests_named_in(below[2]) == scene.party
+  quotations = below.filter(row => row.contains("“"))
+  expect quotations.size == scene.clues.size
+  for i, row in quotations {
+    statement =
+      english.understand(row.trim().cut_text(" (").0, hands_before(puzzle.truth, app.moment))
+    expect statement.guest == scene.clues[i].subject()
+      and statement.is_true(puzzle.truth[app.moment])
+  }
+
+  // The offer of a question lists every answer that it could get.
+  if app.mode is :confirming {
+    offer = below.first_where(row => row.contains("It was ")) else panic("no answers in {screen}")
+    expect guests_named_in(offer) == Guest.all.filter(giver => stories.any(story => {
+      hands_before(story, app.moment).bag_of(giver) == story[app.moment].bag_of(app.guest)
+    }))
+  }
+}
+
+test "the screen is true at each scene, hint and answer" {
+  puzzle = each(days)
+  expect puzzle.scenes.any(scene => scene.party.size == 3)
+  var player = Player { app: App(puzzle) }
+  for key in "x{" ".repeat(puzzle.level.meetings)}{"h\ry".repeat(puzzle.level.questions)}h".chars {
+    screen = player.press("{key}").text()
+    expect_true_screen(player.app, screen)
+  }
+
+  expect player.app.notice.contains("Only one ending is left.")
+}
+
+test "whatever is pressed, the screen is true" (level: Level, head_start: u8, choices: [u8; 20]) {
+  var player = Player { app: App(days[Int(level)]) }
+  _ = player.press(" ".repeat(head_start % 16))
+  for choice in choices {
+    screen = player.press(typing(choice)).text()
+    if player.app.mode is :browsing | :confirming { expect_true_screen(player.app, screen) }
+  }
+}
+
+test "no key but y spends a question, or changes the evidence" {
+  var player = Player { app: App(days[Int(Level.trainee)]) }
+  _ = player.press("     h" + each("", "\r", "s", "?"))
+  before = player.app
+  for key in 1..u8(128) {
+    var trial = Player { app: before }
+    _ = trial.press("{Char(key)}")
+    expect (trial.app.inquiry != before.inquiry) == (key == 'y' and before.mode is :confirming)
+  }
+}
