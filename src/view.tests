@@ -150,3 +150,16 @@ test "the next day starts afresh, at the same level or another" {
   expect screen_after("    s41352\rl").contains("Choose your shift for day 2")
   expect screen_after("    s41352\rl3").contains("Manager, day 2")
 }
+
+test "in a small window, the game waits and only q works" {
+  var app = App(goggles_day()), session = ui.Session.new((79, 24))
+  session.send_keys("    a\ryhs41352\r", uses_alt: false)
+  _ = render(edit session, edit app)
+  session.resize((80, 24))
+  expect render(edit session, edit app).text() == screen_after("") and not session.has_quit()
+
+  session.resize((80, 23))
+  session.send_keys("q")
+  _ = render(edit session, edit app)
+  expect session.has_quit()
+}
