@@ -69,7 +69,7 @@ pub fn show_verdict(edit app: App, verdict: Verdict) {
 
   evening = ledger.ending(puzzle.truth)
   for owner in Guest.all {
-    line(visit(owner, app.directions.get(owner) else panic("everybody was sent"), evening))
+    line(visit(owner, app.directions.get(owner) else panic("everybody was sent"), puzzle.truth))
   }
 
   ui.spacer()
@@ -80,7 +80,8 @@ pub fn show_verdict(edit app: App, verdict: Verdict) {
   if ui.is_pressed(:char('l')) { app.choose_another_level() }
 }
 
-fn visit(owner: Guest, host: Guest, evening: Hands) -> List<Run> {
+fn visit(owner: Guest, host: Guest, truth: [Hands]) -> List<Run> {
+  evening = ledger.ending(truth)
   (name, found) = (owner.first_name, evening.bag_of(host))
   if found != owner.own_bag {
     right_room = evening.holder_of(owner.own_bag).room
@@ -92,8 +93,10 @@ fn visit(owner: Guest, host: Guest, evening: Hands) -> List<Run> {
     ]
   }
 
-  reunion = if host == owner {
+  reunion = if truth.all(hands => hands.bag_of(owner) == found) {
     "{name} goes back to {host.room}, and had the {found.contents} all along."
+  } else if host == owner {
+    "{name} goes back to {host.room}. The {found.contents} had already come home."
   } else {
     "{name} knocks at {host.room}, and {host.first_name} hands over the {found.contents}."
   }

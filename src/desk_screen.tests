@@ -1,7 +1,9 @@
 // Reads the desk and the verdict back.
 import ./chart_reader { Reading }
+import ./day { Scene }
 import ./hands { catalog }
 import ./player { Player, days }
+import ./puzzle { Puzzle }
 import ./samples { goggles_day }
 
 // Returns the keys that would send each owner to their bag, if the day had ended like this.
@@ -52,4 +54,19 @@ test "the desk shows what could be so, and the replay what was" {
   replay = Reading { header: rows[1], scenes, stories: [puzzle.truth] }
   for moment in 0..scenes.size { replay.expect_scene_row(rows[2 + moment], moment, false) }
   replay.expect_summary_row(rows[2 + scenes.size])
+}
+
+test "an owner whose bag went astray and came back didn't have it all along" {
+  arrival = Hands.on_arrival()
+  scenes: List<Scene> = [
+    Scene { place: :check_in, party: [] },
+    Scene { place: :pool, party: [:ada, :ben], clues: [:holds(:ada, :binoculars)] },
+    Scene { place: :lunch, party: [:ada, :ben] },
+  ]
+  truth: List<Hands> = [arrival, Hands { ..arrival, ada: :binoculars, ben: :alarm_clock }, arrival]
+  puzzle = Puzzle.checked(:trainee, 1, scenes, truth) else panic("it's not fair")
+  var player = Player { app: App(puzzle) }
+  screen = player.press("  s12345\r").text()
+  expect screen.contains("Ada goes back to 101. The alarm clock had already come home.")
+  expect screen.contains("Cleo goes back to 103, and had the castanets all along.")
 }
