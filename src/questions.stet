@@ -43,10 +43,6 @@ pub fn open_questions(stories: [Story]) -> List<Question> {
   first = stories.first() else return []
   var found = List<Question>()
   for moment in 0..first.size {
-    invariant every seen: Question {
-      found.has(seen) == (seen.moment < moment and is_in_doubt(seen, stories))
-    }
-
     for column, guest in Guest.all {
       invariant every seen: Question {
         found.has(seen)
@@ -78,9 +74,7 @@ pub fn first_sound_question(stories: [Story], allowed: Size) -> Question? {
   }
 
   open = open_questions(stories)
-  for tried, question in open {
-    invariant every earlier in open[..tried] { not is_good_start(earlier, stories, allowed) }
-
+  for question in open {
     if question.is_sound(stories, allowed) { return question }
   }
 

@@ -25,10 +25,6 @@ pub fn gives_nothing_away(edit one: App, edit other: App, action: Action) -> Pro
   spec should_match = look_alike(one, other) and reveals_the_same(one, other, action)
   one.perform(action)
   other.perform(action)
-  prove if should_match { one.inquiry.heard.size == other.inquiry.heard.size }
-  prove if should_match {
-    every moment, scene in one.inquiry.heard { scene == other.inquiry.heard[moment] }
-  }
 
   prove if should_match { one.inquiry.heard == other.inquiry.heard }
   prove if should_match { one.inquiry.asked == other.inquiry.asked }
