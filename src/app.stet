@@ -68,6 +68,13 @@ pub fn App.step_back(edit self) {
 // Moves to the next scene, and plays it if it hasn't been heard yet.
 pub fn App.step_forward(edit self) {
   claim @inquiry.asked == old @inquiry.asked and @inquiry.puzzle == old @inquiry.puzzle
+  spec next = (old @inquiry).heard.size
+  claim if old @moment + 1 >= next and next < @inquiry.puzzle.scenes.size {
+    @inquiry.heard == old @inquiry.heard + [@inquiry.puzzle.scenes[next]]
+      and @pinned == pins.surviving(old @pinned, @inquiry.stories())
+  } else {
+    @inquiry == old @inquiry
+  }
 
   @notice.clear()
   if @moment + 1 < @inquiry.heard.size {
@@ -134,6 +141,7 @@ fn App.question_prompt(self) -> Text {
 pub fn App.confirm_question(edit self) {
   claim @inquiry.asked == old @inquiry.asked + [(old self).question()]
   claim @inquiry.puzzle == old @inquiry.puzzle
+  claim @pinned == pins.surviving(old @pinned, @inquiry.stories())
   claim pins.are_possible(@pinned, @inquiry.stories())
 
   @inquiry.ask(@question()) catch _ { panic("only a question that can be asked is proposed") }
@@ -189,6 +197,13 @@ pub fn App.give_hint(edit self) {
 // Pins this bag to the cell under the cursor, or unpins it if it's there already.
 pub fn App.toggle_pin(edit self, bag: Bag) {
   claim @inquiry == old @inquiry
+  spec guess = Pin { moment: old @moment, guest: old @guest, bag }
+  claim @pinned.has(guess)
+    == (not (old @pinned).has(guess) and any story in @inquiry.stories() {
+      pins.is_right(guess, story) and every other in old @pinned {
+        pins.share_a_cell(other, guess) or pins.is_right(other, story)
+      }
+    })
 
   @notice.clear()
   pin = Pin { moment: @moment, guest: @guest, bag }

@@ -69,7 +69,11 @@ pub fn possible_bags(stories: [Story], moment: Size, guest: Guest) -> List<Bag> 
 }
 
 // Returns who holds what at the end of a story.
-pub fn ending(story: [Hands]) -> Hands { hands_before(story, story.size) }
+pub fn ending(story: [Hands]) -> Hands {
+  claim if story.last() is some(evening) { result == evening }
+
+  hands_before(story, story.size)
+}
 
 pub fn ending_count(stories: [Story]) -> Size {
   // She's told that one possibility is left exactly when a win would count as a deduction.

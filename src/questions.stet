@@ -93,8 +93,9 @@ pub fn Question.is_sound(self, stories: [Story], allowed: Size) -> Bool {
     }
   }
 
-  allowed > 0 and @possible_answers(stories)
-    .all(answer => { can_settle(@stories_giving(answer, stories), allowed - 1) })
+  allowed > 0
+    and @possible_answers(stories)
+      .all(answer => can_settle(@stories_giving(answer, stories), allowed - 1))
 }
 
 fn Question.stories_giving(self, answer: Guest, stories: [Story]) -> List<Story> {
