@@ -15,7 +15,7 @@
 
 ## Other rules
 - The guests in a mix-up, two or three of them, each leave with one bag, which may be the one they came with.
-- At least three bags end the day astray. An owner may still have their own, and is then sent to their own room.
+- At least three bags end the day astray. An owner may still have their own, and is then sent to their own room. The verdict says that they had it all along only if it never left them.
 - A question can be asked about any scene that has been heard, even before the day is over. Hints and the desk wait until it is.
 - A pin that the clues or the other pins rule out is refused. When a new clue disproves pins they're taken out, and of two that clash, the older stays.
 - The desk won't send anyone until all five owners have different rooms. Sending them is final.
