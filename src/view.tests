@@ -1,5 +1,6 @@
 // A Session runs the view with no terminal.
 import extra/tui
+import ./puzzle { Puzzle }
 import ./samples { goggles_day }
 
 const up = "\x1b[A"
@@ -74,6 +75,24 @@ test "a question that can't be asked says why" {
   expect screen_after(" {right}\r").contains("Ben's bag wasn't in a mix-up here.")
   expect screen_after("  {up}\r").contains("The clues already show which bag Ada picked up.")
   expect screen_after(" \ry  \ry \r").contains("You have no questions left.")
+}
+
+test "knowing who put a bag down isn't knowing which bag it is" {
+  var app = App(Puzzle.generate(:trainee, 1)), session = ui.Session.new((80, 24))
+  session.send_keys("     \r", uses_alt: false)
+  frame = render(edit session, edit app)
+  expect ui.highlighted_text(frame).trim() == "[AE]"
+  expect frame.text().contains("The clues already show who put down the bag that Ben picked up.")
+}
+
+test "a guest may miss a mix-up that their own bag is in" {
+  screen = screen_after("    {right}\r")
+  expect row(screen, "Sunset bar") == "▸18:30 Sunset bar [BC] DE [BC] A DE"
+  expect screen.contains("Ben wasn't in a mix-up here.")
+}
+
+test "with no questions left, she isn't told to save one or to ask somebody else" {
+  expect screen_after(" \ry  \ry{each("", "{right}")}\r").contains("You have no questions left.")
 }
 
 test "hints lead to one ending" {
