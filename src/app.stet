@@ -115,14 +115,11 @@ pub fn App.propose_question(edit self) {
     }
 
   name = @guest.first_name
-  if not @inquiry.heard[@moment].party.has(@guest) {
-    @notice = "{name}'s bag wasn't in a mix-up here. Ask about somebody in [brackets]."
-    return
-  }
-
   match @inquiry.refusal(@question()) {
-    some(:already_known) =>
-      @notice = "The clues already show which bag {name} picked up. Save your question."
+    some(:already_known) if not @inquiry.heard[@moment].party.has(@guest) =>
+      @notice = "{name} wasn't in a mix-up here. Ask about somebody in [brackets]."
+    some(:already_known) => @notice =
+      "The clues already show who put down the bag that {name} picked up. Save your question."
     some(:no_questions_left) => @notice = "You have no questions left."
     none => {
       @mode = :confirming

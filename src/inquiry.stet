@@ -55,8 +55,8 @@ pub fn Inquiry.hear_next_scene(edit self) {
 pub fn Inquiry.refusal(self, question: Question) -> AskRefusal? {
   require question.moment < @heard.size
 
-  if not question.is_open(@stories()) { return :already_known }
   if @questions_left() == 0 { return :no_questions_left }
+  if not question.is_open(@stories()) { return :already_known }
   none
 }
 

@@ -1,7 +1,8 @@
 // Reads the game's replies as a player would, and checks each sentence against the stories that fit
 // the clues. A new sentence fails the tests until its meaning is written here.
 import ./app { App }
-import ./cast { Bag, Guest }
+import ./cast { Guest }
+import ./day { hands_before }
 import ./player { Player, days }
 
 // GUEST stands for the guest under the cursor.
@@ -9,10 +10,11 @@ fn is_true(sentence: Str, app: App) -> Bool {
   (moment, guest, stories) = (app.moment, app.guest, app.inquiry.stories())
   (party, allowed) = (app.inquiry.heard[moment].party, app.inquiry.questions_left())
   match sentence {
-    "GUEST's bag wasn't in a mix-up here" =>
-      stories.all(story => not party.has(story[moment].holder_of(guest.own_bag)))
-    "The clues already show which bag GUEST picked up" =>
-      Bag.all.any(bag => stories.all(story => story[moment].bag_of(guest) == bag))
+    "GUEST wasn't in a mix-up here" => not party.has(guest)
+    "The clues already show who put down the bag that GUEST picked up" => party.has(guest)
+      and Guest.all.any(giver => stories.all(story => {
+        hands_before(story, moment).bag_of(giver) == story[moment].bag_of(guest)
+      }))
     "Ask about somebody in [brackets]" | "Save your question" => allowed > 0
     "You have no questions left" => allowed == 0
     else => panic("what does the game mean by {sentence}")

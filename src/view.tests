@@ -72,8 +72,9 @@ test "a question is spent only when it's confirmed" {
 }
 
 test "a question that can't be asked says why" {
-  expect screen_after(" {right}\r").contains("Ben's bag wasn't in a mix-up here.")
-  expect screen_after("  {up}\r").contains("The clues already show which bag Ada picked up.")
+  expect screen_after(" {right}\r").contains("Ben wasn't in a mix-up here.")
+  expect screen_after("  {up}\r")
+    .contains("The clues already show who put down the bag that Ada picked up.")
   expect screen_after(" \ry  \ry \r").contains("You have no questions left.")
 }
 
