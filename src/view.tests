@@ -1,5 +1,6 @@
 // A Session runs the view with no terminal.
 import extra/tui
+import ./player { Player }
 import ./puzzle { Puzzle }
 import ./samples { goggles_day }
 
@@ -79,9 +80,8 @@ test "a question that can't be asked says why" {
 }
 
 test "knowing who put a bag down isn't knowing which bag it is" {
-  var app = App(Puzzle.generate(:trainee, 1)), session = ui.Session.new((80, 24))
-  session.send_keys("     \r", uses_alt: false)
-  frame = render(edit session, edit app)
+  var player = Player { app: App(Puzzle.generate(:trainee, 1)) }
+  frame = player.press("     \r")
   expect ui.highlighted_text(frame).trim() == "[AE]"
   expect frame.text().contains("The clues already show who put down the bag that Ben picked up.")
 }
@@ -101,6 +101,14 @@ test "hints lead to one ending" {
   expect screen_after("    h\ryh\ry").contains("Only one ending is left.")
   expect screen_after(" \ry   h").contains("No question is sure to settle it now")
   expect screen_after(" \ry   \ryh").contains("2 ways, and you'll have to guess.")
+}
+
+test "a hint doesn't say that an answer might help when none can" {
+  // Ada's bag now hangs on two mix-ups, and either one alone leaves both endings.
+  var player = Player { app: App(Puzzle.generate(:clerk, 235)) }
+  screen = player.press("       {up}{up}\ryh").text()
+  expect screen.contains("2 possibilities, 1 question") and screen.contains("No question is sure")
+  expect not screen.contains("might help")
 }
 
 test "a pin shows what would follow from it, and leaves the evidence alone" {
