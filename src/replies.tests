@@ -1,15 +1,19 @@
-// Reads the game's replies as a player would, and checks each sentence against the stories that fit
-// the clues. A new sentence fails the tests until its meaning is written here.
+// Reads the game's replies as a player would, and checks each clause against the stories that fit
+// the clues. A new clause fails the tests until its meaning is written here.
 import ./app { App }
 import ./cast { Guest }
 import ./day { hands_before }
+import ./ledger
 import ./player { Player, days }
+import ./puzzle { Level, Puzzle }
+import ./questions { open_questions }
 
-// GUEST stands for the guest under the cursor.
-fn is_true(sentence: Str, app: App) -> Bool {
+// GUEST stands for the guest under the cursor, and COUNT for the number of endings.
+fn is_true(clause: Str, app: App) -> Bool {
   (moment, guest, stories) = (app.moment, app.guest, app.inquiry.stories())
   (party, allowed) = (app.inquiry.heard[moment].party, app.inquiry.questions_left())
-  match sentence {
+  endings = ledger.ending_count(stories)
+  match clause {
     "GUEST wasn't in a mix-up here" => not party.has(guest)
     "The clues already show who put down the bag that GUEST picked up" => party.has(guest)
       and Guest.all.any(giver => stories.all(story => {
@@ -17,14 +21,29 @@ fn is_true(sentence: Str, app: App) -> Bool {
       }))
     "Ask about somebody in [brackets]" | "Save your question" => allowed > 0
     "You have no questions left" => allowed == 0
-    else => panic("what does the game mean by {sentence}")
+    "Only one ending is left" => endings == 1
+    "It could have ended in COUNT ways" => endings > 1
+    "and you'll have to guess" => endings > 1 and allowed == 0
+    "Press s to send the owners" | "Press s to send the owners to their bags" =>
+      app.inquiry.has_heard_all()
+    "Try asking about GUEST here" | "Whatever the answer is" =>
+      allowed > 0 and app.question().is_open(stories)
+    "you'll be able to finish" => app.question().is_sound(stories, allowed)
+    "No question is sure to settle it now" => not questions.can_settle(stories, allowed)
+    "though a lucky answer might help" => allowed > 1 or open_questions(stories).any(question => {
+      question.possible_answers(stories).any(answer => {
+        ledger.ending_count(stories.filter(story => question.answer_in(story) == answer)) < endings
+      })
+    })
+    else => panic("what does the game mean by {clause}")
   }
 }
 
 fn expect_true_reply(app: App) {
-  reply = app.notice.replace(app.guest.first_name, "GUEST")
-  sentences = reply.trim_suffix(".").split_text(". ")
-  expect sentences.filter(sentence => not is_true(sentence, app)) == []
+  endings = ledger.ending_count(app.inquiry.stories())
+  reply = app.notice.replace(app.guest.first_name, "GUEST").replace(" {endings} ", " COUNT ")
+  clauses = reply.replace(", ", ". ").trim_suffix(".").split_text(". ")
+  expect clauses.filter(clause => not is_true(clause, app)) == []
 }
 
 test "in every cell, what's said of a question that's refused is true" {
@@ -42,4 +61,23 @@ test "in every cell, what's said of a question that's refused is true" {
 
     _ = player.press("\x1b[A")
   }
+}
+
+// Takes a hint now, and after every run of questions that she could go on to ask.
+fn expect_true_hints(app: App) {
+  var hinted = copy app
+  hinted.give_hint()
+  expect_true_reply(hinted)
+  if app.inquiry.questions_left() == 0 { return }
+  for question in open_questions(app.inquiry.stories()) {
+    var answered = App { ..app, moment: question.moment, guest: question.guest }
+    answered.confirm_question()
+    expect_true_hints(answered)
+  }
+}
+
+test "whatever she has asked, what a hint says is true" {
+  var app = App(Puzzle.generate(each(Level.all), each(11, 12, 13)))
+  while not app.inquiry.has_heard_all() { app.step_forward() }
+  expect_true_hints(app)
 }
