@@ -182,7 +182,7 @@ pub fn App.give_hint(edit self) {
     :hear_the_rest => "Hear the whole day first. Remarks are free, and questions aren't."
     :settled => @outlook()
     :needs_luck if @inquiry.questions_left() == 0 => @outlook()
-    :needs_luck => "No question is sure to settle it now, though a lucky answer might help."
+    :needs_luck => "No question is sure to settle it now, so you may have to guess."
     :ask(question) => {
       (@moment, @guest) = (question.moment, question.guest)
       @hints.push_unique(question)

@@ -29,12 +29,8 @@ fn is_true(clause: Str, app: App) -> Bool {
     "Try asking about GUEST here" | "Whatever the answer is" =>
       allowed > 0 and app.question().is_open(stories)
     "you'll be able to finish" => app.question().is_sound(stories, allowed)
-    "No question is sure to settle it now" => not questions.can_settle(stories, allowed)
-    "though a lucky answer might help" => allowed > 1 or open_questions(stories).any(question => {
-      question.possible_answers(stories).any(answer => {
-        ledger.ending_count(stories.filter(story => question.answer_in(story) == answer)) < endings
-      })
-    })
+    "No question is sure to settle it now" | "so you may have to guess" =>
+      not questions.can_settle(stories, allowed)
     else => panic("what does the game mean by {clause}")
   }
 }
