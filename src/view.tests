@@ -111,6 +111,14 @@ test "a hint doesn't say that an answer might help when none can" {
   expect not screen.contains("might help")
 }
 
+test "with a question to spare, a hint still goes to a mix-up that matters" {
+  // After the first answer, breakfast is in doubt, but only the bar makes any difference.
+  var player = Player { app: App(Puzzle.generate(:manager, 4)) }
+  screen = player.press("         h\ryh").text()
+  expect screen.contains("2 possibilities, 2 questions")
+  expect row(screen, "▸").contains("Sunset bar")
+}
+
 test "a pin shows what would follow from it, and leaves the evidence alone" {
   screen = screen_after("    c")
   expect row(screen, "Sunset bar") == "▸18:30 Sunset bar [bC*] DE [Bc] A DE"
