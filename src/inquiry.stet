@@ -108,6 +108,13 @@ pub fn Inquiry.advice(self) -> Advice {
     question.moment < @heard.size and is_good_start(question, @stories(), @questions_left())
   }
 
+  // It's never wasted. However few questions would be enough, it can be the first of them.
+  claim if result is :ask(question) {
+    every allowed: Int {
+      if is_solvable(@stories(), allowed) { is_good_start(question, @stories(), allowed) }
+    }
+  }
+
   if not @has_heard_all() { return :hear_the_rest }
   possible = @stories()
   if ledger.is_settled(possible) { return :settled }
