@@ -3,9 +3,7 @@
 import ./day { Clue, Scene, Story, fits }
 import ./ledger
 import ./puzzle { Level, Puzzle }
-import ./questions {
-  Question, first_sound_question, have_one_ending, is_good_start, is_solvable, left_by,
-}
+import ./questions { Question, best_question, have_one_ending, is_good_start, is_solvable, left_by }
 
 pub type Inquiry {
   pub readonly puzzle: Puzzle,
@@ -118,8 +116,8 @@ pub fn Inquiry.advice(self) -> Advice {
   if not @has_heard_all() { return :hear_the_rest }
   possible = @stories()
   if ledger.is_settled(possible) { return :settled }
-  sound = first_sound_question(possible, @questions_left())
-  if sound is some(question) { :ask(question) } else { :needs_luck }
+  best = best_question(possible, @questions_left())
+  if best is some(question) { :ask(question) } else { :needs_luck }
 }
 
 // Plays a day by following the advice. Nothing has to call this: its claim is the proof that every

@@ -66,7 +66,37 @@ pub fn can_settle(stories: [Story], allowed: Size) -> Bool {
   is_settled(stories) or first_sound_question(stories, allowed) is not none
 }
 
-pub fn first_sound_question(stories: [Story], allowed: Size) -> Question? {
+// Returns the first of the fewest questions that are sure to leave one ending, or none if that
+// would take more than are allowed.
+pub fn best_question(stories: [Story], allowed: Size) -> Question? {
+  proved require not have_one_ending(stories)
+  claim (result is not none) == is_solvable(stories, allowed)
+  claim if result is some(found) {
+    every enough: Int {
+      if is_solvable(stories, enough) { is_good_start(found, stories, enough) }
+    }
+  }
+
+  for too_few in 0..allowed {
+    invariant every count: Int {
+      if count <= too_few { not is_solvable(stories, count) }
+    }
+
+    if first_sound_question(stories, too_few + 1) is some(question) {
+      prove every more: Int, answer: Guest {
+        if more > too_few { is_solvable(left_by(question, answer, stories), more - 1) }
+      } by {
+        spare_questions_do_no_harm(left_by(question, answer, stories), too_few, more - 1)
+      }
+
+      return question
+    }
+  }
+
+  none
+}
+
+fn first_sound_question(stories: [Story], allowed: Size) -> Question? {
   claim if result is some(found) {
     is_good_start(found, stories, allowed)
   } else {
@@ -165,4 +195,18 @@ pub proof fn order_is_ignored(one: [Story], other: [Story], allowed: Int) {
 
   prove have_one_ending(one) == have_one_ending(other)
   prove every question: Question { is_in_doubt(question, one) == is_in_doubt(question, other) }
+}
+
+proof fn spare_questions_do_no_harm(stories: [Story], enough: Int, more: Int) {
+  claim if enough <= more and is_solvable(stories, enough) { is_solvable(stories, more) }
+
+  if enough > 0 {
+    prove every question: Question, answer: Guest {
+      if enough <= more and is_solvable(left_by(question, answer, stories), enough - 1) {
+        is_solvable(left_by(question, answer, stories), more - 1)
+      }
+    } by {
+      spare_questions_do_no_harm(left_by(question, answer, stories), enough - 1, more - 1)
+    }
+  }
 }
