@@ -48,7 +48,7 @@ fn bags_by_guest(sentence: Str, own: Str, thing: Str) -> Text {
     "I've just checked, and this one's mine." => own
     "I'm sure I never packed the THING." if thing != own => thing
     "Who put the THING in my bag?" if thing != own => thing
-    "My key doesn't fit this padlock." => all_but(own)
+    "My key doesn't fit this padlock." | "Whoever's bag this is, it isn't mine." => all_but(own)
     else => bags_by_description(sentence, thing)
   }
 }
@@ -57,7 +57,6 @@ fn bags_by_guest(sentence: Str, own: Str, thing: Str) -> Text {
 // disagree. So such a remark belongs here, where it's read without knowing who said it.
 fn bags_by_description(sentence: Str, thing: Str) -> Text {
   match sentence {
-    "Odd. My bag never had a stain on it." => ""  // The bags are identical.
     "I felt for my hat, and found the THING." => thing
     "The THING? Not in this bag." | "I gave it a squeeze. No THING in here." => all_but(thing)
     "This bag goes tick, or maybe clack." | "Something in here keeps clicking." => "AC"

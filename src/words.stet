@@ -61,7 +61,7 @@ fn wordings(clue: Clue) -> List<Text> {
     ]
     :lacks(guest, bag) if bag == guest.own_bag => [
       "My key doesn't fit this padlock.",
-      "Odd. My bag never had a stain on it.",
+      "Whoever's bag this is, it isn't mine.",
     ]
     :lacks(_, bag) => [
       "The {bag.contents}? Not in this bag.",
