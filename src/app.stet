@@ -18,19 +18,35 @@ pub type Mode =
   | at_desk     // She's choosing a room for the guest that the cursor is on.
   | finished(Verdict)
 
-pub data App {
-  inquiry: Inquiry,
-  mode: Mode = :browsing,
+// Everything that she can do during a day.
+pub type Action =
+  | step_back
+  | step_forward
+  | step_sideways(Int)
+  | propose_question
+  | confirm_question
+  | open_help
+  | go_back
+  | give_hint
+  | toggle_pin(Bag)
+  | clear_pins
+  | open_desk
+  | direct_to(Guest)
+  | send_owners
+
+pub type App {
+  pub readonly inquiry: Inquiry,
+  pub readonly mode: Mode = :browsing,
   // Her guesses, oldest first. They can all be right at once, for all that she has heard.
-  pinned: List<Pin> = [],
-  directions: Directions = Map(),
+  pub readonly pinned: List<Pin> = [],
+  pub readonly directions: Directions = Map(),
   // Each question that a hint has pointed to.
-  hints: List<Question> = [],
+  pub readonly hints: List<Question> = [],
   // The cursor, which is on one guest in a scene that has been heard.
-  moment: Size = 0,
-  guest: Guest = :ada,
+  pub readonly moment: Size = 0,
+  pub readonly guest: Guest = :ada,
   // A reply to the last key.
-  notice: Text = "",
+  pub readonly notice: Text = "",
 }
 
 pub fn App.new(take puzzle: Puzzle) -> App {
@@ -58,7 +74,26 @@ pub fn App.choose_another_level(edit self) { self = App.at_welcome(@next_day()) 
 // The first day follows the last.
 fn App.next_day(self) -> DayNumber { @inquiry.puzzle.number % last_day + 1 }
 
-pub fn App.step_back(edit self) {
+// The screens have no other way to change a game, so what's proved of this covers every key.
+pub fn App.perform(edit self, action: Action) {
+  match action {
+    :step_back => @step_back()
+    :step_forward => @step_forward()
+    :step_sideways(columns) => @step_sideways(columns)
+    :propose_question => @propose_question()
+    :confirm_question => @confirm_question()
+    :open_help => @mode = :reading_help
+    :go_back => @go_back()
+    :give_hint => @give_hint()
+    :toggle_pin(bag) => @toggle_pin(bag)
+    :clear_pins => @clear_pins()
+    :open_desk => @open_desk()
+    :direct_to(host) => @direct_to(host)
+    :send_owners => @send_owners()
+  }
+}
+
+fn App.step_back(edit self) {
   claim @inquiry == old @inquiry
 
   @notice.clear()
@@ -66,7 +101,7 @@ pub fn App.step_back(edit self) {
 }
 
 // Moves to the next scene, and plays it if it hasn't been heard yet.
-pub fn App.step_forward(edit self) {
+fn App.step_forward(edit self) {
   claim @inquiry.asked == old @inquiry.asked and @inquiry.puzzle == old @inquiry.puzzle
   spec next = (old @inquiry).heard.size
   claim if old @moment + 1 >= next and next < @inquiry.puzzle.scenes.size {
@@ -93,7 +128,7 @@ pub fn App.step_forward(edit self) {
 }
 
 // The cursor wraps round from the last guest to the first.
-pub fn App.step_sideways(edit self, columns: Int) {
+fn App.step_sideways(edit self, columns: Int) {
   claim @inquiry == old @inquiry
 
   @notice.clear()
@@ -103,7 +138,7 @@ pub fn App.step_sideways(edit self, columns: Int) {
 pub fn App.question(self) -> Question { Question { moment: @moment, guest: @guest } }
 
 // Offers to ask about the cell under the cursor, or says why that can't be done.
-pub fn App.propose_question(edit self) {
+fn App.propose_question(edit self) {
   claim @inquiry == old @inquiry and @question() == (old self).question()
 
   // She's offered each question that the clues leave in doubt, for as long as she has one left.
@@ -135,7 +170,7 @@ fn App.question_prompt(self) -> Text {
   "Ask the {witness} who put down the bag that {@guest.first_name} picked up?\nIt was {words.listed(names, "or")}.{warning}"
 }
 
-pub fn App.confirm_question(edit self) {
+fn App.confirm_question(edit self) {
   claim @inquiry.asked == old @inquiry.asked + [(old self).question()]
   claim @inquiry.puzzle == old @inquiry.puzzle
   claim @pinned == pins.surviving(old @pinned, @inquiry.stories())
@@ -147,7 +182,7 @@ pub fn App.confirm_question(edit self) {
   @review_pins()
 }
 
-pub fn App.go_back(edit self) {
+fn App.go_back(edit self) {
   claim @inquiry == old @inquiry
 
   @mode = :browsing
@@ -168,7 +203,7 @@ fn App.outlook(self) -> Text {
   }
 }
 
-pub fn App.give_hint(edit self) {
+fn App.give_hint(edit self) {
   claim @inquiry == old @inquiry
 
   // The cursor goes to the question that's advised, and only such a hint costs a star.
@@ -192,7 +227,7 @@ pub fn App.give_hint(edit self) {
 }
 
 // Pins this bag to the cell under the cursor, or unpins it if it's there already.
-pub fn App.toggle_pin(edit self, bag: Bag) {
+fn App.toggle_pin(edit self, bag: Bag) {
   claim @inquiry == old @inquiry
   spec guess = Pin { moment: old @moment, guest: old @guest, bag }
   claim @pinned.has(guess)
@@ -214,7 +249,7 @@ pub fn App.toggle_pin(edit self, bag: Bag) {
   }
 }
 
-pub fn App.clear_pins(edit self) {
+fn App.clear_pins(edit self) {
   claim @inquiry == old @inquiry
 
   @notice.clear()
@@ -235,7 +270,7 @@ fn App.review_pins(edit self) {
   @pinned = kept
 }
 
-pub fn App.open_desk(edit self) {
+fn App.open_desk(edit self) {
   claim @inquiry == old @inquiry
   claim @mode == if @inquiry.has_heard_all() { :at_desk } else { old @mode }
 
@@ -250,7 +285,7 @@ pub fn App.open_desk(edit self) {
 }
 
 // Sends the owner under the cursor to this guest's room, and moves on to the next owner.
-pub fn App.direct_to(edit self, host: Guest) {
+fn App.direct_to(edit self, host: Guest) {
   claim @inquiry == old @inquiry
   claim every owner: Guest {
     @directions.get(owner) == if owner == old @guest { host } else { (old @directions).get(owner) }
@@ -260,7 +295,7 @@ pub fn App.direct_to(edit self, host: Guest) {
   @step_sideways(1)
 }
 
-pub fn App.send_owners(edit self) {
+fn App.send_owners(edit self) {
   // The verdict is on the rooms that she chose, and there's none until each owner has their own.
   claim identical(@directions, old @directions) and @inquiry == old @inquiry
   claim if desk.flaw(@directions) is none {

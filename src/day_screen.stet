@@ -59,18 +59,18 @@ fn browsing_keys(edit app: App) {
     ("?", "help"),
     ("q", "quit"),
   ])
-  if ui.is_pressed(:char(' ')) or ui.is_pressed(:down) { app.step_forward() }
-  if ui.is_pressed(:up) { app.step_back() }
-  if ui.is_pressed(:left) { app.step_sideways(-1) }
-  if ui.is_pressed(:right) { app.step_sideways(1) }
-  if ui.is_pressed(:enter) { app.propose_question() }
-  if ui.is_pressed(:char('h')) { app.give_hint() }
-  if ui.is_pressed(:char('s')) { app.open_desk() }
-  if ui.is_pressed(:char('?')) { app.mode = :reading_help }
-  if ui.is_pressed(:char('x')) { app.clear_pins() }
+  if ui.is_pressed(:char(' ')) or ui.is_pressed(:down) { app.perform(:step_forward) }
+  if ui.is_pressed(:up) { app.perform(:step_back) }
+  if ui.is_pressed(:left) { app.perform(:step_sideways(-1)) }
+  if ui.is_pressed(:right) { app.perform(:step_sideways(1)) }
+  if ui.is_pressed(:enter) { app.perform(:propose_question) }
+  if ui.is_pressed(:char('h')) { app.perform(:give_hint) }
+  if ui.is_pressed(:char('s')) { app.perform(:open_desk) }
+  if ui.is_pressed(:char('?')) { app.perform(:open_help) }
+  if ui.is_pressed(:char('x')) { app.perform(:clear_pins) }
   for bag in Bag.all {
     if ui.is_pressed(:char(bag.letter.lower_ascii())) or ui.is_pressed(:char(bag.letter)) {
-      app.toggle_pin(bag)
+      app.perform(:toggle_pin(bag))
     }
   }
 }
@@ -78,8 +78,8 @@ fn browsing_keys(edit app: App) {
 // Enter doesn't confirm, so that a key that's held down can't spend a question.
 fn confirming_keys(edit app: App) {
   ink.key_line([("y", "spend a question"), ("n", "never mind")])
-  if ui.is_pressed(:char('y')) { app.confirm_question() }
-  if ui.is_pressed(:char('n')) or ui.is_pressed(:escape) { app.go_back() }
+  if ui.is_pressed(:char('y')) { app.perform(:confirm_question) }
+  if ui.is_pressed(:char('n')) or ui.is_pressed(:escape) { app.perform(:go_back) }
 }
 
 fn scene_report(scene: Scene) {

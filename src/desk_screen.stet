@@ -36,13 +36,13 @@ pub fn show(edit app: App) {
   ])
 
   for i, key in "12345".char_list() {
-    if ui.is_pressed(:char(key)) { app.direct_to(Guest.all[i]) }
+    if ui.is_pressed(:char(key)) { app.perform(:direct_to(Guest.all[i])) }
   }
 
-  if ui.is_pressed(:up) { app.step_sideways(-1) }
-  if ui.is_pressed(:down) { app.step_sideways(1) }
-  if ui.is_pressed(:enter) { app.send_owners() }
-  if ui.is_pressed(:escape) { app.go_back() }
+  if ui.is_pressed(:up) { app.perform(:step_sideways(-1)) }
+  if ui.is_pressed(:down) { app.perform(:step_sideways(1)) }
+  if ui.is_pressed(:enter) { app.perform(:send_owners) }
+  if ui.is_pressed(:escape) { app.perform(:go_back) }
 }
 
 fn request(owner: Guest, host: Guest?, is_current: Bool) -> List<Run> {

@@ -62,18 +62,23 @@ test "in every cell, what's said of a question that's refused is true" {
 // Takes a hint now, and after every run of questions that she could go on to ask.
 fn expect_true_hints(app: App) {
   var hinted = copy app
-  hinted.give_hint()
+  hinted.perform(:give_hint)
   expect_true_reply(hinted)
   if app.inquiry.questions_left() == 0 { return }
   for question in open_questions(app.inquiry.stories()) {
-    var answered = App { ..app, moment: question.moment, guest: question.guest }
-    answered.confirm_question()
+    var answered = copy app
+    while answered.moment != question.moment {
+      answered.perform(if answered.moment < question.moment { :step_forward } else { :step_back })
+    }
+
+    answered.perform(:step_sideways(Int(question.guest) - Int(answered.guest)))
+    answered.perform(:confirm_question)
     expect_true_hints(answered)
   }
 }
 
 test "whatever she has asked, what a hint says is true" {
   var app = App(Puzzle.generate(each(Level.all), each(11, 12, 13)))
-  while not app.inquiry.has_heard_all() { app.step_forward() }
+  while not app.inquiry.has_heard_all() { app.perform(:step_forward) }
   expect_true_hints(app)
 }

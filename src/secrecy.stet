@@ -3,21 +3,6 @@
 // witness says something different in them. Nothing in the game calls this.
 part of app
 
-// Everything that she can do before she sends the owners. A new action needs a case here.
-pub type Action =
-  | step_back
-  | step_forward
-  | step_sideways(Int)
-  | propose_question
-  | confirm_question
-  | go_back
-  | give_hint
-  | toggle_pin(Bag)
-  | clear_pins
-  | open_desk
-  | direct_to(Guest)
-  | send_owners
-
 pub fn gives_nothing_away(edit one: App, edit other: App, action: Action) -> ProofOnly<Bool>
     fails nothing {
   claim result
@@ -55,22 +40,5 @@ spec fn reveals_the_same(one: App, other: App, action: Action) -> Bool {
     }
     :send_owners => desk.flaw(one.directions) is not none
     else => true
-  }
-}
-
-fn App.perform(edit self, action: Action) {
-  match action {
-    :step_back => @step_back()
-    :step_forward => @step_forward()
-    :step_sideways(columns) => @step_sideways(columns)
-    :propose_question => @propose_question()
-    :confirm_question => @confirm_question()
-    :go_back => @go_back()
-    :give_hint => @give_hint()
-    :toggle_pin(bag) => @toggle_pin(bag)
-    :clear_pins => @clear_pins()
-    :open_desk => @open_desk()
-    :direct_to(host) => @direct_to(host)
-    :send_owners => @send_owners()
   }
 }

@@ -74,5 +74,5 @@ pub fn show_help(edit app: App) {
 
   ui.spacer()
   ink.key_line([("Esc", "back")])
-  if ui.is_pressed(:escape) or ui.is_pressed(:char('?')) { app.go_back() }
+  if ui.is_pressed(:escape) or ui.is_pressed(:char('?')) { app.perform(:go_back) }
 }
