@@ -36,7 +36,7 @@ The numbers are those of the rules in NOTES.md. A story is one way that the day 
 | 1. Bags | Each bag is with exactly one guest, and changes hands only between guests who are both in the scene. | That the brackets show who was there is tested, for every possible party. |
 | 2. Witnesses | Every clue that you hear, remark or answer, is true of what really happened. | The English is tested, by reading each clue back in each place with a separate phrasebook, src/english.tests. |
 | 3. The ledger | Its stories are exactly those that fit the clues you've heard, so the truth is always among them. A cell's bags are exactly those that the guest has in one of them. | The drawing and the exact number of possibilities are tested, by reading the screen back during games on a day of each level. |
-| 3. Secrets | Until the verdict, the game's reply to a move, a pin, a question, a hint or a choice of room doesn't depend on any part of the truth, or of a later scene, that you haven't heard. | That covers the game's state and its notices, and a screen can't change them any other way, short of starting a new day. That the screens add no leak is tested, by playing two days that differ only in what hasn't been heard. |
+| 3. Secrets | Until the verdict, the game's reply to a move, a pin, a question, a hint or a choice of room doesn't depend on any part of the truth, or of a later scene, that you haven't heard. | That covers the game's state and its notices, and a screen can't change them any other way, short of starting a new day. A screen can't read the truth, or more of a later scene than its place. That none plays ahead on a copy of the game is only tested, by playing two days that differ just in what hasn't been heard. |
 | 4. No luck | On every day that's dealt, hearing it all and then asking what the hints advise leaves just the true ending, within your questions. Once the day is heard and while several endings are left, a hint points to a question if, and only if, you can still be sure to finish, and then you can whatever its answer is. That question is the first of as few as could be sure to finish. | That a day is found at all, and makes a good puzzle, is tested on sample days. So is a hint's wording. |
 | 5. Questions | A question is offered and answered if, and only if, you have one left and the clues don't already give its answer. It costs one, and adds that answer and no other clue. Moving, pinning, hints and the desk cost none. | That only y confirms one is tested. |
 | 6. Pins | Pinning and unpinning never change the clues, the truth or your questions. A pin is accepted if, and only if, it could be right along with those in other cells. After a new clue your pins can all be right, and a pin stays if it could be right along with the older ones that stayed. | How pins are drawn is tested. |

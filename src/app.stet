@@ -1,7 +1,8 @@
 // The state of the interface, and what the player can do to it. This module draws nothing.
 import ./cast { Bag, Guest }
+import ./day { Story }
 import ./desk { Directions, Verdict }
-import ./inquiry { Inquiry }
+import ./inquiry { Inquiry, Knowledge }
 import ./ledger
 import ./pins { Pin }
 import ./puzzle { DayNumber, Level, Puzzle, last_day }
@@ -16,7 +17,7 @@ pub type Mode =
   | browsing
   | confirming  // She's about to spend a question on the cell under the cursor.
   | at_desk     // She's choosing a room for the guest that the cursor is on.
-  | finished(Verdict)
+  | finished(Verdict, truth: Story)
 
 // Everything that she can do during a day.
 pub type Action =
@@ -35,7 +36,8 @@ pub type Action =
   | send_owners
 
 pub type App {
-  pub readonly inquiry: Inquiry,
+  // This is private because it holds the truth, and the scenes that are still to come.
+  inquiry: Inquiry,
   pub readonly mode: Mode = :browsing,
   // Her guesses, oldest first. They can all be right at once, for all that she has heard.
   pub readonly pinned: List<Pin> = [],
@@ -60,6 +62,8 @@ pub fn App.new(take puzzle: Puzzle) -> App {
 pub fn App.at_welcome(number: DayNumber) -> App {
   App { ..App(Puzzle.generate(:trainee, number)), mode: :welcome }
 }
+
+pub fn App.knowledge(self) -> Knowledge { @inquiry.knowledge() }
 
 pub fn App.start(edit self, level: Level) {
   self = App(Puzzle.generate(level, @inquiry.puzzle.number))
@@ -299,7 +303,9 @@ fn App.send_owners(edit self) {
   // The verdict is on the rooms that she chose, and there's none until each owner has their own.
   claim identical(@directions, old @directions) and @inquiry == old @inquiry
   claim if desk.flaw(@directions) is none {
-    @mode is :finished(verdict) and verdict == desk.judge(@directions, @inquiry)
+    @mode is :finished(verdict, truth)
+      and verdict == desk.judge(@directions, @inquiry)
+      and truth == @inquiry.puzzle.truth
   } else {
     @mode == old @mode
   }
@@ -308,6 +314,6 @@ fn App.send_owners(edit self) {
     some(:not_sent(owner)) => @notice = "{owner.first_name} still needs a room to go to."
     some(:shared_room(host)) =>
       @notice = "Room {host.room} has only one bag, so it needs only one visitor."
-    none => @mode = :finished(desk.judge(@directions, @inquiry))
+    none => @mode = :finished(desk.judge(@directions, @inquiry), @inquiry.puzzle.truth)
   }
 }

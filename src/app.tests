@@ -39,7 +39,7 @@ fn twin_of(puzzle: Puzzle, story: Story) -> Puzzle {
 fn stories_after(puzzle: Puzzle, script: [Text]) -> List<Story> {
   var player = Player { app: App(puzzle) }
   for typed in script {
-    if player.app.mode is not :finished(_) { _ = player.press(typed) }
+    if player.app.mode is not :finished(_, _) { _ = player.press(typed) }
   }
 
   player.app.inquiry.stories()
@@ -50,7 +50,7 @@ fn expect_same_screens(puzzle: Puzzle, twin: Puzzle, script: [Text]) {
   var one = Player { app: App(puzzle) }, other = Player { app: App(twin) }
   for typed in script {
     (mine, theirs) = (one.press(typed), other.press(typed))
-    if one.app.mode is :finished(_) { return }
+    if one.app.mode is :finished(_, _) { return }
     expect mine.text() == theirs.text()
     expect mine.runs() == theirs.runs()
   }

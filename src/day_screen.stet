@@ -10,32 +10,21 @@ import ./pins
 import ./words
 
 pub fn show(edit app: App) {
-  inquiry = app.inquiry
+  known = app.knowledge()
   shown = Chart {
-    scenes: inquiry.heard,
-    stories: inquiry.stories(),
+    scenes: known.heard,
+    stories: known.stories,
     pinned: app.pinned,
     cursor: (app.moment, app.guest),
   }
 
   possibilities = ledger.ending_count(shown.stories).with_noun("possibility", "possibilities")
-  ink.masthead(
-    inquiry.puzzle,
-    "{possibilities}, {inquiry.questions_left().with_noun("question", "questions")}",
-  )
+  ink.masthead(known, "{possibilities}, {known.questions_left.with_noun("question", "questions")}")
   line(chart.guest_names())
-  for moment, scene in inquiry.puzzle.scenes {
-    line(
-      if moment < inquiry.heard.size {
-        shown.scene_row(moment)
-      } else {
-        chart.upcoming_row(scene.place)
-      }
-    )
-  }
-
-  line(shown.summary_row(if inquiry.has_heard_all() { "Evening" } else { "So far" }))
-  scene_report(inquiry.heard[app.moment])
+  for moment in 0..known.heard.size { line(shown.scene_row(moment)) }
+  for place in known.upcoming { line(chart.upcoming_row(place)) }
+  line(shown.summary_row(if known.upcoming.is_empty() { "Evening" } else { "So far" }))
+  scene_report(known.heard[app.moment])
   ui.spacer()
   ui.text(if app.notice.is_empty() { pin_summary(shown) } else { app.notice }, style: ink.blue)
   line(chart.legend())

@@ -4,17 +4,19 @@ import extra/tui { Run, Style }
 import ./app { App }
 import ./cast { Guest }
 import ./chart { Chart }
+import ./day { Story }
 import ./desk { Verdict }
 import ./hands { Hands }
 import ./ink { accent, faint, line, plain }
 import ./ledger
 
 pub fn show(edit app: App) {
-  ink.masthead(app.inquiry.puzzle, "Lost property")
+  known = app.knowledge()
+  ink.masthead(known, "Lost property")
   ui.label("")
   line(chart.guest_names())
   line(chart.room_numbers())
-  shown = Chart { scenes: app.inquiry.heard, stories: app.inquiry.stories(), pinned: app.pinned }
+  shown = Chart { scenes: known.heard, stories: known.stories, pinned: app.pinned }
   line(shown.summary_row("Could have"))
   ui.label("")
   ink.heading("20:00 The desk is besieged")
@@ -57,19 +59,19 @@ fn request(owner: Guest, host: Guest?, is_current: Bool) -> List<Run> {
   ]
 }
 
-// This is the only screen that looks at the truth.
-pub fn show_verdict(edit app: App, verdict: Verdict) {
-  puzzle = app.inquiry.puzzle
-  ink.masthead(puzzle, "What really happened")
+// This is the only screen that's given the truth.
+pub fn show_verdict(edit app: App, verdict: Verdict, truth: Story) {
+  known = app.knowledge()
+  ink.masthead(known, "What really happened")
   line(chart.guest_names())
-  replay = Chart { scenes: app.inquiry.heard, stories: [puzzle.truth] }
+  replay = Chart { scenes: known.heard, stories: [truth] }
   for moment in 0..replay.scenes.size { line(replay.scene_row(moment)) }
   line(replay.summary_row("Evening"))
   ink.heading("20:15 Upstairs")
 
-  evening = ledger.ending(puzzle.truth)
+  evening = ledger.ending(truth)
   for owner in Guest.all {
-    line(visit(owner, app.directions.get(owner) else panic("everybody was sent"), puzzle.truth))
+    line(visit(owner, app.directions.get(owner) else panic("everybody was sent"), truth))
   }
 
   ui.spacer()

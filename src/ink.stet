@@ -2,7 +2,7 @@
 import extra/term_ui as ui
 import extra/tui { Run, Style }
 import ./cast { Bag }
-import ./puzzle { Puzzle }
+import ./inquiry { Knowledge }
 
 // The game is laid out for a terminal of this size, and sits in the middle of a larger one.
 pub const page_columns = 80
@@ -29,9 +29,9 @@ pub fn letter(bag: Bag) -> Run {
 
 pub fn line(take runs: List<Run>) { ui.styled_text(runs, wraps: false) }
 
-pub fn masthead(puzzle: Puzzle, status: Str) {
+pub fn masthead(known: Knowledge, status: Str) {
   ui.row(() => {
-    line([accent("Five Identical Blue Bags"), faint("  {puzzle.level.title}, day {puzzle.number}")])
+    line([accent("Five Identical Blue Bags"), faint("  {known.level.title}, day {known.number}")])
     ui.spacer()
     ui.label(status)
   })

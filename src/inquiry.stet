@@ -1,8 +1,8 @@
 // What the player has heard so far: the scenes that she has watched, and the answers that she got.
 // This is the only way that the truth reaches her before the end.
-import ./day { Clue, Scene, Story, fits }
+import ./day { Clue, Place, Scene, Story, fits }
 import ./ledger
-import ./puzzle { Level, Puzzle }
+import ./puzzle { DayNumber, Level, Puzzle }
 import ./questions { Question, best_question, have_one_ending, is_good_start, is_solvable, left_by }
 
 pub type Inquiry {
@@ -40,6 +40,30 @@ pub fn Inquiry.questions_left(self) -> Size {
   claim result + @asked.size == @puzzle.level.questions
 
   @puzzle.level.questions - @asked.size
+}
+
+// All that the screens are told of a day before the verdict.
+pub data Knowledge {
+  level: Level,
+  number: DayNumber,
+  heard: List<Scene>,
+  upcoming: List<Place>,
+  stories: List<Story>,
+  questions_left: Size,
+}
+
+pub fn Inquiry.knowledge(self) -> Knowledge {
+  claim result.heard == @heard
+  claim every story: Story { result.stories.has(story) == fits(story, @heard) }
+
+  Knowledge {
+    level: @puzzle.level,
+    number: @puzzle.number,
+    heard: @heard,
+    upcoming: @puzzle.places()[@heard.size..],
+    stories: @stories(),
+    questions_left: @questions_left(),
+  }
 }
 
 pub fn Inquiry.hear_next_scene(edit self) {

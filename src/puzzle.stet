@@ -48,6 +48,8 @@ pub fn Puzzle.checked(
   Puzzle { level, number, scenes, truth }
 }
 
+pub fn Puzzle.places(self) -> List<Place> { @scenes.map(scene => scene.place) }
+
 // Tries random days until one makes a good puzzle.
 pub fn Puzzle.generate(level: Level, number: DayNumber) -> Puzzle {
   claim result.level == level and result.number == number

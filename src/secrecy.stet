@@ -18,6 +18,14 @@ pub fn gives_nothing_away(edit one: App, edit other: App, action: Action) -> Pro
   proof_only(not should_match or look_alike(one, other))
 }
 
+// Games that look alike are drawn from the same facts.
+pub proof fn screens_are_told_the_same(one: App, other: App) {
+  require look_alike(one, other)
+  require one.inquiry.puzzle.number == other.inquiry.puzzle.number
+  require one.inquiry.puzzle.places() == other.inquiry.puzzle.places()
+  claim one.knowledge() == other.knowledge()
+}
+
 // They're the same, but for their puzzles' truths and what's in their scenes.
 spec fn look_alike(one: App, other: App) -> Bool {
   (mine, theirs) = (one.inquiry, other.inquiry)

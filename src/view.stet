@@ -20,7 +20,7 @@ pub fn show(edit app: App) {
       :reading_help => welcome_screen.show_help(edit app)
       :browsing | :confirming => day_screen.show(edit app)
       :at_desk => desk_screen.show(edit app)
-      :finished(verdict) => desk_screen.show_verdict(edit app, verdict)
+      :finished(verdict, truth) => desk_screen.show_verdict(edit app, verdict, truth)
     })
   })
 

@@ -23,7 +23,7 @@ pub fn show(edit app: App) {
   ui.label("")
   ui.text(premise)
   ui.label("")
-  ink.heading("Choose your shift for day {app.inquiry.puzzle.number}")
+  ink.heading("Choose your shift for day {app.knowledge().number}")
   for i, key in "123".char_list() {
     level = Level.all[i]
     line([
