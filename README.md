@@ -39,7 +39,7 @@ The numbers are those of the rules in NOTES.md. A story is one way that the day 
 | 3. Secrets | Until the verdict, the game's reply to a move, a pin, a question, a hint or a choice of room doesn't depend on any part of the truth, or of a later scene, that you haven't heard. | That covers the game's state and its notices, and a screen can't change them any other way, short of starting a new day. A screen can't read the truth, or more of a later scene than its place. That none plays ahead on a copy of the game is only tested, by playing two days that differ just in what hasn't been heard. |
 | 4. No luck | On every day that's dealt, hearing it all and then asking what the hints advise leaves just the true ending, within your questions. Once the day is heard and while several endings are left, a hint points to a question if, and only if, you can still be sure to finish, and then you can whatever its answer is. That question is the first of as few as could be sure to finish. | That a day is found at all, and makes a good puzzle, is tested on sample days. So is a hint's wording. |
 | 5. Questions | A question is offered and answered if, and only if, you have one left and the clues don't already give its answer. It costs one, and adds that answer and no other clue. Moving, pinning, hints and the desk cost none. | That only y confirms one is tested. |
-| 6. Pins | Pinning and unpinning never change the clues, the truth or your questions. A pin is accepted if, and only if, it could be right along with those in other cells. After a new clue your pins can all be right, and a pin stays if it could be right along with the older ones that stayed. | How pins are drawn is tested. |
+| 6. Pins | Pinning and unpinning never change the clues, the truth or your questions. A pin is accepted if, and only if, it could be right along with those in other cells, and those stay as they were. After a new clue your pins can all be right, and a pin stays if it could be right along with the older ones that stayed. | How pins are drawn is tested. |
 | 7. The verdict | It's a win if, and only if, each owner was sent to the guest who has their bag. A win is a deduction if no story that fits the clues ends another way, and otherwise it's a lucky guess. | The desk's keys, the stars and the replay are tested. |
 
 The proofs are about calls that return, so they don't rule out a crash or a wait that never ends. They rest on what each kind of clue means, which is defined once, in src/day.stet, and is tested against the phrasebook. Which key does what is only tested, and so is the handling of the terminal.

@@ -50,6 +50,7 @@ pub type App {
   // A reply to the last key.
   pub readonly notice: Text = "",
 }
+  claim @moment < @inquiry.heard.size
 
 pub fn App.new(take puzzle: Puzzle) -> App {
   App {
@@ -80,6 +81,18 @@ fn App.next_day(self) -> DayNumber { @inquiry.puzzle.number % last_day + 1 }
 
 // The screens have no other way to change a game, so what's proved of this covers every key.
 pub fn App.perform(edit self, action: Action) {
+  claim @inquiry.puzzle == old @inquiry.puzzle
+  claim action is :confirm_question or @inquiry.asked == old @inquiry.asked
+  claim action is :confirm_question | :step_forward or @inquiry == old @inquiry
+
+  // Her pins and rooms stay until she changes them or a clue does, and a hint is never forgotten.
+  claim action is :toggle_pin(_) | :clear_pins
+    or @pinned == old @pinned
+    or @pinned == pins.surviving(old @pinned, @inquiry.stories())
+  claim action is :direct_to(_) or identical(@directions, old @directions)
+  claim action is :give_hint or @hints == old @hints
+  claim every hint in old @hints { @hints.has(hint) }
+
   match action {
     :step_back => @step_back()
     :step_forward => @step_forward()
@@ -240,6 +253,10 @@ fn App.toggle_pin(edit self, bag: Bag) {
         pins.share_a_cell(other, guess) or pins.is_right(other, story)
       }
     })
+
+  claim every other: Pin {
+    pins.share_a_cell(other, guess) or @pinned.has(other) == (old @pinned).has(other)
+  }
 
   @notice.clear()
   pin = Pin { moment: @moment, guest: @guest, bag }
