@@ -1,13 +1,13 @@
 // Whole games, played by pressing keys at random on generated days.
 import ./day { Clue, Scene, Story }
-import ./player { Player, days, typing }
+import ./player { Player, day_at, typing }
 
 test "whatever is pressed, the screen fits and the rules hold" (
   level: Level,
   head_start: u8,
   choices: [u8; 30],
 ) {
-  puzzle = days[Int(level)]
+  puzzle = day_at(level)
   var player = Player { app: App(puzzle) }
   _ = player.press(" ".repeat(head_start % 16))
   for choice in choices {
@@ -62,7 +62,7 @@ test "whatever is pressed, the screen depends only on what has been heard" (
   story: u8,
   choices: [u8; 20],
 ) {
-  puzzle = days[Int(level)]
+  puzzle = day_at(level)
   head_start = " ".repeat(level.meetings - (scenes_unheard else 0) % level.meetings)
   script = [head_start][..] + choices[..].map(choice => typing(choice))
   possible = stories_after(puzzle, script)
@@ -74,7 +74,7 @@ const look_around: List<Text> = ["h", "\r", "n", "abcde", "s", "1\r", "\x1b", "?
 
 test "after each answer, the screen is the same for every story that's left" {
   level = each(Level.all)
-  (puzzle, answers) = (days[Int(level)], each(0..=level.questions))
+  (puzzle, answers) = (day_at(level), each(0..=level.questions))
   script = [" ".repeat(level.meetings) + "h\ry".repeat(answers)][..] + look_around
   for story in stories_after(puzzle, script) {
     expect_same_screens(puzzle, twin_of(puzzle, story), script)
@@ -82,7 +82,7 @@ test "after each answer, the screen is the same for every story that's left" {
 }
 
 test "after each scene, the screen gives away nothing of the later ones" {
-  puzzle = days[Int(Level.clerk)]
+  puzzle = day_at(:clerk)
   script = [" ".repeat(each(0..puzzle.level.meetings))][..] + look_around
   for story in stories_after(puzzle, script) {
     expect_same_screens(puzzle, twin_of(puzzle, story), script)

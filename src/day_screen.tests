@@ -3,7 +3,7 @@ import ./cast { Guest }
 import ./chart_reader { Reading }
 import ./day { Story, hands_before }
 import ./english
-import ./player { Player, days, typing }
+import ./player { Player, day_at, typing }
 import ./puzzle { Level }
 
 fn guests_named_in(text: Str) -> List<Guest> {
@@ -56,7 +56,7 @@ fn expect_true_screen(app: App, screen: Str) {
 }
 
 test "the screen is true at each scene, hint and answer" {
-  puzzle = each(days)
+  puzzle = day_at(each(Level.all))
   expect puzzle.scenes.any(scene => scene.party.size == 3)
   var player = Player { app: App(puzzle) }
   for key in "x{" ".repeat(puzzle.level.meetings)}{"h\ry".repeat(puzzle.level.questions)}h".chars {
@@ -68,7 +68,7 @@ test "the screen is true at each scene, hint and answer" {
 }
 
 test "whatever is pressed, the screen is true" (level: Level, head_start: u8, choices: [u8; 20]) {
-  var player = Player { app: App(days[Int(level)]) }
+  var player = Player { app: App(day_at(level)) }
   _ = player.press(" ".repeat(head_start % 16))
   for choice in choices {
     screen = player.press(typing(choice)).text()
@@ -77,7 +77,7 @@ test "whatever is pressed, the screen is true" (level: Level, head_start: u8, ch
 }
 
 test "no key but y spends a question, or changes the evidence" {
-  var player = Player { app: App(days[Int(Level.trainee)]) }
+  var player = Player { app: App(day_at(:trainee)) }
   _ = player.press("     h" + each("", "\r", "s", "?"))
   before = player.app
   for key in 1..u8(128) {

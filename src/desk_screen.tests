@@ -2,8 +2,8 @@
 import ./chart_reader { Reading }
 import ./day { Scene }
 import ./hands { catalog }
-import ./player { Player, days }
-import ./puzzle { Puzzle }
+import ./player { Player, day_at }
+import ./puzzle { Level, Puzzle }
 import ./samples { goggles_day }
 
 // Returns the keys that would send each owner to their bag, if the day had ended like this.
@@ -35,7 +35,7 @@ test "the arrows go back to an owner, whose room can be changed" {
 }
 
 test "the desk shows what could be so, and the replay what was" {
-  puzzle = each(days)
+  puzzle = day_at(each(Level.all))
   var player = Player { app: App(puzzle) }
   desk_rows =
     player.press("{" ".repeat(puzzle.level.meetings)}abcdes").text().lines().map(row => copy row)

@@ -6,7 +6,7 @@ import ./puzzle { Level, Puzzle }
 import ./view
 
 // A generated day for each level.
-pub const days: List<Puzzle> = Level.all.map(level => Puzzle.generate(level, 5))
+pub fn day_at(level: Level) -> Puzzle { Puzzle.generate(level, 5) }
 
 const keys: List<Text> = [
   " ", " ", "\x1b[A", "\x1b[A", "\x1b[C", "\x1b[D", "a", "b", "c", "d", "e", "x", "\r", "\ry",

@@ -4,7 +4,7 @@ import ./app { App }
 import ./cast { Guest }
 import ./day { hands_before }
 import ./ledger
-import ./player { Player, days }
+import ./player { Player, day_at }
 import ./puzzle { Level, Puzzle }
 import ./questions { open_questions }
 
@@ -43,7 +43,7 @@ fn expect_true_reply(app: App) {
 }
 
 test "in every cell, what's said of a question that's refused is true" {
-  puzzle = each(days)
+  puzzle = day_at(each(Level.all))
   answers = each(0..=puzzle.level.questions)
   to_last_scene = " ".repeat(puzzle.level.meetings)
   var player = Player { app: App(puzzle) }
