@@ -17,9 +17,9 @@ Each bag goes by its owner's initial. Each row of the ledger is a scene, and sho
     10:30 Pool             [B]────────[D]”        │          │          │
     12:00 Lunch             │         [DE]────────┼──────────┼─────────[DE]
 
-The remarks always leave several endings. You have just enough questions to get down to one, and at least half of the first questions that you could ask would leave you needing luck.
+The remarks always leave several endings. You have just enough questions to get down to one, and at least half of the first questions that you could ask have an answer that would leave you needing luck.
 
-| Key | What it does |
+| Key, on the ledger | What it does |
 |-|-|
 | Space, arrows | Play the next scene, and move about the ledger |
 | a to e | Pin a guess that this guest has that bag, and see what follows. The same letter unpins it, and x unpins them all |
@@ -37,8 +37,8 @@ The numbers are those of the rules in NOTES.md. A story is one way that the day 
 | 2. Witnesses | Every clue that you hear, remark or answer, is true of what really happened. | The English is tested, by reading each clue back in each place with a separate phrasebook, src/english.tests. |
 | 3. The ledger | Its stories are exactly those that fit the clues you've heard, so the truth is always among them. A cell's bags are exactly those that the guest has in one of them. | The drawing and the exact number of possibilities are tested, by reading the screen back during games on a day of each level. |
 | 3. Secrets | Until the verdict, the game's reply to a move, a pin, a question, a hint or a choice of room doesn't depend on any part of the truth, or of a later scene, that you haven't heard. | That covers the game's state and its notices, and a screen can't change them any other way, short of starting a new day. A screen can't read the truth, or more of a later scene than its place. That none plays ahead on a copy of the game is only tested, by playing two days that differ just in what hasn't been heard. |
-| 4. No luck | On every day that's dealt, hearing it all and then asking what the hints advise leaves just the true ending, within your questions. Once the day is heard and while several endings are left, a hint points to a question if, and only if, you can still be sure to finish, and then you can whatever its answer is. That question is the first of as few as could be sure to finish. | That a day is found at all, and makes a good puzzle, is tested on sample days. So is a hint's wording. |
-| 5. Questions | A question is offered and answered if, and only if, you have one left and the clues don't already give its answer. It costs one, and adds that answer and no other clue. Moving, pinning, hints and the desk cost none. | That only y confirms one is tested. |
+| 4. No luck | On every day that's dealt, hearing it all and then asking what the hints advise leaves just the true ending, within your questions. Once the day is heard and while several endings are left, a hint points to a question if, and only if, you can still be sure to finish, and then you can whatever its answer is. That question is the first of as few as could be sure to finish. | That a day is found at all, and makes a good puzzle, is tested on sample days. So is what a hint says, after every run of questions. |
+| 5. Questions | A question is offered and answered if, and only if, you have one left and the clues don't already give its answer. It costs one, and adds that answer and no other clue. Moving, pinning, hints and the desk cost none. | That only y confirms one is tested, and so is the reason that's given for a refusal. |
 | 6. Pins | Pinning and unpinning never change the clues, the truth or your questions. A pin is accepted if, and only if, it could be right along with those in other cells, and those stay as they were. After a new clue your pins can all be right, and a pin stays if it could be right along with the older ones that stayed. | How pins are drawn is tested. |
 | 7. The verdict | It's a win if, and only if, each owner was sent to the guest who has their bag. A win is a deduction if no story that fits the clues ends another way, and otherwise it's a lucky guess. | The desk's keys, the stars and the replay are tested. |
 
