@@ -31,7 +31,13 @@ fn expect_true_screen(app: App, screen: Str) {
     reading.expect_scene_row(rows[2 + moment], moment, moment == app.moment)
   }
 
+  for moment in heard.size..puzzle.scenes.size {
+    setting = words.setting(puzzle.scenes[moment].place)
+    expect rows[2 + moment].trim() == "{setting.time} {setting.title}"
+  }
+
   below = rows[2 + puzzle.scenes.size..]
+  expect below[0].contains("Evening") == (heard.size == puzzle.scenes.size)
   reading.expect_summary_row(below[0])
 
   // The report names who met, and has a line for each clue, which is true of what happened.
@@ -74,6 +80,15 @@ test "whatever is pressed, the screen is true" (level: Level, head_start: u8, ch
     screen = player.press(typing(choice)).text()
     if player.app.mode is :browsing | :confirming { expect_true_screen(player.app, screen) }
   }
+}
+
+test "a pin's count is of the endings that it leaves, however many stories lead to each" {
+  puzzle = day_at(:manager)
+  stories = ledger.stories(puzzle.scenes)
+  expect count_endings(stories) < stories.size
+  var player = Player { app: App(puzzle) }
+  screen = player.press("a{" ".repeat(puzzle.level.meetings)}\x1b[A").text()
+  expect screen.contains("that leaves {count_endings(stories)} possibilities")
 }
 
 test "no key but y spends a question, or changes the evidence" {

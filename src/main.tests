@@ -44,6 +44,15 @@ test "a day and a level can be named on the command line" {
   expect main() == 0 and Stdout.out.contains("Manager, day 999999")
 }
 
+test "a day that's named is played at the level that she then chooses" {
+  run_as_written()
+  (key, title) = each(("1", "Trainee"), ("2", "Clerk"), ("3", "Manager"))
+  Env.arguments = ["--day", "42"]
+  Stdin.after(1s, key)
+  Stdin.after(2s, "q")
+  expect main() == 0 and Stdout.out.contains("{title}, day 42")
+}
+
 test "a day or a level that doesn't exist is refused" {
   run_as_written()
   Env.arguments = [each("--day=0", "--day=1000000", "--level=owner")]
