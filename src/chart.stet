@@ -5,18 +5,17 @@ import ./cast { Bag, Guest }
 import ./day { Place, Scene, Story }
 import ./ink { accent, faint, plain, strong }
 import ./ledger
+import ./pencil { Crossing }
 import ./pins { Pin }
 import ./words
 
 const label_width = 20
 const cell_width = 11
 
-pub data Chart {
-  scenes: List<Scene>,
-  stories: List<Story>,
-  pinned: List<Pin> = [],
-  cursor: (Size, Guest)? = none,
-}
+// What the cells are worked out from.
+pub type Entries = deduced(stories: List<Story>, pinned: List<Pin>) | in_pencil(List<Crossing>)
+
+pub data Chart { scenes: List<Scene>, entries: Entries, cursor: (Size, Guest)? = none }
 
 pub fn guest_names() -> List<Run> {
   [plain(" ".repeat(label_width))][..]
@@ -41,8 +40,9 @@ pub fn Chart.scene_row(self, moment: Size) -> List<Run> {
     has_right = scene.party.any(other => Int(other) > Int(guest))
     is_in_party = scene.party.has(guest)
     is_quoted = scene.clues.any(clue => clue.subject() == guest)
-    is_pinned = @pinned.any(pin => pin.moment == moment and pin.guest == guest)
-    var contents = @letters(moment, guest)
+    is_pinned = @entries is :deduced(_, pinned)
+      and pinned.any(pin => pin.moment == moment and pin.guest == guest)
+    var contents = @letters(moment, guest, shows_crossings: true)
     if is_pinned { contents.push(strong("*")) }
     var cell: List<Run> = if is_in_party {
       [plain("[")][..] + contents + [plain("]")]
@@ -71,7 +71,10 @@ pub fn upcoming_row(place: Place) -> List<Run> { [faint(" " + label(place))] }
 
 // Shows every guest's possible bags after the latest scene.
 pub fn Chart.summary_row(self, title: Str) -> List<Run> {
-  cells = Guest.all.flat_map(guest => centered(@letters(@scenes.size - 1, guest), " ", " "))
+  cells = Guest.all.flat_map(guest => {
+    centered(@letters(@scenes.size - 1, guest, shows_crossings: false), " ", " ")
+  })
+
   [strong("       {title}".pad_end(label_width))][..] + cells
 }
 
@@ -79,12 +82,29 @@ pub fn legend() -> List<Run> {
   Bag.all.flat_map(bag => [ink.letter(bag), faint(" {bag.contents}  ")])
 }
 
-// A bag that only the pins rule out is in lower case.
-fn Chart.letters(self, moment: Size, guest: Guest) -> List<Run> {
-  if_pins_are_right = ledger.possible_bags(pins.matching(@stories, @pinned), moment, guest)
-  ledger.possible_bags(@stories, moment, guest).map(bag => {
-    if if_pins_are_right.has(bag) { ink.letter(bag) } else { faint("{bag.letter.lower_ascii()}") }
+// A bag that only the pins rule out, or that she has crossed out here, is in lower case.
+fn Chart.letters(self, moment: Size, guest: Guest, shows_crossings: Bool) -> List<Run> {
+  (kept, shown) = match @entries {
+    :deduced(stories, pinned) => (
+      ledger.possible_bags(pins.matching(stories, pinned), moment, guest),
+      ledger.possible_bags(stories, moment, guest),
+    )
+    :in_pencil(crossings) => {
+      left = pencil.bags(@scenes, crossings, moment, guest)
+      (
+        left,
+        Bag.all.filter(bag => {
+          left.has(bag) or (shows_crossings and crossings.has(Crossing { moment, guest, bag }))
+        }),
+      )
+    }
+  }
+
+  runs = shown.map(bag => {
+    if kept.has(bag) { ink.letter(bag) } else { faint("{bag.letter.lower_ascii()}") }
   })
+
+  if kept.is_empty() { runs + [strong("?")] } else { runs }
 }
 
 fn label(place: Place) -> Text {

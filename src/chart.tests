@@ -12,7 +12,11 @@ fn highlight_of(runs: [Run]) -> Text {
 
 fn expect_reads_back(chart: Chart) {
   header = text_of(guest_names())
-  reading = Reading { header, scenes: chart.scenes, stories: chart.stories, pinned: chart.pinned }
+  reading = match chart.entries {
+    :deduced(stories, pinned) => Reading { header, scenes: chart.scenes, stories, pinned }
+    :in_pencil(crossings) => Reading { header, scenes: chart.scenes, stories: [], crossings }
+  }
+
   for moment in 0..chart.scenes.size {
     row = chart.scene_row(moment)
     reading.expect_scene_row(text_of(row), moment, chart.cursor is some((at, _)) and at == moment)
@@ -33,7 +37,7 @@ test "the brackets show just who met, for every party" {
   ]
   expect_reads_back(Chart {
     scenes,
-    stories: ledger.stories(scenes),
+    entries: each(Entries.deduced(ledger.stories(scenes), []), :in_pencil([])),
     cursor: (each(0, 1), Guest.cleo),
   })
 }
@@ -56,7 +60,22 @@ test "a ledger reads back, with any remarks, pins and cursor" (
   }
 
   pinned = guesses.map(((moment, guest)) => Pin { moment, guest, bag: truth[moment].bag_of(guest) })
-  expect_reads_back(Chart { scenes, stories: ledger.stories(scenes), pinned, cursor })
+  expect_reads_back(Chart { scenes, entries: :deduced(ledger.stories(scenes), pinned), cursor })
+}
+
+test "a ledger in pencil reads back, with any remarks, crossings and cursor" (
+  parties: [(Guest, Guest, Guest); 3],
+  remarks: List<(Row, Clue)>,
+  marks: List<(Row, Guest, Bag)>,
+  cursor: (Row, Guest)?,
+) {
+  var scenes =
+    parties[..].map(((a, b, c)) => Scene { place: :pool, party: Set.of([a, b, c]).keys() })
+  for (moment, clue) in remarks { scenes[moment].clues.push(clue) }
+  crossings = marks
+    .map(((moment, guest, bag)) => Crossing { moment, guest, bag })
+    .filter(crossing => scenes[crossing.moment].party.has(crossing.guest))
+  expect_reads_back(Chart { scenes, entries: :in_pencil(crossings), cursor })
 }
 
 test "the fullest cell fits its column" {
@@ -67,12 +86,16 @@ test "the fullest cell fits its column" {
   ]
   chart = Chart {
     scenes,
-    stories: ledger.stories(scenes),
-    pinned: [Pin { moment: 2, guest: :dev, bag: :goggles }],
+    entries: :deduced(ledger.stories(scenes), [Pin { moment: 2, guest: :dev, bag: :goggles }]),
   }
 
   expect text_of(chart.scene_row(2)).contains("[abcDe*]”")
   expect_reads_back(chart)
+
+  crossings = Bag.all.map(bag => Crossing { moment: 2, guest: :dev, bag })
+  emptied = Chart { scenes, entries: :in_pencil(crossings) }
+  expect text_of(emptied.scene_row(2)).contains("[abcde?]”")
+  expect_reads_back(emptied)
 }
 
 test "each room's number is under its guest" {

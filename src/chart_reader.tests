@@ -1,11 +1,19 @@
 // Reads the drawn ledger as a player would, by what's under each guest's name, and compares that
-// with the stories. It uses nothing from chart.stet or ledger.stet.
+// with the stories, or in pencil with the crossings. It calls nothing in chart.stet, ledger.stet or
+// pencil.stet.
 import ./cast { Bag, Guest }
 import ./day { Scene, Story }
+import ./pencil { Crossing }
 import ./pins { Pin }
 
 // What a ledger should be showing. `header` is the drawn row that has the guests' names.
-pub data Reading { header: Text, scenes: List<Scene>, stories: List<Story>, pinned: List<Pin> = [] }
+pub data Reading {
+  header: Text,
+  scenes: List<Scene>,
+  stories: List<Story>,
+  pinned: List<Pin> = [],
+  crossings: List<Crossing>? = none,  // This is none unless it's in pencil.
+}
 
 // Returns what's in this row within five columns of the middle of the guest's name.
 pub fn cell(header: Str, row: Str, guest: Guest) -> Text {
@@ -14,8 +22,35 @@ pub fn cell(header: Str, row: Str, guest: Guest) -> Text {
   "{row}{" ".repeat(80)}".char_list()[middle - 5..middle + 6].map(symbol => "{symbol}").join("")
 }
 
+// Works out a ledger in pencil a row at a time, and returns the bags in each cell of this row.
+pub fn pencil_row(scenes: [Scene], crossings: [Crossing], moment: Size) -> List<List<Bag>> {
+  var row: List<List<Bag>> = Guest.all.map(guest => [guest.own_bag])
+  for at, scene in scenes[..moment + 1] {
+    heap = scene.party.flat_map(guest => copy row[Int(guest)])
+    for guest in scene.party {
+      row[Int(guest)] = heap.filter(bag => not crossings.has(Crossing { moment: at, guest, bag }))
+    }
+  }
+
+  row
+}
+
+fn Reading.pencil_letters(self, crossings: [Crossing], moment: Size, guest: Guest) -> Text {
+  held = pencil_row(@scenes, crossings, moment)[Int(guest)]
+  var letters = ""
+  for bag in Bag.all {
+    if held.has(bag) { letters.push_char(bag.letter) }
+    if crossings.has(Crossing { moment, guest, bag }) {
+      letters.push_char(bag.letter.lower_ascii())
+    }
+  }
+
+  if held.is_empty() { letters + "?" } else { letters }
+}
+
 // Returns a letter for each bag that the guest could have, in lower case if the pins rule it out.
 fn Reading.letters(self, moment: Size, guest: Guest) -> Text {
+  if @crossings is some(crossings) { return @pencil_letters(crossings, moment, guest) }
   var letters = ""
   for bag in Bag.all {
     fitting = @stories.filter(story => story[moment].bag_of(guest) == bag)
@@ -60,6 +95,11 @@ fn is_joined(party: [Guest], column: Int) -> Bool {
 
 pub fn Reading.expect_summary_row(self, row: Str) {
   for guest in Guest.all {
-    expect cell(@header, row, guest).trim() == @letters(@scenes.size - 1, guest)
+    var wanted = @letters(@scenes.size - 1, guest)
+    if @crossings is not none {
+      for bag in Bag.all { wanted = wanted.replace("{bag.letter.lower_ascii()}", "") }
+    }
+
+    expect cell(@header, row, guest).trim() == wanted
   }
 }

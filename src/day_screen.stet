@@ -3,22 +3,21 @@ import extra/term_ui as ui
 import ./app { App }
 import ./cast { Bag }
 import ./chart { Chart }
-import ./day { Scene }
+import ./day { Scene, Story }
 import ./ink { faint, line, plain }
 import ./ledger
-import ./pins
+import ./pins { Pin }
 import ./words
 
 pub fn show(edit app: App) {
   known = app.knowledge()
   shown = Chart {
     scenes: known.heard,
-    stories: known.stories,
-    pinned: app.pinned,
+    entries: :deduced(known.stories, app.pinned),
     cursor: (app.moment, app.guest),
   }
 
-  possibilities = ledger.ending_count(shown.stories).with_noun("possibility", "possibilities")
+  possibilities = ledger.ending_count(known.stories).with_noun("possibility", "possibilities")
   ink.masthead(known, "{possibilities}, {known.questions_left.with_noun("question", "questions")}")
   line(chart.guest_names())
   for moment in 0..known.heard.size { line(shown.scene_row(moment)) }
@@ -26,14 +25,17 @@ pub fn show(edit app: App) {
   line(shown.summary_row(if known.upcoming.is_empty() { "Evening" } else { "So far" }))
   scene_report(known.heard[app.moment])
   ui.spacer()
-  ui.text(if app.notice.is_empty() { pin_summary(shown) } else { app.notice }, style: ink.blue)
+  ui.text(
+    if app.notice.is_empty() { pin_summary(app.pinned, known.stories) } else { app.notice },
+    style: ink.blue,
+  )
   line(chart.legend())
   if app.mode is :confirming { confirming_keys(edit app) } else { browsing_keys(edit app) }
 }
 
-fn pin_summary(shown: Chart) -> Text {
-  if shown.pinned.is_empty() { return "" }
-  count = ledger.ending_count(pins.matching(shown.stories, shown.pinned))
+fn pin_summary(pinned: [Pin], stories: [Story]) -> Text {
+  if pinned.is_empty() { return "" }
+  count = ledger.ending_count(pins.matching(stories, pinned))
   "If your pins are right, that leaves {count.with_noun("possibility", "possibilities")}. Press x to unpin."
 }
 

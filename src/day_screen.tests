@@ -1,7 +1,7 @@
 // Reads the whole main screen back, on generated days.
 import ./cast { Guest }
 import ./chart_reader { Reading }
-import ./day { Story, hands_before }
+import ./day { hands_before }
 import ./english
 import ./player { Player, day_at, typing }
 import ./puzzle { Level }

@@ -16,7 +16,7 @@ pub fn show(edit app: App) {
   ui.label("")
   line(chart.guest_names())
   line(chart.room_numbers())
-  shown = Chart { scenes: known.heard, stories: known.stories, pinned: app.pinned }
+  shown = Chart { scenes: known.heard, entries: :deduced(known.stories, app.pinned) }
   line(shown.summary_row("Could have"))
   ui.label("")
   ink.heading("20:00 The desk is besieged")
@@ -64,7 +64,7 @@ pub fn show_verdict(edit app: App, verdict: Verdict, truth: Story) {
   known = app.knowledge()
   ink.masthead(known, "What really happened")
   line(chart.guest_names())
-  replay = Chart { scenes: known.heard, stories: [truth] }
+  replay = Chart { scenes: known.heard, entries: :deduced([truth], []) }
   for moment in 0..replay.scenes.size { line(replay.scene_row(moment)) }
   line(replay.summary_row("Evening"))
   ink.heading("20:15 Upstairs")
