@@ -4,6 +4,7 @@ import ./day { Story }
 import ./desk { Directions, Verdict }
 import ./inquiry { Inquiry, Knowledge }
 import ./ledger
+import ./pencil { Pencil }
 import ./pins { Pin }
 import ./puzzle { DayNumber, Level, Puzzle, last_day }
 import ./questions { Question, is_in_doubt }
@@ -41,6 +42,8 @@ pub type App {
   pub readonly mode: Mode = :browsing,
   // Her guesses, oldest first. They can all be right at once, for all that she has heard.
   pub readonly pinned: List<Pin> = [],
+  // Her own ledger, if she has chosen to keep it in pencil.
+  pub readonly pencil: Pencil? = none,
   pub readonly directions: Directions = Map(),
   // Each question that a hint has pointed to.
   pub readonly hints: List<Question> = [],
@@ -52,29 +55,39 @@ pub type App {
 }
   claim @moment < @inquiry.heard.size
 
-pub fn App.new(take puzzle: Puzzle) -> App {
+pub fn App.new(take puzzle: Puzzle, in_pencil: Bool = false) -> App {
   App {
     inquiry: Inquiry(puzzle),
+    pencil: if in_pencil { Pencil() } else { none },
     notice: "Each guest starts with the bag that has their initial. Press Space to go on, or ? to learn how to play.",
   }
 }
 
 // Starts at the welcome screen, where the player chooses the level at which to play this day.
-pub fn App.at_welcome(number: DayNumber) -> App {
-  App { ..App(Puzzle.generate(:trainee, number)), mode: :welcome }
+pub fn App.at_welcome(number: DayNumber, in_pencil: Bool) -> App {
+  App { ..App(Puzzle.generate(:trainee, number), in_pencil), mode: :welcome }
+}
+
+pub fn App.is_in_pencil(self) -> Bool { @pencil is not none }
+
+// The choice can't change during a day.
+pub fn App.switch_pencil(edit self) {
+  require @mode is :welcome
+
+  @pencil = if @is_in_pencil() { none } else { Pencil() }
 }
 
 pub fn App.knowledge(self) -> Knowledge { @inquiry.knowledge() }
 
 pub fn App.start(edit self, level: Level) {
-  self = App(Puzzle.generate(level, @inquiry.puzzle.number))
+  self = App(Puzzle.generate(level, @inquiry.puzzle.number), @is_in_pencil())
 }
 
 pub fn App.play_next_day(edit self) {
-  self = App(Puzzle.generate(@inquiry.puzzle.level, @next_day()))
+  self = App(Puzzle.generate(@inquiry.puzzle.level, @next_day()), @is_in_pencil())
 }
 
-pub fn App.choose_another_level(edit self) { self = App.at_welcome(@next_day()) }
+pub fn App.choose_another_level(edit self) { self = App.at_welcome(@next_day(), @is_in_pencil()) }
 
 // The first day follows the last.
 fn App.next_day(self) -> DayNumber { @inquiry.puzzle.number % last_day + 1 }
@@ -140,7 +153,7 @@ fn App.step_forward(edit self) {
     if @inquiry.heard[@moment].party.first() is some(guest) { @guest = guest }
   }
 
-  if @inquiry.has_heard_all() { @notice = "That's the whole day. {@outlook()}" }
+  if @inquiry.has_heard_all() { @notice = "That's the whole day. {@next_step()}" }
   @review_pins()
 }
 
@@ -181,8 +194,15 @@ fn App.propose_question(edit self) {
 }
 
 fn App.question_prompt(self) -> Text {
-  witness = words.setting(@inquiry.heard[@moment].place).witness
-  names = @question().possible_answers(@inquiry.stories()).map(guest => "{guest.first_name}")
+  scene = @inquiry.heard[@moment]
+  witness = words.setting(scene.place).witness
+  answers = if @is_in_pencil() {
+    scene.party
+  } else {
+    @question().possible_answers(@inquiry.stories())
+  }
+
+  names = answers.map(guest => "{guest.first_name}")
   warning = if @inquiry.has_heard_all() { "" } else { " A later remark may tell you for free." }
   "Ask the {witness} who put down the bag that {@guest.first_name} picked up?\nIt was {words.listed(names, "or")}.{warning}"
 }
@@ -195,7 +215,7 @@ fn App.confirm_question(edit self) {
 
   @inquiry.ask(@question()) catch _ { panic("only a question that can be asked is proposed") }
   @mode = :browsing
-  @notice = if @inquiry.has_heard_all() { @outlook() } else { "" }
+  @notice = if @inquiry.has_heard_all() { @next_step() } else { "" }
   @review_pins()
 }
 
@@ -204,6 +224,12 @@ fn App.go_back(edit self) {
 
   @mode = :browsing
   @notice.clear()
+}
+
+// In pencil, only a hint may count the endings or say that they're settled.
+fn App.next_step(self) -> Text {
+  if not @is_in_pencil() { return @outlook() }
+  "Cross out what the clues rule out, and press s when you're ready to send the owners."
 }
 
 // Says where things stand, once the whole day has been heard.

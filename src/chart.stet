@@ -1,6 +1,7 @@
 // Draws the ledger: a row for each scene, a column for each guest, and in each cell the bags that
 // the guest could be holding when that scene is over.
 import extra/tui { Run, Style }
+import ./app { App }
 import ./cast { Bag, Guest }
 import ./day { Place, Scene, Story }
 import ./ink { accent, faint, plain, strong }
@@ -14,6 +15,12 @@ const cell_width = 11
 
 // What the cells are worked out from.
 pub type Entries = deduced(stories: List<Story>, pinned: List<Pin>) | in_pencil(List<Crossing>)
+
+// Returns what the player's ledger shows before the verdict.
+pub fn entries(app: App) -> Entries {
+  if app.pencil is some(marks) { return :in_pencil(marks.crossings) }
+  :deduced(app.knowledge().stories, app.pinned)
+}
 
 pub data Chart { scenes: List<Scene>, entries: Entries, cursor: (Size, Guest)? = none }
 

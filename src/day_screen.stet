@@ -13,12 +13,14 @@ pub fn show(edit app: App) {
   known = app.knowledge()
   shown = Chart {
     scenes: known.heard,
-    entries: :deduced(known.stories, app.pinned),
+    entries: chart.entries(app),
     cursor: (app.moment, app.guest),
   }
 
   possibilities = ledger.ending_count(known.stories).with_noun("possibility", "possibilities")
-  ink.masthead(known, "{possibilities}, {known.questions_left.with_noun("question", "questions")}")
+  questions = known.questions_left.with_noun("question", "questions")
+  status = if app.is_in_pencil() { questions } else { "{possibilities}, {questions}" }
+  ink.masthead(known, app.is_in_pencil(), status)
   line(chart.guest_names())
   for moment in 0..known.heard.size { line(shown.scene_row(moment)) }
   for place in known.upcoming { line(chart.upcoming_row(place)) }
@@ -58,6 +60,7 @@ fn browsing_keys(edit app: App) {
   if ui.is_pressed(:char('h')) { app.perform(:give_hint) }
   if ui.is_pressed(:char('s')) { app.perform(:open_desk) }
   if ui.is_pressed(:char('?')) { app.perform(:open_help) }
+  if app.is_in_pencil() { return }
   if ui.is_pressed(:char('x')) { app.perform(:clear_pins) }
   for bag in Bag.all {
     if ui.is_pressed(:char(bag.letter.lower_ascii())) or ui.is_pressed(:char(bag.letter)) {

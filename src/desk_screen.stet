@@ -12,11 +12,11 @@ import ./ledger
 
 pub fn show(edit app: App) {
   known = app.knowledge()
-  ink.masthead(known, "Lost property")
+  ink.masthead(known, app.is_in_pencil(), "Lost property")
   ui.label("")
   line(chart.guest_names())
   line(chart.room_numbers())
-  shown = Chart { scenes: known.heard, entries: :deduced(known.stories, app.pinned) }
+  shown = Chart { scenes: known.heard, entries: chart.entries(app) }
   line(shown.summary_row("Could have"))
   ui.label("")
   ink.heading("20:00 The desk is besieged")
@@ -62,7 +62,7 @@ fn request(owner: Guest, host: Guest?, is_current: Bool) -> List<Run> {
 // This is the only screen that's given the truth.
 pub fn show_verdict(edit app: App, verdict: Verdict, truth: Story) {
   known = app.knowledge()
-  ink.masthead(known, "What really happened")
+  ink.masthead(known, app.is_in_pencil(), "What really happened")
   line(chart.guest_names())
   replay = Chart { scenes: known.heard, entries: :deduced([truth], []) }
   for moment in 0..replay.scenes.size { line(replay.scene_row(moment)) }

@@ -29,12 +29,18 @@ pub fn letter(bag: Bag) -> Run {
 
 pub fn line(take runs: List<Run>) { ui.styled_text(runs, wraps: false) }
 
-pub fn masthead(known: Knowledge, status: Str) {
+pub fn masthead(known: Knowledge, in_pencil: Bool, status: Str) {
+  shift = "{known.level.title}, day {known.number}{pencil_note(in_pencil)}"
   ui.row(() => {
-    line([accent("Five Identical Blue Bags"), faint("  {known.level.title}, day {known.number}")])
+    line([accent("Five Identical Blue Bags"), faint("  {shift}")])
     ui.spacer()
     ui.label(status)
   })
+}
+
+// Returns the words that end a heading.
+pub fn pencil_note(in_pencil: Bool) -> Str {
+  if in_pencil { ", in pencil" } else { "" }
 }
 
 pub fn heading(title: Str) {

@@ -12,6 +12,7 @@ import ./view
 data Options {
   day: DayNumber?,  // play this day, and not a random one
   level: Level?,    // start at this level, without asking
+  pencil: Bool,     // cross bags out yourself
 }
 
 Options is cli.Cli { day as "--day N", level as "--level" }
@@ -37,9 +38,9 @@ fn main() -> u8 {
   options = cli.read<Options>("bluebags") catch e { return cli.report(e) }
   day = options.day else (1 + Random.below(last_day))
   var app = if options.level is some(level) {
-    App(Puzzle.generate(level, day))
+    App(Puzzle.generate(level, day), options.pencil)
   } else {
-    App.at_welcome(day)
+    App.at_welcome(day, options.pencil)
   }
 
   ending = run_on_screen(edit app) catch e {

@@ -53,6 +53,14 @@ test "a day that's named is played at the level that she then chooses" {
   expect main() == 0 and Stdout.out.contains("{title}, day 42")
 }
 
+test "pencil can be chosen on the command line, with or without a level" {
+  run_as_written()
+  Env.arguments = each(["--pencil", "--day=42"], ["--pencil", "--day=42", "--level=trainee"])
+  Stdin.after(1s, "1")
+  Stdin.after(2s, "q")
+  expect main() == 0 and Stdout.out.contains("Trainee, day 42, in pencil")
+}
+
 test "a day or a level that doesn't exist is refused" {
   run_as_written()
   Env.arguments = [each("--day=0", "--day=1000000", "--level=owner")]

@@ -34,6 +34,8 @@ pub type Pencil {
   pub readonly earlier: List<List<Crossing>> = [],
 }
 
+pub fn Pencil.new() -> Pencil { Pencil {} }
+
 pub type CrossingRefusal = no_mix_up_yet | not_in_cell
 
 // Crosses this bag out at the guest's last mix-up by this moment, or restores it.

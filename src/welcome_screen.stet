@@ -23,7 +23,9 @@ pub fn show(edit app: App) {
   ui.label("")
   ui.text(premise)
   ui.label("")
-  ink.heading("Choose your shift for day {app.knowledge().number}")
+  ink.heading(
+    "Choose your shift for day {app.knowledge().number}{ink.pencil_note(app.is_in_pencil())}"
+  )
   for i, key in "123".char_list() {
     level = Level.all[i]
     line([
@@ -34,8 +36,18 @@ pub fn show(edit app: App) {
     if ui.is_pressed(:char(key)) { app.start(level) }
   }
 
+  ui.label("")
+  choice = if app.is_in_pencil() {
+    "on: you cross bags out yourself"
+  } else {
+    "off: the game crosses bags out for you"
+  }
+
+  line([accent("  p  "), strong("Pencil".pad_end(10)), plain(choice)])
+  if ui.is_pressed(:char('p')) { app.switch_pencil() }
+
   ui.spacer()
-  ink.key_line([("1-3", "start"), ("q", "quit")])
+  ink.key_line([("1-3", "start"), ("p", "pencil"), ("q", "quit")])
 }
 
 const instructions = [
