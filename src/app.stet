@@ -32,6 +32,9 @@ pub type Action =
   | give_hint
   | toggle_pin(Bag)
   | clear_pins
+  | toggle_crossing(Bag)
+  | clear_crossings
+  | undo_crossing
   | open_desk
   | direct_to(Guest)
   | send_owners
@@ -117,6 +120,9 @@ pub fn App.perform(edit self, action: Action) {
     :give_hint => @give_hint()
     :toggle_pin(bag) => @toggle_pin(bag)
     :clear_pins => @clear_pins()
+    :toggle_crossing(bag) => @toggle_crossing(bag)
+    :clear_crossings => @clear_crossings()
+    :undo_crossing => @undo_crossing()
     :open_desk => @open_desk()
     :direct_to(host) => @direct_to(host)
     :send_owners => @send_owners()
@@ -315,6 +321,30 @@ fn App.review_pins(edit self) {
   }
 
   @pinned = kept
+}
+
+// Crosses this bag out for the guest under the cursor, or restores it.
+fn App.toggle_crossing(edit self, bag: Bag) {
+  edit marks = @pencil else return
+  @notice.clear()
+  marks.toggle(@inquiry.heard, @moment, @guest, bag) catch reason {
+    name = @guest.first_name
+    @notice = match reason {
+      :no_mix_up_yet => "{name} has had no mix-up by then, so there's nothing to cross out."
+      :not_in_cell => "{name}'s cell has no {bag.letter} to cross out."
+    }
+  }
+}
+
+fn App.clear_crossings(edit self) {
+  edit marks = @pencil else return
+  @notice.clear()
+  marks.clear()
+}
+
+fn App.undo_crossing(edit self) {
+  edit marks = @pencil else return
+  @notice = if marks.undo() { "" } else { "There's no change to your crossings to undo." }
 }
 
 fn App.open_desk(edit self) {

@@ -4,11 +4,12 @@ import ./player { Player, day_at, typing }
 
 test "whatever is pressed, the screen fits and the rules hold" (
   level: Level,
+  in_pencil: Bool,
   head_start: u8,
   choices: [u8; 30],
 ) {
   puzzle = day_at(level)
-  var player = Player { app: App(puzzle) }
+  var player = Player { app: App(puzzle, in_pencil) }
   _ = player.press(" ".repeat(head_start % 16))
   for choice in choices {
     screen = player.press(typing(choice)).text()

@@ -2,11 +2,11 @@
 import extra/term_ui as ui
 import ./app { App }
 import ./cast { Bag }
-import ./chart { Chart }
-import ./day { Scene, Story }
+import ./chart { Chart, Entries }
+import ./day { Scene }
 import ./ink { faint, line, plain }
 import ./ledger
-import ./pins { Pin }
+import ./pins
 import ./words
 
 pub fn show(edit app: App) {
@@ -27,31 +27,40 @@ pub fn show(edit app: App) {
   line(shown.summary_row(if known.upcoming.is_empty() { "Evening" } else { "So far" }))
   scene_report(known.heard[app.moment])
   ui.spacer()
-  ui.text(
-    if app.notice.is_empty() { pin_summary(app.pinned, known.stories) } else { app.notice },
-    style: ink.blue,
-  )
+  ui.text(if app.notice.is_empty() { reminder(shown.entries) } else { app.notice }, style: ink.blue)
   line(chart.legend())
-  if app.mode is :confirming { confirming_keys(edit app) } else { browsing_keys(edit app) }
+  if app.mode is :confirming {
+    confirming_keys(edit app)
+  } else {
+    browsing_keys(edit app, known.upcoming.is_empty())
+  }
 }
 
-fn pin_summary(pinned: [Pin], stories: [Story]) -> Text {
-  if pinned.is_empty() { return "" }
-  count = ledger.ending_count(pins.matching(stories, pinned))
-  "If your pins are right, that leaves {count.with_noun("possibility", "possibilities")}. Press x to unpin."
+fn reminder(entries: Entries) -> Text {
+  match entries {
+    :deduced(_, []) | :in_pencil([]) => ""
+    :deduced(stories, pinned) => {
+      count = ledger.ending_count(pins.matching(stories, pinned))
+      "If your pins are right, that leaves {count.with_noun("possibility", "possibilities")}. Press x to unpin."
+    }
+    :in_pencil(_) => "Press a letter again to restore its bag, or x to remove all your crossings."
+  }
 }
 
-fn browsing_keys(edit app: App) {
-  ink.key_line([
-    ("Space", "next"),
-    ("←↑↓→", "move"),
-    ("a-e", "pin"),
-    ("Enter", "ask"),
-    ("h", "hint"),
-    ("s", "send"),
-    ("?", "help"),
-    ("q", "quit"),
-  ])
+fn browsing_keys(edit app: App, has_heard_all: Bool) {
+  next = ("Space", "next")
+  move = ("←↑↓→", "move")
+
+  // In pencil the line has room for just one of those.
+  ledger_keys: List<(Str, Str)> = if app.is_in_pencil() {
+    [if has_heard_all { move } else { next }, ("a-e", "cross out"), ("u", "undo")]
+  } else {
+    [next, move, ("a-e", "pin")]
+  }
+
+  ink.key_line(
+    ledger_keys + [("Enter", "ask"), ("h", "hint"), ("s", "send"), ("?", "help"), ("q", "quit")]
+  )
   if ui.is_pressed(:char(' ')) or ui.is_pressed(:down) { app.perform(:step_forward) }
   if ui.is_pressed(:up) { app.perform(:step_back) }
   if ui.is_pressed(:left) { app.perform(:step_sideways(-1)) }
@@ -60,11 +69,14 @@ fn browsing_keys(edit app: App) {
   if ui.is_pressed(:char('h')) { app.perform(:give_hint) }
   if ui.is_pressed(:char('s')) { app.perform(:open_desk) }
   if ui.is_pressed(:char('?')) { app.perform(:open_help) }
-  if app.is_in_pencil() { return }
-  if ui.is_pressed(:char('x')) { app.perform(:clear_pins) }
+  if ui.is_pressed(:char('u')) { app.perform(:undo_crossing) }
+  if ui.is_pressed(:char('x')) {
+    app.perform(if app.is_in_pencil() { :clear_crossings } else { :clear_pins })
+  }
+
   for bag in Bag.all {
     if ui.is_pressed(:char(bag.letter.lower_ascii())) or ui.is_pressed(:char(bag.letter)) {
-      app.perform(:toggle_pin(bag))
+      app.perform(if app.is_in_pencil() { :toggle_crossing(bag) } else { :toggle_pin(bag) })
     }
   }
 }

@@ -1,7 +1,7 @@
 // Reads the whole main screen back, on generated days.
 import ./cast { Guest }
 import ./chart_reader { Reading }
-import ./day { hands_before }
+import ./day { Story, hands_before }
 import ./english
 import ./player { Player, day_at, typing }
 import ./puzzle { Level }
@@ -18,7 +18,13 @@ fn expect_true_screen(app: App, screen: Str) {
   (puzzle, heard) = (app.inquiry.puzzle, app.inquiry.heard)
   rows = screen.lines()
   stories = ledger.stories(heard)
-  expect rows[0].contains(" {count_endings(stories)} possibilit")
+  expect rows[0].contains("in pencil") == app.is_in_pencil()
+  if app.is_in_pencil() {
+    expect not screen.contains("possibilit") and app.pinned.is_empty()
+  } else {
+    expect rows[0].contains(" {count_endings(stories)} possibilit")
+  }
+
   expect rows[0].contains(" {puzzle.level.questions - app.inquiry.asked.size} question")
   if screen.contains("could have ended in") {
     expect screen.contains("ended in {count_endings(stories)} ways")
@@ -26,7 +32,8 @@ fn expect_true_screen(app: App, screen: Str) {
 
   if screen.contains("Only one ending") { expect count_endings(stories) == 1 }
 
-  reading = Reading { header: rows[1], scenes: heard, stories, pinned: app.pinned }
+  crossings = app.pencil.map(marks => copy marks.crossings)
+  reading = Reading { header: rows[1], scenes: heard, stories, pinned: app.pinned, crossings }
   for moment in 0..heard.size {
     reading.expect_scene_row(rows[2 + moment], moment, moment == app.moment)
   }
@@ -52,12 +59,14 @@ fn expect_true_screen(app: App, screen: Str) {
       and statement.is_true(puzzle.truth[app.moment])
   }
 
-  // The offer of a question lists every answer that it could get.
+  // The offer of a question lists every answer that it could get, or in pencil the whole party.
   if app.mode is :confirming {
     offer = below.first_where(row => row.contains("It was ")) else panic("no answers in {screen}")
-    expect guests_named_in(offer) == Guest.all.filter(giver => stories.any(story => {
+    givers = Guest.all.filter(giver => stories.any(story => {
       hands_before(story, app.moment).bag_of(giver) == story[app.moment].bag_of(app.guest)
     }))
+
+    expect guests_named_in(offer) == if app.is_in_pencil() { scene.party } else { givers }
   }
 }
 
@@ -73,8 +82,13 @@ test "the screen is true at each scene, hint and answer" {
   expect player.app.notice.contains("Only one ending is left.")
 }
 
-test "whatever is pressed, the screen is true" (level: Level, head_start: u8, choices: [u8; 20]) {
-  var player = Player { app: App(day_at(level)) }
+test "whatever is pressed, the screen is true" (
+  level: Level,
+  in_pencil: Bool,
+  head_start: u8,
+  choices: [u8; 20],
+) {
+  var player = Player { app: App(day_at(level), in_pencil) }
   _ = player.press(" ".repeat(head_start % 16))
   for choice in choices {
     screen = player.press(typing(choice)).text()

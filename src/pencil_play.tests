@@ -54,6 +54,55 @@ test "the ledger and the desk apply no clue, and nothing counts the endings" {
   expect desk.contains("in pencil") and row(desk, "Could have") == unmarked_evening
 }
 
+test "a crossing shows at its mix-up, and u undoes each change" {
+  var player = first_day()
+  one = player.at("Lunch", :cleo, "a")
+  expect row(one, "Shuttle") == "AC ┼ aC │ │" and row(one, "Evening") == "ACDE ABCDE C ACDE ABCDE"
+  both = player.at("Shuttle", :ada, "c")
+  expect row(both, "Evening") == "ADE ABDE C ADE ABDE" and both.contains("x to remove all")
+  expect row(player.screen("s"), "Could have") == "ADE ABDE C ADE ABDE"
+  _ = player.screen("\x1b")
+  cleared = player.screen("x")
+  expect row(cleared, "Shuttle") == "AC B AC D E" and row(cleared, "Evening") == unmarked_evening
+  expect player.screen("u") == both
+  expect row(player.screen("u"), "Shuttle") == "AC B aC D E"
+  expect row(player.at("Lunch", :cleo, "A"), "Evening") == unmarked_evening
+  expect player.screen("uuu").contains("no change to your crossings to undo")
+}
+
+test "a crossing is accepted whether right or wrong, and a refusal says why" {
+  var player = first_day()
+  expect player.at("Pool", :ben, "b").contains("Ben has had no mix-up by then")
+  expect player.at("Shuttle", :cleo, "e").contains("Cleo's cell has no E")
+  emptied = player.screen("ac")
+  expect row(emptied, "Shuttle") == "AC B ac? D E"
+  expect row(emptied, "Evening") == "ACDE ABCDE ? ACDE ABCDE"
+}
+
+test "u never takes back a scene, a question or a hint" {
+  var player = first_day()
+  _ = player.screen("h")
+  _ = player.at("Breakfast", :dev, "a\ry")
+  before = player.app
+  _ = player.screen("uuu")
+  expect player.app.knowledge() == before.knowledge() and player.app.hints == before.hints
+  expect before.hints.size == 1 and before.knowledge().questions_left == 0
+  expect row(player.screen(), "Evening") == unmarked_evening
+}
+
+test "the next day has no crossings, and none to undo" {
+  var player = first_day()
+  expect player.screen("b{send_home}nu").contains("no change to your crossings to undo")
+  expect row(player.screen("     "), "Evening") == "ACD BCDE ACD BCDE BCDE"
+}
+
+test "the key line has the keys for crossing out, and none for pins" {
+  var player = Player { app: App(Puzzle.generate(:trainee, 1), in_pencil: true) }
+  rest = "a-e cross out  u undo  Enter ask  h hint  s send  ? help  q quit"
+  expect player.screen().contains("Space next  {rest}")
+  expect player.screen("     ").contains("←↑↓→ move  {rest}")
+}
+
 test "a question lists everyone in the mix-up, and its answer crosses nothing out" {
   var player = first_day()
   refused = player.at("Spa", :ben, "\r")

@@ -10,7 +10,7 @@ pub fn day_at(level: Level) -> Puzzle { Puzzle.generate(level, 5) }
 
 const keys: List<Text> = [
   " ", " ", "\x1b[A", "\x1b[A", "\x1b[C", "\x1b[D", "a", "b", "c", "d", "e", "x", "\r", "\ry",
-  "\ry", "h", "h\ry", "?", "\x1b", "\x1b", "s", "3", "s12345\r", "h\r", "\x1b[B",
+  "\ry", "h", "h\ry", "?", "\x1b", "\x1b", "s", "3", "s12345\r", "h\r", "\x1b[B", "u", "p",
 ]
 
 // Turns a generated number into something that a player might type.

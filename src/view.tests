@@ -128,6 +128,11 @@ test "a pin shows what would follow from it, and leaves the evidence alone" {
   expect screen_after("    {each("cc", "Cx")}") == screen_after("    {right}{left}")
 }
 
+test "without pencil, u and p do nothing" {
+  expect screen_after("    c{each("u", "p")}") == screen_after("    c")
+  expect screen_after("u") == screen_after("")
+}
+
 test "a pin that can't be right says why" {
   expect screen_after("    e")
     .contains("Ada can't have the encyclopedia here. The clues rule it out.")
