@@ -2,9 +2,14 @@
 // applies no clue.
 import ./cast { Bag, Guest }
 import ./day { Scene }
+import ./hands { Hands }
 
 // Her mark that this guest didn't leave this mix-up with this bag. It may be wrong.
 pub data Crossing { moment: Size, guest: Guest, bag: Bag }
+
+pub fn Crossing.is_wrong_in(self, story: [Hands]) -> Bool {
+  story.get(@moment) is some(hands) and hands.bag_of(@guest) == @bag
+}
 
 // Returns the bags in this guest's cell when this scene is over.
 pub fn bags(scenes: [Scene], crossings: [Crossing], moment: Size, guest: Guest) -> List<Bag> {
