@@ -1,10 +1,11 @@
 // The state of the interface, and what the player can do to it. This module draws nothing.
 import ./cast { Bag, Guest }
+import ./corrections { Correction }
 import ./day { Story }
 import ./desk { Directions, Verdict }
 import ./inquiry { Inquiry, Knowledge }
 import ./ledger
-import ./pencil { Pencil }
+import ./pencil { Crossing, Pencil }
 import ./pins { Pin }
 import ./puzzle { DayNumber, Level, Puzzle, last_day }
 import ./questions { Question, is_in_doubt }
@@ -39,6 +40,9 @@ pub type Action =
   | direct_to(Guest)
   | send_owners
 
+// What a hint has pointed to: a question to ask, or a bag to cross out or restore.
+pub type Hint = question(Question) | bag(Crossing)
+
 pub type App {
   // This is private because it holds the truth, and the scenes that are still to come.
   inquiry: Inquiry,
@@ -48,8 +52,7 @@ pub type App {
   // Her own ledger, if she has chosen to keep it in pencil.
   pub readonly pencil: Pencil? = none,
   pub readonly directions: Directions = Map(),
-  // Each question that a hint has pointed to.
-  pub readonly hints: List<Question> = [],
+  pub readonly hints: List<Hint> = [],
   // The cursor, which is on one guest in a scene that has been heard.
   pub readonly moment: Size = 0,
   pub readonly guest: Guest = :ada,
@@ -252,12 +255,41 @@ fn App.outlook(self) -> Text {
   }
 }
 
+// In pencil, her ledger is put right before she's given any advice.
 fn App.give_hint(edit self) {
+  claim @inquiry == old @inquiry
+
+  if not @inquiry.has_heard_all() { return @give_advice() }
+  marks = @pencil else return @give_advice()
+  if corrections.first_needed(@inquiry.heard, marks.crossings) is some(correction) {
+    return @point_out(correction)
+  }
+
+  @give_advice()
+  @notice = "Your ledger is right. {@notice}"
+}
+
+fn App.point_out(edit self, correction: Correction) {
+  crossing = correction.crossing()
+  (@moment, @guest) = (crossing.moment, crossing.guest)
+  @hints.push_unique(:bag(crossing))
+  (name, letter) = (crossing.guest.first_name, crossing.bag.letter)
+  @notice = match correction {
+    :restore(_) => "You've crossed out {letter} for {name} here, but the clues don't rule it out."
+    :cross_out(grounds) => {
+      clues =
+        grounds.cited.map(cited => words.reference(cited.clue, @inquiry.heard[cited.moment].place))
+      "{name} can't have {letter} here. That follows from {clues.size.with_noun("clue", "clues")}: {words.listed(clues, "and")}."
+    }
+  }
+}
+
+fn App.give_advice(edit self) {
   claim @inquiry == old @inquiry
 
   // The cursor goes to the question that's advised, and only such a hint costs a star.
   claim if @inquiry.advice() is :ask(question) {
-    @question() == question and @hints.has(question)
+    @question() == question and @hints.has(:question(question))
   } else {
     @hints == old @hints
   }
@@ -269,7 +301,7 @@ fn App.give_hint(edit self) {
     :needs_luck => "No question is sure to settle it now, so you may have to guess."
     :ask(question) => {
       (@moment, @guest) = (question.moment, question.guest)
-      @hints.push_unique(question)
+      @hints.push_unique(:question(question))
       "Try asking about {@guest.first_name} here. Whatever the answer is, you'll be able to finish."
     }
   }

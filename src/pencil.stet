@@ -1,7 +1,7 @@
 // The ledger that the player keeps herself. It goes by who met and what she has crossed out, and
 // applies no clue.
 import ./cast { Bag, Guest }
-import ./day { Scene }
+import ./day { Scene, Story }
 import ./hands { Hands }
 
 // Her mark that this guest didn't leave this mix-up with this bag. It may be wrong.
@@ -9,6 +9,16 @@ pub data Crossing { moment: Size, guest: Guest, bag: Bag }
 
 pub fn Crossing.is_wrong_in(self, story: [Hands]) -> Bool {
   story.get(@moment) is some(hands) and hands.bag_of(@guest) == @bag
+}
+
+// Reading order is by scene, then by guest from the left, then by letter.
+pub fn Crossing.reading_order(self) -> Int { 25 * @moment + 5 * Int(@guest) + Int(@bag) }
+
+// Returns the first crossing, in reading order, that's wrong in one of these stories.
+pub fn first_wrong(crossings: [Crossing], stories: [Story]) -> Crossing? {
+  crossings
+    .filter(crossing => stories.any(story => crossing.is_wrong_in(story)))
+    .min_by(crossing => crossing.reading_order())
 }
 
 // Returns the bags in this guest's cell when this scene is over.

@@ -48,6 +48,12 @@ pub fn quotation(clue: Clue, place: Place) -> Text {
   "{speaker}: “{options[(Int(place) + Int(clue.subject())) % options.size]}”"
 }
 
+// Names a clue by its time and its guest. An answer may share both with a remark, so it's marked.
+pub fn reference(clue: Clue, place: Place) -> Text {
+  kind = if clue is :took(_, _) { " (answer)" } else { "" }
+  "{setting(place).time} {clue.subject().first_name}{kind}"
+}
+
 fn wordings(clue: Clue) -> List<Text> {
   match clue {
     :holds(guest, bag) if bag == guest.own_bag => [
