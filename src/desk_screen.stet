@@ -9,6 +9,8 @@ import ./desk { Verdict }
 import ./hands { Hands }
 import ./ink { accent, faint, line, plain }
 import ./ledger
+import ./pencil
+import ./words
 
 pub fn show(edit app: App) {
   known = app.knowledge()
@@ -76,6 +78,11 @@ pub fn show_verdict(edit app: App, verdict: Verdict, truth: Story) {
 
   ui.spacer()
   ui.text(closing_words(app, verdict, evening), style: ink.blue)
+  if app.pencil is some(marks) and pencil.first_wrong(marks.crossings, [truth]) is some(wrong) {
+    (name, time) = (wrong.guest.first_name, words.setting(known.heard[wrong.moment].place).time)
+    ui.label("You crossed out {wrong.bag.letter} for {name} at {time}, but {name} really had it.")
+  }
+
   line(chart.legend())
   ink.key_line([("n", "next day"), ("l", "another level"), ("q", "quit")])
   if ui.is_pressed(:char('n')) { app.play_next_day() }

@@ -224,3 +224,22 @@ test "of several wrong crossings, a hint takes the earliest, the leftmost and th
   _ = player.at("Breakfast", :dev, "a")
   expect player.at("Breakfast", :eva, "ah").contains("A for Dev")
 }
+
+test "the verdict names the first crossing of a bag that the guest really had" {
+  var player = first_day()
+  _ = player.at("Spa", :eva, "b")
+  _ = player.at("Shuttle", :cleo, "c")
+  (rooms, stars) = each((send_home, 1), ("s12345\r", 0))
+  verdict = player.screen(rooms)
+  expect verdict.count("★") == stars and verdict.contains("lucky guess") == (stars == 1)
+  expect verdict.contains("You crossed out C for Cleo at 8:30, but Cleo really had it.")
+  expect verdict.count("crossed out") == 1 and verdict.contains("day 1, in pencil")
+  expect row(verdict, "Evening") == "D A C E B"
+}
+
+test "the verdict passes over a crossing that was removed, or that was a right guess" {
+  var player = first_day()
+  _ = player.at("Shuttle", :cleo, "cc")
+  _ = player.at("Breakfast", :dev, "a")
+  expect not player.screen(send_home).contains("crossed out")
+}
