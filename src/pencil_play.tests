@@ -243,3 +243,11 @@ test "the verdict passes over a crossing that was removed, or that was a right g
   _ = player.at("Breakfast", :dev, "a")
   expect not player.screen(send_home).contains("crossed out")
 }
+
+test "the instructions explain pencil play, and fit on the page" {
+  var player = first_day()
+  help = player.screen("?")
+  expect help.contains("How to play, in pencil") and help.contains("u to undo")
+  expect help.contains("third star.") and help.contains("Esc back")
+  expect not help.contains("…") and not help.lower_ascii().contains("pin")
+}

@@ -73,10 +73,33 @@ const instructions = [
   ),
 ]
 
+const pencil_instructions = [
+  (
+    "Ledger",
+    "Each row is a scene, and shows each guest's bags when it's over. Guests in [brackets] put their bags down together, so each has all the bags that any of them brought. Nobody else's bag moved.",
+  ),
+  (
+    "Remarks",
+    "Witnesses always tell the truth. A ” marks a guest that there's a clue about. It's for you to apply it, both earlier and later.",
+  ),
+  (
+    "Pencil",
+    "Press a to e to cross that bag out at the guest's last mix-up, where it turns to lower case, or to restore it. Nothing stops a mistake, and a cell with no bag left shows ?. Press x to remove all your crossings, and u to undo a change to them.",
+  ),
+  (
+    "Questions",
+    "Press Enter on a guest in brackets to learn who had put down the bag that they picked up. You have just enough questions, if you choose well. An answer is a clue, and crosses nothing out.",
+  ),
+  (
+    "Evening",
+    "When you're sure, press s, and send each owner to the room of whoever has their bag. If you're stuck, h points to a wrong crossing, a bag to cross out or a good question, and costs the third star.",
+  ),
+]
+
 pub fn show_help(edit app: App) {
-  ink.heading("How to play")
+  ink.heading("How to play{ink.pencil_note(app.is_in_pencil())}")
   ui.column(gap: 1, () => {
-    for (topic, text) in instructions {
+    for (topic, text) in if app.is_in_pencil() { pencil_instructions } else { instructions } {
       ui.row(() => {
         ui.label(topic, style: ink.blue, width: :fixed(11))
         ui.text(text, width: :fill)
