@@ -37,8 +37,8 @@ fn twin_of(puzzle: Puzzle, story: Story) -> Puzzle {
 }
 
 // Types the script as far as the verdict, and returns the stories that are left.
-fn stories_after(puzzle: Puzzle, script: [Text]) -> List<Story> {
-  var player = Player { app: App(puzzle) }
+fn stories_after(puzzle: Puzzle, script: [Text], in_pencil: Bool = false) -> List<Story> {
+  var player = Player { app: App(puzzle, in_pencil) }
   for typed in script {
     if player.app.mode is not :finished(_, _) { _ = player.press(typed) }
   }
@@ -47,8 +47,8 @@ fn stories_after(puzzle: Puzzle, script: [Text]) -> List<Story> {
 }
 
 // Compares each screen before the verdict, down to its colors.
-fn expect_same_screens(puzzle: Puzzle, twin: Puzzle, script: [Text]) {
-  var one = Player { app: App(puzzle) }, other = Player { app: App(twin) }
+fn expect_same_screens(puzzle: Puzzle, twin: Puzzle, script: [Text], in_pencil: Bool = false) {
+  var one = Player { app: App(puzzle, in_pencil) }, other = Player { app: App(twin, in_pencil) }
   for typed in script {
     (mine, theirs) = (one.press(typed), other.press(typed))
     if one.app.mode is :finished(_, _) { return }
@@ -88,6 +88,31 @@ test "after each scene, the screen gives away nothing of the later ones" {
   for story in stories_after(puzzle, script) {
     expect_same_screens(puzzle, twin_of(puzzle, story), script)
   }
+}
+
+test "in pencil too, the screen is the same for every story that's left" {
+  puzzle = day_at(:clerk)
+  ask_all = "       " + "\ry\x1b[C".repeat(5)
+  opening: Text = each("   ", "       ", ask_all)
+  more_hints: List<Text> = ["\x1b", "h", "uh", "xh"]
+  script = [opening][..] + look_around + more_hints
+  for story in stories_after(puzzle, script, in_pencil: true) {
+    expect_same_screens(puzzle, twin_of(puzzle, story), script, in_pencil: true)
+  }
+}
+
+test "the fullest page has room for a hint that names a dozen clues" {
+  var player = Player { app: App(day_at(:manager), in_pencil: true) }
+  _ = player.press("         ")
+  names: List<Text> = List.filled(9, "13:30 Cleo") + List.filled(3, "16:15 Cleo (answer)")
+  player.app.notice =
+    "Cleo can't have A here. That follows from 12 clues: {words.listed(names, "and")}."
+
+  // A scene has at most two remarks, and two answers leave nothing more to ask of it.
+  remarks = player.app.inquiry.heard[player.app.moment].clues.size
+  screen = player.press("").text()
+  expect screen.lines().count(row => row.is_blank()) == 4 - remarks
+  expect screen.count("(answer)") == 3 and screen.contains("q quit")
 }
 
 test "the first day follows the last" {

@@ -2,7 +2,7 @@
 import ./app { App }
 import ./cast { Guest }
 import ./chart_reader
-import ./player { Player }
+import ./player { Player, typing }
 import ./puzzle { Puzzle }
 import ./words
 
@@ -52,6 +52,17 @@ test "the ledger and the desk apply no clue, and nothing counts the endings" {
   expect row(shuttle, "Shuttle") == "AC B AC D E" and shuttle.contains("(has C)")
   desk = player.screen("s")
   expect desk.contains("in pencil") and row(desk, "Could have") == unmarked_evening
+}
+
+test "whatever is pressed but h, nothing counts the endings before the verdict" (
+  choices: [u8; 30],
+) {
+  var player = first_day()
+  for choice in choices {
+    screen = player.screen(typing(choice).replace("h", ""))
+    if player.app.mode is :finished(_, _) { break }
+    expect not counts_endings(screen)
+  }
 }
 
 test "a crossing shows at its mix-up, and u undoes each change" {
