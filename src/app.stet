@@ -112,6 +112,10 @@ pub fn App.perform(edit self, action: Action) {
   claim action is :give_hint or @hints == old @hints
   claim every hint in old @hints { @hints.has(hint) }
 
+  // She's in pencil for the whole day or none of it, and no clue or hint touches her crossings.
+  claim @is_in_pencil() == (old self).is_in_pencil()
+  claim action is :toggle_crossing(_) | :clear_crossings | :undo_crossing or @pencil == old @pencil
+
   match action {
     :step_back => @step_back()
     :step_forward => @step_forward()
@@ -259,6 +263,20 @@ fn App.outlook(self) -> Text {
 fn App.give_hint(edit self) {
   claim @inquiry == old @inquiry
 
+  // The cursor goes to the bag to put right, or else to the question that's advised, and only such
+  // a hint costs a star.
+  claim if @inquiry.has_heard_all()
+      and @pencil is some(kept)
+      and corrections.first_needed(@inquiry.heard, kept.crossings) is some(needed) {
+    @moment == needed.crossing().moment
+      and @guest == needed.crossing().guest
+      and @hints.has(:bag(needed.crossing()))
+  } else if @inquiry.advice() is :ask(question) {
+    @question() == question and @hints.has(:question(question))
+  } else {
+    @hints == old @hints
+  }
+
   if not @inquiry.has_heard_all() { return @give_advice() }
   marks = @pencil else return @give_advice()
   if corrections.first_needed(@inquiry.heard, marks.crossings) is some(correction) {
@@ -270,6 +288,9 @@ fn App.give_hint(edit self) {
 }
 
 fn App.point_out(edit self, correction: Correction) {
+  proved require correction.crossing().moment < @inquiry.heard.size
+  claim @inquiry == old @inquiry
+
   crossing = correction.crossing()
   (@moment, @guest) = (crossing.moment, crossing.guest)
   @hints.push_unique(:bag(crossing))
@@ -357,6 +378,8 @@ fn App.review_pins(edit self) {
 
 // Crosses this bag out for the guest under the cursor, or restores it.
 fn App.toggle_crossing(edit self, bag: Bag) {
+  claim @inquiry == old @inquiry
+
   edit marks = @pencil else return
   @notice.clear()
   marks.toggle(@inquiry.heard, @moment, @guest, bag) catch reason {
@@ -369,12 +392,16 @@ fn App.toggle_crossing(edit self, bag: Bag) {
 }
 
 fn App.clear_crossings(edit self) {
+  claim @inquiry == old @inquiry
+
   edit marks = @pencil else return
   @notice.clear()
   marks.clear()
 }
 
 fn App.undo_crossing(edit self) {
+  claim @inquiry == old @inquiry
+
   edit marks = @pencil else return
   @notice = if marks.undo() { "" } else { "There's no change to your crossings to undo." }
 }

@@ -57,7 +57,7 @@ pub fn Scene.allows(self, before: Hands, after: Hands) -> Bool {
     and @clues.all(clue => clue.is_true(before, after))
 }
 
-spec fn changes_hands_only_among(party: [Guest], before: Hands, after: Hands) -> Bool {
+pub spec fn changes_hands_only_among(party: [Guest], before: Hands, after: Hands) -> Bool {
   every giver: Guest, taker: Guest {
     if giver != taker and before.bag_of(giver) == after.bag_of(taker) {
       party.has(giver) and party.has(taker)

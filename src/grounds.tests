@@ -21,7 +21,7 @@ test "a later remark can be the grounds for an earlier crossing" {
   expect cited == [Citation { moment: 2, clue: :holds(:ben, :goggles) }]
 }
 
-test "fewer clues come before the order of the list, which breaks ties" {
+test "fewer clues come before reading order, which breaks ties" {
   scenes: List<Scene> = [
     Scene { place: :pool, party: [:ada, :ben, :cleo], clues: [:lacks(:ada, :alarm_clock)] },
     Scene { place: :lunch, party: [:dev, :eva], clues: [:lacks(:ada, :binoculars)] },
@@ -31,7 +31,7 @@ test "fewer clues come before the order of the list, which breaks ties" {
   second = Crossing { ..first, bag: :binoculars }
   expect simplest(scenes, [needs_both]).cited.map(clue => clue.moment) == [0, 1]
   expect simplest(scenes, [needs_both, first, second]).crossing == first
-  expect simplest(scenes, [needs_both, second, first]).crossing == second
+  expect simplest(scenes, [needs_both, second, first]).crossing == first
 }
 
 type Row = Size where it < 3
