@@ -88,8 +88,6 @@ fn completed(
     if enough.has(clue) and not agrees_with(clue, unrefuted) {
       0 <= count_missing(enough, cited + [clue]) < count_missing(enough, cited)
     }
-  } by {
-    citing_leaves_fewer(enough, cited, clue)
   }
 
   if spare == 0 { return none }
@@ -173,13 +171,4 @@ spec fn count_missing(wanted: [Citation], cited: [Citation]) -> Int {
   claim 0 <= result <= wanted.size
 
   wanted.count(clue => not cited.has(clue))
-}
-
-proof fn citing_leaves_fewer(wanted: [Citation], cited: [Citation], clue: Citation) {
-  claim count_missing(wanted, cited + [clue]) <= count_missing(wanted, cited)
-  claim if wanted.has(clue) and not cited.has(clue) {
-    count_missing(wanted, cited + [clue]) < count_missing(wanted, cited)
-  }
-
-  if wanted.size > 0 { citing_leaves_fewer(wanted[..wanted.size - 1], cited, clue) }
 }
