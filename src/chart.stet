@@ -5,6 +5,7 @@ import ./app { App }
 import ./cast { Bag, Guest }
 import ./day { Place, Scene, Story }
 import ./ink { accent, faint, plain, strong }
+import ./inquiry { Knowledge }
 import ./ledger
 import ./pencil { Crossing }
 import ./pins { Pin }
@@ -17,9 +18,9 @@ const cell_width = 11
 pub type Entries = deduced(stories: List<Story>, pinned: List<Pin>) | in_pencil(List<Crossing>)
 
 // Returns what the player's ledger shows before the verdict.
-pub fn entries(app: App) -> Entries {
+pub fn entries(app: App, known: Knowledge) -> Entries {
   if app.pencil is some(marks) { return :in_pencil(marks.crossings) }
-  :deduced(app.knowledge().stories, app.pinned)
+  :deduced(known.stories, app.pinned)
 }
 
 pub data Chart { scenes: List<Scene>, entries: Entries, cursor: (Size, Guest)? = none }

@@ -13,7 +13,7 @@ pub fn show(edit app: App) {
   known = app.knowledge()
   shown = Chart {
     scenes: known.heard,
-    entries: chart.entries(app),
+    entries: chart.entries(app, known),
     cursor: (app.moment, app.guest),
   }
 

@@ -18,7 +18,7 @@ pub fn show(edit app: App) {
   ui.label("")
   line(chart.guest_names())
   line(chart.room_numbers())
-  shown = Chart { scenes: known.heard, entries: chart.entries(app) }
+  shown = Chart { scenes: known.heard, entries: chart.entries(app, known) }
   line(shown.summary_row("Could have"))
   ui.label("")
   ink.heading("20:00 The desk is besieged")
