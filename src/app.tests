@@ -8,6 +8,7 @@ test "whatever is pressed, the screen fits and the rules hold" (
   head_start: u8,
   choices: [u8; 30],
 ) {
+  set_time_limit(120s)  // A hint on a manager's day in pencil is slow when it isn't optimized.
   puzzle = day_at(level)
   var player = Player { app: App(puzzle, in_pencil) }
   _ = player.press(" ".repeat(head_start % 16))

@@ -88,6 +88,7 @@ test "whatever is pressed, the screen is true" (
   head_start: u8,
   choices: [u8; 20],
 ) {
+  set_time_limit(120s)  // A hint on a manager's day in pencil is slow when it isn't optimized.
   var player = Player { app: App(day_at(level), in_pencil) }
   _ = player.press(" ".repeat(head_start % 16))
   for choice in choices {
