@@ -13,7 +13,7 @@ pub type Inquiry {
   claim 0 < @heard.size <= @puzzle.scenes.size
   // Everything that she has heard, remark or answer, is true.
   claim fits(@puzzle.truth[..@heard.size], @heard)
-  claim @asked.size <= @puzzle.level.questions
+  claim @asked.size <= @puzzle.questions_allowed()
 
 pub type AskRefusal = already_known | no_questions_left
 
@@ -37,9 +37,9 @@ pub fn Inquiry.stories(self) -> List<Story> {
 pub fn Inquiry.has_heard_all(self) -> Bool { @heard.size == @puzzle.scenes.size }
 
 pub fn Inquiry.questions_left(self) -> Size {
-  claim result + @asked.size == @puzzle.level.questions
+  claim result + @asked.size == @puzzle.questions_allowed()
 
-  @puzzle.level.questions - @asked.size
+  @puzzle.questions_allowed() - @asked.size
 }
 
 // All that the screens are told of a day before the verdict.
@@ -158,18 +158,18 @@ pub fn advice_finds_the_true_ending(puzzle: Puzzle) -> Bool {
   }
 
   prove inquiry.heard == puzzle.scenes
-  for spent in 0..puzzle.level.questions {
+  for spent in 0..puzzle.questions_allowed() {
     invariant inquiry.puzzle == puzzle and inquiry.has_heard_all() and inquiry.asked.size == spent
-    invariant is_solvable(inquiry.stories(), puzzle.level.questions - spent)
+    invariant is_solvable(inquiry.stories(), puzzle.questions_allowed() - spent)
 
     :ask(question) = inquiry.advice() else break
     spec expected = left_by(question, question.answer_in(puzzle.truth), inquiry.stories())
-    prove is_solvable(expected, puzzle.level.questions - spent - 1)
+    prove is_solvable(expected, puzzle.questions_allowed() - spent - 1)
     inquiry.ask(question) catch _ { return false }
     proof questions.order_is_ignored(
       expected,
       inquiry.stories(),
-      puzzle.level.questions - spent - 1,
+      puzzle.questions_allowed() - spent - 1,
     )
   }
 

@@ -55,3 +55,31 @@ test "following the advice leaves just the true ending, whichever story is true"
 
 // The proof covers only the calls that return, so this shows that one does.
 expect advice_finds_the_true_ending(goggles_day())
+
+test "she gets as many questions as she chose, whatever the level's usual number" {
+  (level, allowed) = each((Level.clerk, 3), (Level.manager, 1), (Level.manager, 4))
+  var inquiry = Inquiry(Puzzle.generate(level, 1).with_allowance(allowed))
+
+  // Asking as the day goes by leaves the most in doubt.
+  while not inquiry.has_heard_all() {
+    inquiry.hear_next_scene()
+    while questions.open_questions(inquiry.stories()).first() is some(question) {
+      expect inquiry.questions_left() == allowed - inquiry.asked.size
+      if inquiry.asked.size == allowed {
+        expect inquiry.ask(question) fails :no_questions_left
+        return
+      }
+
+      inquiry.ask(question)
+    }
+  }
+
+  panic("the day ran out of questions to ask")
+}
+
+test "following the advice finds the true ending, whatever the allowance" {
+  usual = Puzzle.generate(each(Level.all), each(11, 12, 13))
+  for allowed in 1..=9 {
+    expect advice_finds_the_true_ending(usual.with_allowance(allowed))
+  }
+}

@@ -4,13 +4,18 @@ import ./cast { Bag, Feature, Guest, has_feature }
 import ./day { Clue, Place, Scene, Story, fits, hands_before }
 import ./hands { Hands, catalog }
 import ./ledger
-import ./questions { can_settle, is_solvable, open_questions }
+import ./questions { Question, can_settle, is_solvable, open_questions }
 
 pub table Level | title: Str | meetings: Size | trios: Size | questions: Size | min_endings: Size {
   trainee       | "Trainee"  | 5              | 1           | 1               | 2
   clerk         | "Clerk"    | 7              | 3           | 2               | 4
   manager       | "Manager"  | 9              | 5           | 3               | 7
 }
+
+// A number of questions that the player has chosen to get, in place of a level's usual number.
+pub type Allowance = Int where 1 <= it <= 9
+
+pub fn Level.questions_with(self, allowance: Allowance?) -> Size { allowance else @questions }
 
 // A day with more stories than this is too tangled to reason about, and slow to check.
 const max_stories = 40
@@ -24,11 +29,12 @@ pub type Puzzle {
   pub readonly number: DayNumber,
   pub readonly scenes: List<Scene>,
   pub readonly truth: Story,
+  pub readonly allowance: Allowance?,
 }
   // What really happened obeys the rules, and every remark about it is true.
   claim fits(@truth, @scenes)
   // The player's questions are enough to leave one ending, whatever their answers are.
-  claim is_solvable(ledger.stories(@scenes), @level.questions)
+  claim is_solvable(ledger.stories(@scenes), @level.questions_with(@allowance))
   claim @scenes.size > 0
 
 // Returns none if this isn't a true story, or if it would take luck to work out its ending.
@@ -37,22 +43,25 @@ pub fn Puzzle.checked(
   number: DayNumber,
   take scenes: List<Scene>,
   take truth: Story,
+  allowance: Allowance? = none,
 ) -> Puzzle? {
   claim (result is not none)
     == (not (old scenes).is_empty()
       and fits(old truth, old scenes)
-      and is_solvable(ledger.stories(old scenes), level.questions))
+      and is_solvable(ledger.stories(old scenes), level.questions_with(allowance)))
 
   if scenes.is_empty() or not fits(truth, scenes) { return none }
-  if not can_settle(ledger.stories(scenes), level.questions) { return none }
-  Puzzle { level, number, scenes, truth }
+  if not can_settle(ledger.stories(scenes), level.questions_with(allowance)) { return none }
+  Puzzle { level, number, scenes, truth, allowance }
 }
+
+pub fn Puzzle.questions_allowed(self) -> Size { @level.questions_with(@allowance) }
 
 pub fn Puzzle.places(self) -> List<Place> { @scenes.map(scene => scene.place) }
 
 // Tries random days until one makes a good puzzle.
 pub fn Puzzle.generate(level: Level, number: DayNumber) -> Puzzle {
-  claim result.level == level and result.number == number
+  claim result.level == level and result.number == number and result.allowance is none
 
   var rng = random.stream(number, Int(level))
   loop {
@@ -65,6 +74,35 @@ pub fn Puzzle.generate(level: Level, number: DayNumber) -> Puzzle {
     truth = pick(possible, edit rng)
     if Puzzle.checked(level, number, scenes, truth) is some(puzzle) { return puzzle }
   }
+}
+
+// Returns the same day, to be played with this allowance. If that's too few questions to solve it,
+// the staff give answers unasked until it's enough.
+pub fn Puzzle.with_allowance(self, allowance: Allowance?) -> Puzzle {
+  allowed = @level.questions_with(allowance)
+  var scenes = @scenes, rng = random.new(@number)
+  while not can_settle(ledger.stories(scenes), allowed) {
+    question = question_to_give_away(ledger.stories(scenes), @truth, allowed, edit rng)
+    scenes[question.moment].clues.push(:took(question.guest, question.answer_in(@truth)))
+  }
+
+  Puzzle { ..self, scenes, allowance }
+}
+
+// Prefers an answer that leaves all her questions needed, and then one that makes them enough. Ties
+// go by chance, so that she can't reason from the questions that were passed over.
+fn question_to_give_away(
+  possible: [Story],
+  truth: Story,
+  allowed: Size,
+  edit rng: Rng,
+) -> Question {
+  var open = open_questions(possible)
+  rng.shuffle(edit open)
+  open.min_by(question => {
+    left = question.stories_giving(question.answer_in(truth), possible)
+    (can_settle(left, allowed - 1), not can_settle(left, allowed))
+  }) else panic("a day with several endings has an open question")
 }
 
 // Returns a day's scenes, with no remarks yet. Each day has the shuttle, the pool and lunch.

@@ -65,3 +65,34 @@ test "every remark is news, even beside the others in its scene" {
     }
   }
 }
+
+test "with at least the usual number of questions, the day is just as it was" {
+  usual = Puzzle.generate(each(Level.all), 1)
+  expect usual.with_allowance(none) == usual
+  for allowed in usual.level.questions..=9 {
+    puzzle = usual.with_allowance(allowed)
+    expect puzzle.questions_allowed() == allowed
+    expect puzzle.scenes == usual.scenes and puzzle.truth == usual.truth
+  }
+}
+
+test "with fewer questions, the day gains answers that make them just enough" {
+  (level, allowed) = each((Level.clerk, 1), (Level.manager, 1), (Level.manager, 2))
+  usual = Puzzle.generate(level, each(1, 2, 3, 4, 5, 999_999))
+  puzzle = usual.with_allowance(allowed)
+  expect puzzle.questions_allowed() == allowed and puzzle.truth == usual.truth
+  expect puzzle == usual.with_allowance(allowed)
+  expect usual.scenes == puzzle.scenes.map(scene => {
+    Scene { ..scene, clues: scene.clues.filter(clue => clue is not :took(_, _)) }
+  })
+
+  possible = ledger.stories(puzzle.scenes)
+  expect possible.has(puzzle.truth) and most_questions_asked(possible, allowed) == allowed
+}
+
+test "the check goes by the allowance, and one answer leaves a trio needing one question" {
+  trio = Scene { place: :pool, party: [:ada, :ben, :eva] }
+  usual = Puzzle.checked(:clerk, 1, [trio], [Hands.on_arrival()]) else panic("it's not fair")
+  expect Puzzle.checked(:clerk, 1, [trio], usual.truth, allowance: 1) is none
+  expect ledger.stories(usual.with_allowance(1).scenes).size == 2
+}

@@ -128,7 +128,7 @@ pub fn Question.is_sound(self, stories: [Story], allowed: Size) -> Bool {
       .all(answer => can_settle(@stories_giving(answer, stories), allowed - 1))
 }
 
-fn Question.stories_giving(self, answer: Guest, stories: [Story]) -> List<Story> {
+pub fn Question.stories_giving(self, answer: Guest, stories: [Story]) -> List<Story> {
   require every story in stories { @moment < story.size }
   claim result == left_by(self, answer, stories)
 

@@ -33,6 +33,7 @@ spec fn look_alike(one: App, other: App) -> Bool {
     and mine.heard == theirs.heard
     and mine.asked == theirs.asked
     and mine.puzzle.level == theirs.puzzle.level
+    and mine.puzzle.allowance == theirs.puzzle.allowance
     and mine.puzzle.scenes.size == theirs.puzzle.scenes.size
 }
 
