@@ -85,6 +85,15 @@ pub fn App.switch_pencil(edit self) {
 
 pub fn App.knowledge(self) -> Knowledge { @inquiry.knowledge() }
 
+pub fn App.stars(self, verdict: Verdict) -> Size {
+  match verdict {
+    :deduced if @hints.is_empty() and @inquiry.extra_questions() == 0 => 3
+    :deduced => 2
+    :lucky => 1
+    :wrong => 0
+  }
+}
+
 pub fn App.start(edit self, level: Level) {
   self = App(Puzzle.generate(level, @inquiry.puzzle.number), @is_in_pencil())
 }

@@ -114,16 +114,32 @@ fn visit(owner: Guest, host: Guest, truth: [Hands]) -> List<Run> {
 }
 
 fn closing_words(app: App, verdict: Verdict, evening: Hands) -> Text {
-  match verdict {
-    :deduced if app.hints.is_empty() =>
-      "★★★ Five bags home, by pure deduction. The desk closes early."
-    :deduced =>
-      "★★☆ Five bags home, with {app.hints.size.with_noun("hint", "hints")} from the night porter."
-    :lucky => "★☆☆ Five bags home, but it was a lucky guess. Nobody needs to know."
+  stars = app.stars(verdict)
+  remark = match verdict {
+    :deduced if stars == 3 => "Five bags home, by pure deduction. The desk closes early."
+    :deduced => "Five bags home, with {help_taken(app)}."
+    :lucky => "Five bags home, but it was a lucky guess. Nobody needs to know."
     :wrong => {
       misled =
         Guest.all.count(owner => app.directions.get(owner) != evening.holder_of(owner.own_bag))
-      "☆☆☆ {misled} guests are coming back down, and they want to see the management."
+      "{misled} guests are coming back down, and they want to see the management."
     }
   }
+
+  "{"★".repeat(stars)}{"☆".repeat(3 - stars)} {remark}"
+}
+
+// Names what cost her the third star.
+fn help_taken(app: App) -> Text {
+  (hints, extras) = (app.hints.size, app.knowledge().extra_questions)
+  var taken = List<Text>()
+  if hints > 0 {
+    taken.push("{hints.with_noun("hint", "hints")} from the night porter")
+  }
+
+  if extras > 0 {
+    taken.push(extras.with_noun("extra question", "extra questions"))
+  }
+
+  words.listed(taken, "and")
 }

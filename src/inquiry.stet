@@ -42,6 +42,9 @@ pub fn Inquiry.questions_left(self) -> Size {
   @puzzle.questions_allowed() - @asked.size
 }
 
+// Returns how many questions she has asked beyond the level's usual number.
+pub fn Inquiry.extra_questions(self) -> Size { max(@asked.size - @puzzle.level.questions, 0) }
+
 // All that the screens are told of a day before the verdict.
 pub data Knowledge {
   level: Level,
@@ -50,6 +53,7 @@ pub data Knowledge {
   upcoming: List<Place>,
   stories: List<Story>,
   questions_left: Size,
+  extra_questions: Size,
 }
 
 pub fn Inquiry.knowledge(self) -> Knowledge {
@@ -63,6 +67,7 @@ pub fn Inquiry.knowledge(self) -> Knowledge {
     upcoming: @puzzle.places()[@heard.size..],
     stories: @stories(),
     questions_left: @questions_left(),
+    extra_questions: @extra_questions(),
   }
 }
 

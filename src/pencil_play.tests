@@ -1,10 +1,8 @@
 // Games in pencil, played by their keys. Most are on the trainee's first day.
 import ./app { App }
 import ./cast { Guest }
-import ./chart_reader
-import ./player { Player, typing }
+import ./player { Player, row, typing }
 import ./puzzle { Puzzle }
-import ./words
 
 const send_home = "s25314\r"
 
@@ -13,28 +11,6 @@ fn first_day() -> Player {
   var player = Player { app: App(Puzzle.generate(:trainee, 1), in_pencil: true) }
   _ = player.press("     ")
   player
-}
-
-fn Player.screen(edit self, typed: Str = "") -> Text { @press(typed).text() }
-
-// Moves the cursor to this cell by the arrows, and types there.
-fn Player.at(edit self, title: Str, guest: Guest, typed: Str = "") -> Text {
-  heard = @app.knowledge().heard
-  moment =
-    heard.find_where(scene => words.setting(scene.place).title == title) else panic("no {title}")
-  across = (Int(guest) - Int(@app.guest)).floor_mod(Guest.all.size)
-  @screen("\x1b[A".repeat(heard.size) + "\x1b[B".repeat(moment) + "\x1b[C".repeat(across) + typed)
-}
-
-// Returns the letters under each guest's name, in the first row that has this label.
-fn row(screen: Str, label: Str) -> Text {
-  rows = screen.lines()
-  header = rows.first_where(text => text.contains("Cleo")) else panic("no names in {screen}")
-  found = rows.first_where(text => text.contains(label)) else panic("no {label} in {screen}")
-  Guest.all
-    .map(guest => chart_reader.cell(header, found, guest).replace("─", "").replace("”", ""))
-    .map(cell => "{cell.trim_chars(ascii_set(" []"))}")
-    .join(" ")
 }
 
 fn counts_endings(screen: Str) -> Bool {
@@ -151,11 +127,6 @@ test "the choice can't change during a day, and lasts through n and l" {
   }
 
   expect player.screen().contains("Clerk, day 3")
-}
-
-// Returns the scene and the guest that the cursor is on.
-fn Player.cursor(self) -> Text {
-  "{words.setting(@app.knowledge().heard[@app.moment].place).title} {@app.guest.first_name}"
 }
 
 test "a hint names a bag to cross out and its clue, unless a crossing is wrong" {

@@ -2,8 +2,11 @@
 import extra/term_ui as ui
 import extra/tui { Frame }
 import ./app { App }
+import ./cast { Guest }
+import ./chart_reader
 import ./puzzle { Level, Puzzle }
 import ./view
+import ./words
 
 // A generated day for each level.
 pub fn day_at(level: Level) -> Puzzle { Puzzle.generate(level, 5) }
@@ -22,4 +25,31 @@ pub fn Player.press(edit self, typed: Str) -> Frame {
   @session.send_keys(typed, uses_alt: false)
   edit state = @app
   @session.render((edit provider) => with ui.View = edit provider { view.show(edit state) })
+}
+
+pub fn Player.screen(edit self, typed: Str = "") -> Text { @press(typed).text() }
+
+// Moves the cursor to this cell by the arrows, and types there.
+pub fn Player.at(edit self, title: Str, guest: Guest, typed: Str = "") -> Text {
+  heard = @app.knowledge().heard
+  moment =
+    heard.find_where(scene => words.setting(scene.place).title == title) else panic("no {title}")
+  across = (Int(guest) - Int(@app.guest)).floor_mod(Guest.all.size)
+  @screen("\x1b[A".repeat(heard.size) + "\x1b[B".repeat(moment) + "\x1b[C".repeat(across) + typed)
+}
+
+// Returns the letters under each guest's name, in the first row that has this label.
+pub fn row(screen: Str, label: Str) -> Text {
+  rows = screen.lines()
+  header = rows.first_where(text => text.contains("Cleo")) else panic("no names in {screen}")
+  found = rows.first_where(text => text.contains(label)) else panic("no {label} in {screen}")
+  Guest.all
+    .map(guest => chart_reader.cell(header, found, guest).replace("─", "").replace("”", ""))
+    .map(cell => "{cell.trim_chars(ascii_set(" []"))}")
+    .join(" ")
+}
+
+// Returns the scene and the guest that the cursor is on.
+pub fn Player.cursor(self) -> Text {
+  "{words.setting(@app.knowledge().heard[@app.moment].place).title} {@app.guest.first_name}"
 }
