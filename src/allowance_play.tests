@@ -2,6 +2,7 @@
 import ./app { App }
 import ./player { Player, row }
 import ./puzzle { Allowance, Level, Puzzle }
+import ./words
 
 const trainee_home = "s25314\r"
 const clerk_home = "s54132\r"
@@ -12,6 +13,9 @@ fn first_day(level: Level, allowance: Allowance, in_pencil: Bool = false) -> Pla
   _ = player.press(" ".repeat(level.meetings))
   player
 }
+
+// Returns what follows the game's name on the top row, with single spaces.
+fn heading(screen: Str) -> Text { screen.lines()[0].words().list()[4..].join(" ") }
 
 test "a question that she had but didn't ask costs nothing" {
   var player = first_day(:trainee, 2)
@@ -28,6 +32,7 @@ test "an extra question costs the third star" {
   expect answered.contains("2 possibilities, 1 question")
   _ = player.at("Breakfast", :dev, "\ry")
   expect player.screen(trainee_home).contains("★★☆ Five bags home, with 1 extra question.")
+  expect heading(player.screen("n")) == "Trainee, day 2 1 possibility, 2 questions"
 }
 
 test "a hint as well costs no more, and the verdict mentions both" {
@@ -54,5 +59,45 @@ test "in pencil too, the usual number of questions can earn three stars" {
   var player = first_day(:clerk, 9, in_pencil: true)
   _ = player.at("Pool", :ada, "\ry")
   expect player.at("Sunset bar", :dev, "\ry").contains("7 questions")
+  expect player.screen(clerk_home).contains("★★★")
+  expect heading(player.screen("n")) == "Clerk, day 2, in pencil 9 questions"
+}
+
+test "the welcome screen shows what she'll get at each level, and that lasts through l" {
+  (allowance, questions) = each((1, "1 question"), (4, "4 questions"))
+  var player = Player { app: App.at_welcome(1, in_pencil: false, allowance) }
+  for typed in ["", "1     {trainee_home}l"] {
+    expect player.screen(typed).count("mix-ups, {questions}") == 3
+  }
+
+  expect heading(player.screen("3")) == "Manager, day 2 1 possibility, {questions}"
+}
+
+test "if she doesn't choose, each level has its usual number, before l and after it" {
+  var player = Player { app: App.at_welcome(1, in_pencil: false) }
+  for typed in ["", "1     {trainee_home}l"] {
+    screen = player.screen(typed)
+    expect screen.contains("Trainee   5 mix-ups, 1 question")
+    expect screen.contains("Clerk     7 mix-ups, 2 questions")
+    expect screen.contains("Manager   9 mix-ups, 3 questions")
+  }
+
+  expect heading(player.screen("3")) == "Manager, day 2 1 possibility, 3 questions"
+}
+
+test "with fewer questions than usual, an answer that she didn't ask for costs nothing" {
+  var player = first_day(:clerk, 1)
+  expect player.screen().contains("possibilities, 1 question")
+  heard = player.app.knowledge().heard
+  given = heard.first_where(scene => scene.clues.any(clue => clue is :took(_, _)))
+    else panic("no answer was given")
+  setting = words.setting(given.place)
+  expect player.at(setting.title, :ada).contains("The {setting.witness}: “")
+
+  // The hint is taken in a copy of the game, so that it costs no star in this one.
+  var hinted = Player { app: player.app }
+  _ = hinted.press("h")
+  title = words.setting(heard[hinted.app.moment].place).title
+  expect player.at(title, hinted.app.guest, "\ry").contains("1 possibility, 0 questions")
   expect player.screen(clerk_home).contains("★★★")
 }

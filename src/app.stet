@@ -7,7 +7,7 @@ import ./inquiry { Inquiry, Knowledge }
 import ./ledger
 import ./pencil { Crossing, Pencil }
 import ./pins { Pin }
-import ./puzzle { DayNumber, Level, Puzzle, last_day }
+import ./puzzle { Allowance, DayNumber, Level, Puzzle, last_day }
 import ./questions { Question, is_in_doubt }
 import ./words
 
@@ -70,8 +70,11 @@ pub fn App.new(take puzzle: Puzzle, in_pencil: Bool = false) -> App {
 }
 
 // Starts at the welcome screen, where the player chooses the level at which to play this day.
-pub fn App.at_welcome(number: DayNumber, in_pencil: Bool) -> App {
-  App { ..App(Puzzle.generate(:trainee, number), in_pencil), mode: :welcome }
+pub fn App.at_welcome(number: DayNumber, in_pencil: Bool, allowance: Allowance? = none) -> App {
+  App {
+    ..App(Puzzle.generate(:trainee, number).with_allowance(allowance), in_pencil),
+    mode: :welcome,
+  }
 }
 
 pub fn App.is_in_pencil(self) -> Bool { @pencil is not none }
@@ -94,15 +97,19 @@ pub fn App.stars(self, verdict: Verdict) -> Size {
   }
 }
 
-pub fn App.start(edit self, level: Level) {
-  self = App(Puzzle.generate(level, @inquiry.puzzle.number), @is_in_pencil())
+pub fn App.start(edit self, level: Level) { @deal(level, @inquiry.puzzle.number) }
+
+pub fn App.play_next_day(edit self) { @deal(@inquiry.puzzle.level, @next_day()) }
+
+pub fn App.choose_another_level(edit self) {
+  self = App.at_welcome(@next_day(), @is_in_pencil(), @inquiry.puzzle.allowance)
 }
 
-pub fn App.play_next_day(edit self) {
-  self = App(Puzzle.generate(@inquiry.puzzle.level, @next_day()), @is_in_pencil())
+// Starts a day afresh, and keeps only her choices of pencil and of questions.
+fn App.deal(edit self, level: Level, number: DayNumber) {
+  puzzle = Puzzle.generate(level, number).with_allowance(@inquiry.puzzle.allowance)
+  self = App(puzzle, @is_in_pencil())
 }
-
-pub fn App.choose_another_level(edit self) { self = App.at_welcome(@next_day(), @is_in_pencil()) }
 
 // The first day follows the last.
 fn App.next_day(self) -> DayNumber { @inquiry.puzzle.number % last_day + 1 }

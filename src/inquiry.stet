@@ -2,7 +2,7 @@
 // This is the only way that the truth reaches her before the end.
 import ./day { Clue, Place, Scene, Story, fits }
 import ./ledger
-import ./puzzle { DayNumber, Level, Puzzle }
+import ./puzzle { Allowance, DayNumber, Level, Puzzle }
 import ./questions { Question, best_question, have_one_ending, is_good_start, is_solvable, left_by }
 
 pub type Inquiry {
@@ -49,6 +49,7 @@ pub fn Inquiry.extra_questions(self) -> Size { max(@asked.size - @puzzle.level.q
 pub data Knowledge {
   level: Level,
   number: DayNumber,
+  allowance: Allowance?,
   heard: List<Scene>,
   upcoming: List<Place>,
   stories: List<Story>,
@@ -63,6 +64,7 @@ pub fn Inquiry.knowledge(self) -> Knowledge {
   Knowledge {
     level: @puzzle.level,
     number: @puzzle.number,
+    allowance: @puzzle.allowance,
     heard: @heard,
     upcoming: @puzzle.places()[@heard.size..],
     stories: @stories(),

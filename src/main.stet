@@ -5,17 +5,20 @@ import screen_io { ScreenIo }
 import terminal
 import extra/term_ui as ui
 import ./app { App }
-import ./puzzle { DayNumber, Level, Puzzle, last_day }
+import ./puzzle { Allowance, DayNumber, Level, Puzzle, last_day }
 import ./view
 
 // Work out who ended the day with whose bag.
 data Options {
-  day: DayNumber?,  // play this day, and not a random one
-  level: Level?,    // start at this level, without asking
-  pencil: Bool,     // cross bags out yourself
+  day: DayNumber?,        // play this day, and not a random one
+  level: Level?,          // start at this level, without asking
+  pencil: Bool,           // cross bags out yourself
+  questions: Allowance?,  // get N questions a day, in place of the level's usual number
 }
 
-Options is cli.Cli { day as "--day N", level as "--level" }
+Options is cli.Cli {
+  day as "--day N", level as "--level", questions as "--questions N"
+}
 
 // How long the program has to finish after a signal such as SIGTERM.
 const time_to_stop = 5s
@@ -38,9 +41,9 @@ fn main() -> u8 {
   options = cli.read<Options>("bluebags") catch e { return cli.report(e) }
   day = options.day else (1 + Random.below(last_day))
   var app = if options.level is some(level) {
-    App(Puzzle.generate(level, day), options.pencil)
+    App(Puzzle.generate(level, day).with_allowance(options.questions), options.pencil)
   } else {
-    App.at_welcome(day, options.pencil)
+    App.at_welcome(day, options.pencil, options.questions)
   }
 
   ending = run_on_screen(edit app) catch e {

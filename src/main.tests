@@ -2,6 +2,7 @@
 import sockets { FakeSignals }
 import system { FakeEnv, FakeLog, FakeStdin, FakeStdout }
 import unix { FakeTerminal }
+import extra/tui
 
 with Env = FakeEnv.new(),
   Log = FakeLog.new(),
@@ -65,4 +66,39 @@ test "a day or a level that doesn't exist is refused" {
   run_as_written()
   Env.arguments = [each("--day=0", "--day=1000000", "--level=owner")]
   expect main() == 2
+}
+
+// Returns what the terminal showed just before the game left it.
+fn last_screen() -> Text {
+  var pane = tui.Pane.new(80, 24, 0)
+  _ = pane.push(Stdout.out.cut_bytes("\x1b[?1049l").0)
+  pane.frame(0).text()
+}
+
+test "the number of questions can be chosen, with or without a level, a day and pencil" {
+  run_as_written()
+  others: List<Text> =
+    each([], ["--day", "1"], ["--level", "clerk"], ["--pencil", "--level", "clerk", "--day", "1"])
+  Env.arguments = others + ["--questions", "9"]
+  Stdin.after(1s, "q")
+  expect main() == 0 and last_screen().contains("9 questions")
+}
+
+test "a number of questions that isn't from 1 to 9 is refused before the game starts" {
+  run_as_written()
+  Env.arguments =
+    "--questions {each("0", "10", "two", "", "-1", "1.5")}".words().map(word => copy word)
+  expect main() == 2 and Log.lines.any(line => line.contains("--questions"))
+  expect Stdout.out.is_empty()
+}
+
+test "the help explains how to choose the number of questions" {
+  run_as_written()
+  Env.arguments = ["--help"]
+  _ = cli.read<Options>("bluebags", prints_help: false) catch e {
+    expect e.help.any(line => "{line}".contains("--questions N  get N questions a day"))
+    return
+  }
+
+  panic("it gave no help")
 }

@@ -14,6 +14,7 @@ const premise = """
   """
 
 pub fn show(edit app: App) {
+  known = app.knowledge()
   ui.label("")
   for row in bag_picture {
     ui.label(row.repeat(Bag.all.size), style: ink.blue, align: :center)
@@ -23,15 +24,14 @@ pub fn show(edit app: App) {
   ui.label("")
   ui.text(premise)
   ui.label("")
-  ink.heading(
-    "Choose your shift for day {app.knowledge().number}{ink.pencil_note(app.is_in_pencil())}"
-  )
+  ink.heading("Choose your shift for day {known.number}{ink.pencil_note(app.is_in_pencil())}")
   for i, key in "123".char_list() {
     level = Level.all[i]
+    questions = level.questions_with(known.allowance).with_noun("question", "questions")
     line([
       accent("  {key}  "),
       strong(level.title.pad_end(10)),
-      plain("{level.meetings} mix-ups, {level.questions.with_noun("question", "questions")}"),
+      plain("{level.meetings} mix-ups, {questions}"),
     ])
     if ui.is_pressed(:char(key)) { app.start(level) }
   }
