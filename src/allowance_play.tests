@@ -101,3 +101,24 @@ test "with fewer questions than usual, an answer that she didn't ask for costs n
   expect player.at(title, hinted.app.guest, "\ry").contains("1 possibility, 0 questions")
   expect player.screen(clerk_home).contains("★★★")
 }
+
+test "the instructions say how her questions compare with what's needed, and fit on the page" {
+  (level, allowance, sentence) = each(
+    (Level.trainee, 9, "You need only 1 question, if you choose well, and any more cost the third"),
+    (
+      Level.manager,
+      4,
+      "You need only 3 questions, if you choose well, and any more cost the third",
+    ),
+    (Level.manager, 3, "You have just enough questions, if you choose well."),
+    (Level.manager, 2, "The staff answer some unasked, so you have enough questions"),
+  )
+  in_pencil = each(false, true)
+  var player = first_day(level, allowance, in_pencil)
+  help = player.screen("?")
+  prose = help.words().list().join(" ")
+  expect prose.contains(sentence)
+    and prose.contains("just enough") == (allowance == level.questions)
+  ending = if in_pencil { "and costs the third star." } else { "h points to a good question." }
+  expect prose.ends_with("{ending} Esc back") and not help.contains("…")
+}

@@ -3,6 +3,7 @@ import extra/term_ui as ui
 import ./app { App }
 import ./cast { Bag }
 import ./ink { accent, line, plain, strong }
+import ./inquiry { Knowledge }
 import ./puzzle { Level }
 
 const bag_picture = ["   ╭───╮   ", " ▄▄┴▄▄▄┴▄▄ ", " ███▀▀▀███ ", " █████████ ", " ▀▀▀▀▀▀▀▀▀ "]
@@ -50,6 +51,7 @@ pub fn show(edit app: App) {
   ink.key_line([("1-3", "start"), ("p", "pencil"), ("q", "quit")])
 }
 
+// ALLOWANCE stands for a sentence on how many questions she has.
 const instructions = [
   (
     "Ledger",
@@ -61,7 +63,7 @@ const instructions = [
   ),
   (
     "Questions",
-    "Press Enter on a guest in brackets to learn who had put down the bag that they picked up. You have just enough questions, if you choose well. Some doubts are over by evening, and some answers settle two scenes at once.",
+    "Press Enter on a guest in brackets to learn who had put down the bag that they picked up. ALLOWANCE Some doubts are over by evening, and some answers settle two scenes at once.",
   ),
   (
     "Pins",
@@ -88,7 +90,7 @@ const pencil_instructions = [
   ),
   (
     "Questions",
-    "Press Enter on a guest in brackets to learn who had put down the bag that they picked up. You have just enough questions, if you choose well. An answer is a clue, and crosses nothing out.",
+    "Press Enter on a guest in brackets to learn who had put down the bag that they picked up. ALLOWANCE An answer is a clue, and crosses nothing out.",
   ),
   (
     "Evening",
@@ -96,13 +98,25 @@ const pencil_instructions = [
   ),
 ]
 
+fn allowance_sentence(known: Knowledge) -> Text {
+  (usual, allowed) = (known.level.questions, known.level.questions_with(known.allowance))
+  if allowed > usual {
+    "You need only {usual.with_noun("question", "questions")}, if you choose well, and any more cost the third star."
+  } else if allowed < usual {
+    "The staff answer some unasked, so you have enough questions, if you choose well."
+  } else {
+    "You have just enough questions, if you choose well."
+  }
+}
+
 pub fn show_help(edit app: App) {
+  sentence = allowance_sentence(app.knowledge())
   ink.heading("How to play{ink.pencil_note(app.is_in_pencil())}")
   ui.column(gap: 1, () => {
     for (topic, text) in if app.is_in_pencil() { pencil_instructions } else { instructions } {
       ui.row(() => {
         ui.label(topic, style: ink.blue, width: :fixed(11))
-        ui.text(text, width: :fill)
+        ui.text(text.replace("ALLOWANCE", sentence), width: :fill)
       })
     }
   })
