@@ -4,12 +4,13 @@ import ./player { Player, day_at, typing }
 
 test "whatever is pressed, the screen fits and the rules hold" (
   level: Level,
+  allowance: Allowance?,
   in_pencil: Bool,
   head_start: u8,
   choices: [u8; 30],
 ) {
   set_time_limit(120s)  // A hint on a manager's day in pencil is slow when it isn't optimized.
-  puzzle = day_at(level)
+  puzzle = day_at(level).with_allowance(allowance)
   var player = Player { app: App(puzzle, in_pencil) }
   _ = player.press(" ".repeat(head_start % 16))
   for choice in choices {
@@ -17,7 +18,7 @@ test "whatever is pressed, the screen fits and the rules hold" (
     expect not screen.contains("…") and screen.lines().size == 24
 
     inquiry = player.app.inquiry
-    expect inquiry.puzzle == puzzle and inquiry.asked.size <= level.questions
+    expect inquiry.puzzle == puzzle and inquiry.asked.size <= (allowance else level.questions)
     expect inquiry.stories().has(puzzle.truth[..inquiry.heard.size])
     expect pins.are_possible(player.app.pinned, inquiry.stories())
   }
@@ -34,7 +35,8 @@ fn twin_of(puzzle: Puzzle, story: Story) -> Puzzle {
     truth.push(hands)
   }
 
-  Puzzle.checked(puzzle.level, puzzle.number, scenes, truth) else panic("it's not fair")
+  Puzzle.checked(puzzle.level, puzzle.number, scenes, truth, puzzle.allowance)
+    else panic("it's not fair")
 }
 
 // Types the script as far as the verdict, and returns the stories that are left.
@@ -60,11 +62,12 @@ fn expect_same_screens(puzzle: Puzzle, twin: Puzzle, script: [Text], in_pencil: 
 
 test "whatever is pressed, the screen depends only on what has been heard" (
   level: Level,
+  allowance: Allowance?,
   scenes_unheard: u8?,
   story: u8,
   choices: [u8; 20],
 ) {
-  puzzle = day_at(level)
+  puzzle = day_at(level).with_allowance(allowance)
   head_start = " ".repeat(level.meetings - (scenes_unheard else 0) % level.meetings)
   script = [head_start][..] + choices[..].map(choice => typing(choice))
   possible = stories_after(puzzle, script)
@@ -102,18 +105,20 @@ test "in pencil too, the screen is the same for every story that's left" {
   }
 }
 
-test "the fullest page has room for a hint that names a dozen clues" {
+test "the fullest page has room for a hint that names a dozen clues, or nine with six answers" {
+  (count, answers) = each((12, 3), (9, 6))
   var player = Player { app: App(day_at(:manager), in_pencil: true) }
   _ = player.press("         ")
-  names: List<Text> = List.filled(9, "13:30 Cleo") + List.filled(3, "16:15 Cleo (answer)")
+  names: List<Text> =
+    List.filled(count - answers, "13:30 Cleo") + List.filled(answers, "16:15 Cleo (answer)")
   player.app.notice =
-    "Cleo can't have A here. That follows from 12 clues: {words.listed(names, "and")}."
+    "Cleo can't have A here. That follows from {count} clues: {words.listed(names, "and")}."
 
   // A scene has at most two remarks, and two answers leave nothing more to ask of it.
   remarks = player.app.inquiry.heard[player.app.moment].clues.size
   screen = player.press("").text()
   expect screen.lines().count(row => row.is_blank()) == 4 - remarks
-  expect screen.count("(answer)") == 3 and screen.contains("q quit")
+  expect screen.count("(answer)") == answers and screen.contains("q quit")
 }
 
 test "the first day follows the last" {

@@ -4,7 +4,7 @@ import ./chart_reader { Reading }
 import ./day { Story, hands_before }
 import ./english
 import ./player { Player, day_at, typing }
-import ./puzzle { Level }
+import ./puzzle { Allowance, Level }
 
 fn guests_named_in(text: Str) -> List<Guest> {
   Guest.all.filter(guest => text.contains(guest.first_name))
@@ -25,7 +25,9 @@ fn expect_true_screen(app: App, screen: Str) {
     expect rows[0].contains(" {count_endings(stories)} possibilit")
   }
 
-  expect rows[0].contains(" {puzzle.level.questions - app.inquiry.asked.size} question")
+  expect rows[0].contains(
+    " {(puzzle.allowance else puzzle.level.questions) - app.inquiry.asked.size} question"
+  )
   if screen.contains("could have ended in") {
     expect screen.contains("ended in {count_endings(stories)} ways")
   }
@@ -82,14 +84,30 @@ test "the screen is true at each scene, hint and answer" {
   expect player.app.notice.contains("Only one ending is left.")
 }
 
+test "the screen is true, and fits, if she asks about everybody as the day goes by" {
+  (allowance, in_pencil) = (each(1, 2, 9), each(false, true))
+  var player = Player { app: App(day_at(:manager).with_allowance(allowance), in_pencil) }
+  for _ in 0..Level.manager.meetings {
+    _ = player.press(" ")
+    for step in 0..2 * Guest.all.size {
+      screen = player.screen(if step % 2 == 0 { "\r" } else { "y\x1b[C" })
+      expect_true_screen(player.app, screen)
+      expect screen.contains("q quit") or screen.contains("n never mind")
+    }
+  }
+
+  expect player.app.inquiry.asked.size == allowance
+}
+
 test "whatever is pressed, the screen is true" (
   level: Level,
+  allowance: Allowance?,
   in_pencil: Bool,
   head_start: u8,
   choices: [u8; 20],
 ) {
   set_time_limit(120s)  // A hint on a manager's day in pencil is slow when it isn't optimized.
-  var player = Player { app: App(day_at(level), in_pencil) }
+  var player = Player { app: App(day_at(level).with_allowance(allowance), in_pencil) }
   _ = player.press(" ".repeat(head_start % 16))
   for choice in choices {
     screen = player.press(typing(choice)).text()

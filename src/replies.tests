@@ -82,3 +82,11 @@ test "whatever she has asked, what a hint says is true" {
   while not app.inquiry.has_heard_all() { app.perform(:step_forward) }
   expect_true_hints(app)
 }
+
+test "with more or fewer questions than usual, what a hint says is still true" {
+  (level, allowance) =
+    each((Level.trainee, 9), (Level.clerk, 1), (Level.clerk, 3), (Level.manager, 2))
+  var app = App(day_at(level).with_allowance(allowance))
+  while not app.inquiry.has_heard_all() { app.perform(:step_forward) }
+  expect_true_hints(app)
+}
