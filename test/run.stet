@@ -1,10 +1,9 @@
 // Plays the longest level in the built program, PROGRAM, on a terminal of its own. It follows the
 // hints, and then sends the owners by what it reads on the screen. The day is random, and a
 // failure prints the screen, which has its number. Then it does the same in pencil, against the
-// clock.
+// clock, and with the fewest and the most questions that can be chosen.
 import exec
 import net
-import settings
 import tasks
 import extra/tui
 
@@ -32,9 +31,10 @@ fn room_keys(desk: Str) -> Text {
     .join("")
 }
 
-// Starts the game, plays it until one ending is left, and then sends the owners.
-fn win(in_pencil: Bool) {
-  program = settings.program("PROGRAM") else panic("PROGRAM isn't set")
+// Starts the game, plays it until one ending is left, and then sends the owners. In the first
+// `hasty_scenes`, it asks a question without waiting for a hint.
+fn win(in_pencil: Bool, arguments: [Text] = [], hasty_scenes: Size = 0) {
+  program = Env.get("PROGRAM") else panic("PROGRAM isn't set")
   options = exec.Start {
     input: :terminal,
     output: :terminal,
@@ -43,12 +43,13 @@ fn win(in_pencil: Bool) {
     input_permit: exec.any_input(),
   }
 
-  :started(child) = exec.start(program, options) else panic("it didn't start")
+  command = exec.any_program(program, arguments)
+  :started(child) = exec.start(command, options) else panic("it didn't start")
   terminal = Exec.stream(child, :input) else panic("it has no terminal")
   var screen = tui.Pane.new(80, 24, 0)
   wait_for(terminal, edit screen, "Choose your shift")
   if in_pencil { terminal.add("p".bytes) }
-  terminal.add("3{" ".repeat(9)}".bytes)
+  terminal.add("3{" \ry".repeat(hasty_scenes)}{" ".repeat(9 - hasty_scenes)}".bytes)
   wait_for(terminal, edit screen, "That's the whole day.")
   if in_pencil {
     follow_pencil_hints(terminal, edit screen)
@@ -93,4 +94,6 @@ fn follow_pencil_hints(terminal: net.Conn, edit screen: tui.Pane) {
 fn main() {
   win(in_pencil: false)
   win(in_pencil: true)
+  win(in_pencil: false, arguments: ["--questions", "1"])
+  win(in_pencil: true, arguments: ["--questions", "9"], hasty_scenes: 6)
 }
