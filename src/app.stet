@@ -89,6 +89,14 @@ pub fn App.switch_pencil(edit self) {
 pub fn App.knowledge(self) -> Knowledge { @inquiry.knowledge() }
 
 pub fn App.stars(self, verdict: Verdict) -> Size {
+  spec kept_to_the_usual = @inquiry.asked.size <= @inquiry.puzzle.level.questions
+  claim (result == 3) == (verdict is :deduced and @hints.is_empty() and kept_to_the_usual)
+  claim match verdict {
+    :deduced => 2 <= result <= 3
+    :lucky => result == 1
+    :wrong => result == 0
+  }
+
   match verdict {
     :deduced if @hints.is_empty() and @inquiry.extra_questions() == 0 => 3
     :deduced => 2
@@ -102,11 +110,15 @@ pub fn App.start(edit self, level: Level) { @deal(level, @inquiry.puzzle.number)
 pub fn App.play_next_day(edit self) { @deal(@inquiry.puzzle.level, @next_day()) }
 
 pub fn App.choose_another_level(edit self) {
+  claim @inquiry.puzzle.allowance == old @inquiry.puzzle.allowance
+
   self = App.at_welcome(@next_day(), @is_in_pencil(), @inquiry.puzzle.allowance)
 }
 
 // Starts a day afresh, and keeps only her choices of pencil and of questions.
 fn App.deal(edit self, level: Level, number: DayNumber) {
+  claim @inquiry.puzzle.allowance == old @inquiry.puzzle.allowance and @inquiry.asked.is_empty()
+
   puzzle = Puzzle.generate(level, number).with_allowance(@inquiry.puzzle.allowance)
   self = App(puzzle, @is_in_pencil())
 }

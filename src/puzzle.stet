@@ -55,7 +55,11 @@ pub fn Puzzle.checked(
   Puzzle { level, number, scenes, truth, allowance }
 }
 
-pub fn Puzzle.questions_allowed(self) -> Size { @level.questions_with(@allowance) }
+pub fn Puzzle.questions_allowed(self) -> Size {
+  claim result == if @allowance is some(chosen) { chosen } else { @level.questions }
+
+  @level.questions_with(@allowance)
+}
 
 pub fn Puzzle.places(self) -> List<Place> { @scenes.map(scene => scene.place) }
 
@@ -79,14 +83,28 @@ pub fn Puzzle.generate(level: Level, number: DayNumber) -> Puzzle {
 // Returns the same day, to be played with this allowance. If that's too few questions to solve it,
 // the staff give answers unasked until it's enough.
 pub fn Puzzle.with_allowance(self, allowance: Allowance?) -> Puzzle {
+  claim result.allowance == allowance and result.level == @level and result.number == @number
+  claim result.truth == @truth and have_the_same_meetings(result.scenes, @scenes)
+  claim if result.questions_allowed() >= @questions_allowed() { result.scenes == @scenes }
+
   allowed = @level.questions_with(allowance)
+  proof questions.spare_questions_do_no_harm(ledger.stories(@scenes), @questions_allowed(), allowed)
   var scenes = @scenes, rng = random.new(@number)
   while not can_settle(ledger.stories(scenes), allowed) {
+    invariant fits(@truth, scenes) and have_the_same_meetings(scenes, @scenes)
+    invariant if allowed >= @questions_allowed() { scenes == @scenes }
+
     question = question_to_give_away(ledger.stories(scenes), @truth, allowed, edit rng)
     scenes[question.moment].clues.push(:took(question.guest, question.answer_in(@truth)))
   }
 
   Puzzle { ..self, scenes, allowance }
+}
+
+spec fn have_the_same_meetings(one: [Scene], other: [Scene]) -> Bool {
+  one.size == other.size and every moment in 0..one.size {
+    one[moment].place == other[moment].place and one[moment].party == other[moment].party
+  }
 }
 
 // Prefers an answer that leaves all her questions needed, and then one that makes them enough. Ties

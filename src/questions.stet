@@ -197,7 +197,7 @@ pub proof fn order_is_ignored(one: [Story], other: [Story], allowed: Int) {
   prove every question: Question { is_in_doubt(question, one) == is_in_doubt(question, other) }
 }
 
-proof fn spare_questions_do_no_harm(stories: [Story], enough: Int, more: Int) {
+pub proof fn spare_questions_do_no_harm(stories: [Story], enough: Int, more: Int) {
   claim if enough <= more and is_solvable(stories, enough) { is_solvable(stories, more) }
 
   if enough > 0 {
