@@ -121,6 +121,25 @@ test "the fullest page has room for a hint that names a dozen clues, or nine wit
   expect screen.count("(answer)") == answers and screen.contains("q quit")
 }
 
+test "the fullest verdict fits, with hints, extra questions and a wrong crossing" {
+  puzzle = day_at(:manager).with_allowance(9)
+  var player = Player { app: App(puzzle, in_pencil: true) }
+  _ = player.press(" \ry".repeat(6) + "   abcde")
+  while player.app.inquiry.advice() is :ask(question) { player.app.inquiry.ask(question) }
+  player.app.hints = List.filled(100, Hint.question(player.app.question()))
+  evening = ledger.ending(puzzle.truth)
+  rooms = Guest.all.map(owner => "{evening.holder_of(owner.own_bag).room - 100}").join("")
+  screen = player.screen("s{rooms}\r")
+  extras = player.app.inquiry.asked.size - 3
+  expect screen.words()
+    .list()
+    .join(" ")
+    .contains(
+      "★★☆ Five bags home, with 100 hints from the night porter and {extras} extra questions."
+    )
+  expect screen.contains("really had it.") and screen.contains("q quit")
+}
+
 test "the first day follows the last" {
   var app = App(Puzzle.generate(:trainee, last_day))
   app.play_next_day()
