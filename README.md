@@ -53,25 +53,31 @@ Nothing stops a wrong crossing, and a cell with no bag left shows "?". An answer
 - **Fewer than usual.** The day would take luck, so the staff give some answers unasked, until your questions are enough. You hear those with their scenes, and they cost nothing.
 
 ## What's proved
-The numbers are those of the rules in NOTES.md. A story is one way that the day could have gone.
+The numbers are those of the rules in NOTES.md. A story is one way that the day could have gone, and its ending is who has which bag in the evening.
 
-| Rule | Proved | Where the proof stops |
+The proofs cover the game's rules, and these gaps apply to all of them:
+- **Keys and screens are only tested.** That includes whether a key makes the right change and no other, how the ledger, the counts and the stars are drawn, the wording of hints and refusals, and the handling of the terminal.
+- **Starting a day is only tested.** That is, whether the options, the welcome screen, n and l give you the day, level, pencil and number of questions that you chose.
+- **The English of the clues is only tested.** The proofs go by what each kind of clue means, which src/day.stet defines. A separate phrasebook, src/english.tests, reads each wording back and compares the two.
+- **A crash, or a wait that never ends, isn't ruled out.**
+
+| Rule | Proved | Where else the proof stops |
 |-|-|-|
-| 1. Bags | Each bag is with exactly one guest, and changes hands only between guests who are both in the scene. | That the brackets show who was there is tested, for every possible party. |
-| 2. Witnesses | Every clue that you hear, remark or answer, is true of what really happened. | The English is tested, by reading each clue back in each place with a separate phrasebook, src/english.tests. |
-| 3. The ledger, without pencil | Its stories are exactly those that fit the clues you've heard, so the truth is always among them. A cell's bags are exactly those that the guest has in one of them. | The drawing and the exact number of possibilities are tested, by reading the screen back during games on a day of each level. |
-| 3. Secrets | Until the verdict, the game's reply to a move, a pin, a crossing, a question, a hint or a choice of room doesn't depend on any part of the truth, or of a later scene, that you haven't heard. | That covers the game's state and its notices, and a screen can't change them any other way, short of starting a new day. A screen can't read the truth, or more of a later scene than its place. That none plays ahead on a copy of the game is only tested, by playing two days that differ just in what hasn't been heard. |
-| 4. No luck | On every day that's dealt, with any number of questions that you choose, hearing it all and then asking what the hints advise leaves just the true ending, within your questions. Once the day is heard and while several endings are left, and in pencil once your ledger is right, a hint points to a question if, and only if, you can still be sure to finish, and then you can whatever its answer is. That question is the first of as few as could be sure to finish. | That a day is found at all, and makes a good puzzle, is tested on sample days, with fewer questions too. So is what a hint says, after every run of questions. |
-| 5. Questions | You start a day with the number that you chose, or else the level's. A question is offered and answered if, and only if, you have one left and the clues don't already give its answer. It costs one, and adds that answer and no other clue. Moving, pinning, crossing out, hints and the desk cost none. | That `--questions` reaches the game, and the numbers on the screens, are tested. So are that only y confirms a question, and the reason that's given for a refusal. |
-| 6. Pins | Pinning and unpinning never change the clues, the truth or your questions. A pin is accepted if, and only if, it could be right along with those in other cells, and those stay as they were. After a new clue your pins can all be right, and a pin stays if it could be right along with the older ones that stayed. | How pins are drawn is tested. |
-| 7. The verdict | It's a win if, and only if, each owner was sent to the guest who has their bag. A win is a deduction if no story that fits the clues ends another way, and otherwise it's a lucky guess. | The desk's keys and the replay are tested, and so is the crossing that it names. |
-| 8. Pencil | The bags in a cell follow from who met and your crossings, and from no clue. Crossing out, clearing and undoing never change the clues, the truth or your questions, and nothing else that you do during a day changes your crossings or your choice of pencil. A crossing is refused only if the guest has had no mix-up or the cell lacks the bag, and it leaves the others alone. Undo puts back the crossings that you had before your last change. | That the screens draw those cells, that a key acts on the cell under the cursor, and that only a hint counts the endings, are tested. |
-| 9. Sound crossings | If none of your crossings is wrong in a story that fits the clues, every cell has that story's bag. | The drawing is tested. |
-| 10. Hints in pencil | A hint goes to the first bag that you've crossed out but could still be there. If there's none, it goes to a bag in brackets that the clues rule out, if there is one. The clues that it finds have been heard, and rule that bag out by themselves. No fewer would do for any bag in brackets, and ties go to the first. | The wording, and so the naming of those clues, is tested by following every hint on sample trainee and clerk days. That a hint takes under a second is tested on a random manager day. |
-| 11. The same day | Choosing a number of questions never changes who meets, where, or what really happened. If you don't choose, or choose at least the usual number, it changes no clue either. | That fewer questions only add answers, and leave all of yours needed, is tested on sample days. |
-| 12. Stars | You get three stars if, and only if, you win by deduction with no hint that pointed to anything and no more questions asked than the level's usual number. Any other deduction earns two, a lucky win one, and a loss none. | That the verdict draws those stars, and its counts of hints and extra questions, are tested. |
-
-The proofs are about calls that return, so they don't rule out a crash or a wait that never ends. They rest on what each kind of clue means, which is defined once, in src/day.stet, and is tested against the phrasebook. Which key does what is only tested, and so is the handling of the terminal.
+| 1. Bags | Each bag is with exactly one guest, and changes hands only between guests who are both in the mix-up. | |
+| 2. Witnesses | Every clue that you hear, remark or answer, is true of what really happened. | |
+| 3. The ledger, without pencil | It keeps exactly the stories that fit the clues you've heard, so the truth is always among them. A cell's bags are exactly those that the guest has in one of those stories. | The exact number of possibilities is tested. |
+| 3. Secrets | Until the verdict, the game's reply to anything that you do depends on no part of the truth, or of a later scene, that you haven't heard. | A screen can't read the truth or a later clue, but it could play ahead on a copy of the game. That none does is tested. |
+| 4. No luck | On every day that's dealt, with any number of questions, you can reach the true ending without guessing: hear the whole day, and then ask what the hints advise. | That a day is found at all, and makes a good puzzle, is tested on sample days. |
+| 4. Hints to a question | Once the day is heard, a hint points to a question exactly when several endings are left and you can still be sure to settle them. It starts the shortest sure way to finish, whatever the answers are. In pencil, this hint waits until your ledger is right. | |
+| 5. Questions | A day has the number chosen for it, or else the level's. A question is offered and answered exactly when you have one left and the clues don't already give its answer. It costs one, and adds that answer and no other clue. Nothing else costs a question. | |
+| 6. Pins | Pins never change the clues, the truth or your questions. A pin is accepted exactly when it could be right along with your pins in other cells, and it leaves those alone. After a new clue, the pins that stay can all be right, and none goes unless the clues or older pins rule it out. | |
+| 7. The verdict | You win exactly when each owner is sent to the guest who has their bag. A win is a deduction if the clues left no other ending, and otherwise it's a lucky guess. | The replay, and the wrong crossing that it names, are tested. |
+| 8. Pencil | The bags in a cell follow from who met and your crossings, and from no clue. Crossings never change the clues, the truth or your questions. During a day, only crossing out, restoring, clearing and undoing change your crossings, and no move switches pencil on or off. | |
+| 8. Crossing out | A crossing is refused only if the guest has had no mix-up or the cell lacks the bag. It leaves your other crossings alone. Undo puts back those that you had before your last change. | |
+| 9. Sound crossings | While the clues justify all your crossings, every cell has every bag that could be there. | |
+| 10. Hints in pencil | Once the day is heard, a hint goes to the first bag that you've crossed out but could still be there. Failing that, it goes to the bag in brackets that the fewest clues rule out, or the first if there's a tie. You've heard those clues, and they rule the bag out by themselves. | That a hint takes under a second is tested on random manager days. |
+| 11. The same day | Giving a day another number of questions never changes who meets, where, or what really happened. With at least the usual number, it changes no clue either. | That fewer questions only add answers, and leave all of yours needed, is tested on sample days. |
+| 12. Stars | You get three stars exactly when you win by deduction, with no extra question and no hint that pointed to anything. Any other deduction earns two, a lucky win one, and a loss none. | That one day's hints don't count against the next has only been tried by hand. |
 
 ## What's checked as it runs
 Days are made up at random, and each is thrown away unless its remarks are true and a search finds that it can be solved without luck. It's proved that no day skips that check, and that the search says yes exactly when the questions are enough, whatever their answers are. With fewer questions than usual, answers are added until the same search says yes.
