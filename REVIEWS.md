@@ -22,3 +22,30 @@ Each of these slips was put into a scratch copy, and left all 147 claims proved.
 | After n, the last day's hints still cost the third star | 12 | No: all 151 tests pass |
 | u undoes two changes | 8 | Yes |
 | With `--questions`, n and the welcome screen deal a different day | 11 | Yes |
+
+## 2027-01-08, at 4f1f3a6: one small bug
+
+### The bug
+**The verdict counts two different hints as one.** The stars are right, and only the number is wrong.
+
+Start with `--pencil --level trainee --day 1`.
+1. Press Space, c, Right, Right, a, Space, a, e and three Spaces.
+2. Press h: "You've crossed out E for Ada here, but the clues don't rule it out."
+3. Restore it with e. Press Right three times, Enter and y, to ask about Dev at Breakfast.
+4. Press h: "Ada can't have E here. That follows from 1 clue: 9:15 Dev (answer)."
+5. Press s, 2, 5, 3, 1, 4 and Enter.
+
+- **The right answer** is "with 2 hints from the night porter". NOTES.md doesn't say how hints are counted, and it's fair that a repeated hint counts once. But the second here is no repeat: it gives the opposite advice, from a new clue, and either hint alone would cost the third star.
+- **The program says** "★★☆ Five bags home, with 1 hint from the night porter."
+
+### What was tried
+- **Against earlier versions.** 900 random days without `--questions`, played with the same keys in this build and an older one: 600 against 8af77ed, from before `--questions`, and 300 against b4a488c, from before pencil. All 40,500 screens had the same text, and the verdicts had from no stars to three.
+- **Pencil hints to the end.** About 9,500 hints on 233 manager days, with 1, 3 or 9 questions. With 9, questions were first asked wherever they were offered, from the morning on or from the evening back. Each finished ledger matched the one without pencil. Hints of seven clues fit the page.
+- **The slowest hint.** A search of 3,396 manager days, with up to nine answers each, for the hints that take the most work. The worst took under 0.3 s. The slowest seen anywhere, on day 20483, took 0.35 s, or 0.6 s with every core busy.
+- **A shell, in tmux.** Ctrl-Z, `bg` and `fg` during a day, starting in the background, pipes in and out, a closed standard error, `NO_COLOR`, the C locale and other values of `TERM`. The day survived being suspended, and the terminal's settings were put back.
+- **Other things.** The Linux console's function keys, the keypad, Ctrl with a letter, capitals, a terminal that reports no size, an undo history of 5,000 changes (6 ms a key, and 11 MB), and leaving the desk and coming back.
+
+### For the owner to decide
+Neither breaks a rule, but both could trip a player up.
+1. **The desk keeps rooms that a later answer has ruled out, and doesn't mark them.** Start with `--level trainee --day 1` and five Spaces. Press s, 4, 5, 3, 1, 2 and Esc, and ask about Dev at Breakfast: "Only one ending is left. Press s to send the owners to their bags." Now s and Enter lose the day. The old rooms are in plain sight, but a pin that's ruled out would have been removed, with a message.
+2. **Caps Lock leaves the game half working.** A to E work as capitals, but Y, N, H, S and Q do nothing, and there's no message.
