@@ -1,7 +1,7 @@
 # Notes
 
 ## Open questions about the spec
-- Is it right that the staff make up for too few questions? A clerk's day needs two and a manager's three, so a lower `--questions` would break rule 4. The ticket fixes who meets and what happened, but not the clues, so I get exactly the number that I chose, and some answers unasked. The other ways to keep rule 4 are to refuse such a number, or to raise it to the level's.
+None.
 
 ## Rules that must always hold
 1. Each bag is in exactly one guest's hands at a time, and changes hands only among guests who meet.
@@ -16,6 +16,9 @@
 10. The clues that a hint names are ones I've heard, and are enough by themselves to rule its bag out.
 11. Without `--questions`, I get the level's usual number, and the day has no clue added. With it, who meets and what really happened are the same.
 12. I never get three stars after asking more questions than the level's usual number.
+13. The desk's marks tell me nothing that my ledger doesn't, and without pencil they never mark the right room.
+14. Being asked whether to give up, and saying no, changes nothing.
+15. Nothing that I do during one day counts for or against me on the next.
 
 ## Other rules
 - The guests in a mix-up, two or three of them, each leave with one bag, which may be the one they came with.
@@ -24,12 +27,15 @@
 - A question can be asked about any scene that has been heard, even before the day is over. Hints and the desk wait until it is.
 - A pin that the clues or the other pins rule out is refused. When a new clue disproves pins they're taken out, and of two that clash, the older stays.
 - The desk won't send anyone until all five owners have different rooms. Sending them is final.
+- The desk puts "ruled out" after an owner's room exactly when that room's "Could have" cell lacks their bag. A bag that my pins put in lower case is still there, and in pencil only my own ledger counts. A marked room stays chosen, and Enter still sends its owner.
 - A win earns three stars, or two if a hint pointed to a question or to a bag or I asked an extra question, or one if the clues still left another ending.
 - `--questions` gives me 1 to 9 questions each day, at every level, and lasts through n and l. Unused ones cost nothing, and don't carry over.
 - An extra question is one that I ask beyond the level's usual number, even once the ending is settled. Only the verdict on a win by deduction counts them.
-- With fewer questions than usual, the staff give answers unasked until mine are enough. Those are heard with their scenes, read like any other answer, and cost no question and no star. They're the same each time for a day, a level and a number, and where they can they leave all my questions needed.
-- Days are numbered from 1 to 999999, and the first follows the last. Quitting doesn't ask first.
-- In a window that's too small, the game waits, and only q and Ctrl-C work.
+- The offer of an extra question adds "An extra question rules out three stars.", in pencil too, and even if that star is already lost. Without pencil, once the day is heard and one ending is left, any offer adds "The ending is already settled."
+- With fewer questions than usual, I get exactly the number that I chose, and the staff give answers unasked until mine are enough. Those are heard with their scenes, read like any other answer, and cost no question and no star. They're the same each time for a day, a level and a number, and where they can they leave all my questions needed.
+- Days are numbered from 1 to 999999, and the first follows the last.
+- From the first mix-up that I hear until the verdict, q asks "Give up this day?", in place of the screen that I was on. Then y quits, n or Esc puts me back, and other keys do nothing. At any other time q quits at once, and Ctrl-C always does.
+- In a window that's too small, the game waits, and only q and Ctrl-C work. Both quit at once, even if I was being asked whether to give up.
 
 ## Other rules in pencil
 - The choice lasts through n and l, and can't change during a day. The day is the same either way.
