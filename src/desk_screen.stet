@@ -25,7 +25,13 @@ pub fn show(edit app: App) {
   ui.label("Every bag is upstairs by now. Whose door should each owner knock on?")
   ui.label("")
   for owner in Guest.all {
-    line(request(owner, app.directions.get(owner), owner == app.guest))
+    host = app.directions.get(owner)
+    var runs = request(owner, host, owner == app.guest)
+    if host is some(chosen) and desk.is_ruled_out(owner, chosen, known, app.pencil) {
+      runs.push(Run { text: "  ruled out", style: Style { color: :red, bold: true } })
+    }
+
+    line(runs)
   }
 
   ui.spacer()

@@ -3,7 +3,7 @@ import ./chart_reader { Reading }
 import ./day { Scene }
 import ./hands { catalog }
 import ./player { Player, day_at }
-import ./puzzle { Level, Puzzle }
+import ./puzzle { Allowance, Level, Puzzle }
 import ./samples { goggles_day }
 
 // Returns the keys that would send each owner to their bag, if the day had ended like this.
@@ -69,4 +69,79 @@ test "an owner whose bag went astray and came back didn't have it all along" {
   screen = player.press("  s12345\r").text()
   expect screen.contains("Ada goes back to 101. The alarm clock had already come home.")
   expect screen.contains("Cleo goes back to 103, and had the castanets all along.")
+}
+
+// Returns the first line of the screen that has this text.
+fn line_with(screen: Str, text: Str) -> Text {
+  screen.lines().first_where(row => row.contains(text)) else panic("no {text} in {screen}")
+}
+
+fn marked_owners(screen: Str) -> List<Guest> {
+  Guest.all.filter(owner => line_with(screen, "{owner.first_name} wants").contains("ruled out"))
+}
+
+fn could_have(screen: Str) -> Text { player.row(screen, "Could have") }
+
+// Starts the trainee's first day, and hears all of it.
+fn first_day(in_pencil: Bool = false) -> Player {
+  var player = Player { app: App(Puzzle.generate(:trainee, 1), in_pencil) }
+  _ = player.press("     ")
+  player
+}
+
+test "rooms that a later answer rules out are marked, and stay as she chose them" {
+  var player = first_day()
+  expect marked_owners(player.screen("s45312")) == []
+  _ = player.press("\x1b")
+  screen = player.at("Breakfast", :dev, "\rys")
+  expect could_have(screen) == "D A C E B" and marked_owners(screen) == [:ada, :eva]
+  expect line_with(screen, "Ada wants").contains("Room 104, Dev's  ruled out")
+  expect line_with(screen, "Eva wants").contains("Room 102, Ben's  ruled out")
+
+  var hasty = Player { app: player.app }
+  expect hasty.screen("\r").contains("☆☆☆ 2 guests are coming back")
+  expect marked_owners(player.screen("25314")) == []
+  expect player.screen("\r").contains("★★★")
+}
+
+test "a room that only her pins rule out isn't marked" {
+  var player = first_day()
+  screen = player.at("Spa", :ben, "as45312")
+  expect could_have(screen) == "D Ae C aE B" and marked_owners(screen) == []
+  expect marked_owners(player.screen("1")) == [:ada]
+}
+
+test "in pencil, the marks go by her crossings, right or wrong, and not by the clues" {
+  var player = first_day(in_pencil: true)
+  expect marked_owners(player.at("Breakfast", :dev, "\rys45312")) == []
+  _ = player.press("\x1b")
+  expect marked_owners(player.at("Lunch", :dev, "es25314")) == [:eva]
+  verdict = player.screen("\r")
+  expect verdict.contains("★★★") and verdict.contains("You crossed out E for Dev at 12:00")
+}
+
+test "whatever is pressed, a room is marked exactly when its cell lacks the owner's bag" (
+  level: Level,
+  allowance: Allowance?,
+  in_pencil: Bool,
+  choices: [u8; 20],
+) {
+  set_time_limit(120s)  // A hint on a manager's day in pencil is slow when it isn't optimized.
+  puzzle = day_at(level).with_allowance(allowance)
+  var player = Player { app: App(puzzle, in_pencil) }
+  player.play_to_the_evening(choices)
+  _ = player.press("s")
+  for host in Guest.all {
+    screen = player.screen("{host.room - 100}".repeat(Guest.all.size))
+    cell = could_have(screen).upper_ascii().words().list()[Int(host)]
+    marked = marked_owners(screen)
+    expect marked == Guest.all.filter(owner => not cell.contains("{owner.own_bag.letter}"))
+    really_there = ledger.ending(puzzle.truth).bag_of(host)
+    expect in_pencil or marked.all(owner => owner.own_bag != really_there)
+  }
+}
+
+test "an owner who has no room yet has no mark" {
+  var player = first_day(in_pencil: each(false, true))
+  expect not player.screen("s").contains("ruled out")
 }

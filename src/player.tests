@@ -29,6 +29,18 @@ pub fn Player.press(edit self, typed: Str) -> Frame {
 
 pub fn Player.screen(edit self, typed: Str = "") -> Text { @press(typed).text() }
 
+// Hears the whole day, and types each choice that doesn't end it. Leaves her on the ledger.
+pub fn Player.play_to_the_evening(edit self, choices: [u8]) {
+  _ = @press(" ".repeat(@app.knowledge().level.meetings))
+  for choice in choices {
+    before = @app
+    _ = @press(typing(choice))
+    if @app.mode is :finished(_, _) { self = Player { app: before } }
+  }
+
+  _ = @press("\x1b")
+}
+
 // Moves the cursor to this cell by the arrows, and types there.
 pub fn Player.at(edit self, title: Str, guest: Guest, typed: Str = "") -> Text {
   heard = @app.knowledge().heard
