@@ -39,6 +39,8 @@ pub type Action =
   | open_desk
   | direct_to(Guest)
   | send_owners
+  | propose_giving_up
+  | keep_playing
 
 // What a hint has pointed to: a question to ask, or a bag to cross out or restore.
 pub type Hint = question(Question) | bag(Crossing)
@@ -47,6 +49,8 @@ pub type App {
   // This is private because it holds the truth, and the scenes that are still to come.
   inquiry: Inquiry,
   pub readonly mode: Mode = :browsing,
+  // This isn't a mode, since she goes back to the one that she was in if she says no.
+  pub readonly is_asked_to_give_up: Bool = false,
   // Her guesses, oldest first. They can all be right at once, for all that she has heard.
   pub readonly pinned: List<Pin> = [],
   // Her own ledger, if she has chosen to keep it in pencil.
@@ -87,6 +91,9 @@ pub fn App.switch_pencil(edit self) {
 }
 
 pub fn App.knowledge(self) -> Knowledge { @inquiry.knowledge() }
+
+// A day has something to lose from its first mix-up, which follows check-in, until its verdict.
+pub fn App.is_under_way(self) -> Bool { @inquiry.heard.size > 1 and @mode is not :finished(_, _) }
 
 pub fn App.stars(self, verdict: Verdict) -> Size {
   spec kept_to_the_usual = @inquiry.asked.size <= @inquiry.puzzle.level.questions
@@ -144,6 +151,11 @@ pub fn App.perform(edit self, action: Action) {
   claim @is_in_pencil() == (old self).is_in_pencil()
   claim action is :toggle_crossing(_) | :clear_crossings | :undo_crossing or @pencil == old @pencil
 
+  // Being asked whether to give up, and saying no, changes nothing else.
+  claim if action is :propose_giving_up | :keep_playing {
+    identical(self, App { ..old self, is_asked_to_give_up: action is :propose_giving_up })
+  }
+
   match action {
     :step_back => @step_back()
     :step_forward => @step_forward()
@@ -161,6 +173,8 @@ pub fn App.perform(edit self, action: Action) {
     :open_desk => @open_desk()
     :direct_to(host) => @direct_to(host)
     :send_owners => @send_owners()
+    :propose_giving_up => @is_asked_to_give_up = true
+    :keep_playing => @is_asked_to_give_up = false
   }
 }
 

@@ -20,6 +20,22 @@ test "q quits, and the terminal is put back" {
   expect Stdout.out.contains("goggles")
 }
 
+test "giving up a day is a success, and the terminal is put back" {
+  run_as_written()
+  Env.arguments = ["--pencil", "--level", "trainee", "--day", "1"]
+  Stdin.after(1s, " cq")
+  Stdin.after(2s, "y")
+  expect main() == 0 and Terminal.mode is :normal
+  expect last_screen().contains("Give up this day?")
+}
+
+test "Ctrl-C never asks, and doesn't wait for an answer" {
+  run_as_written()
+  Stdin.after(1s, each("1 ", "1 q"))
+  Stdin.after(2s, "\x03")
+  expect main() == 130
+}
+
 test "Ctrl-C isn't a success" {
   run_as_written()
   Stdin.after(1s, "\x03")

@@ -13,7 +13,7 @@ pub fn day_at(level: Level) -> Puzzle { Puzzle.generate(level, 5) }
 
 const keys: List<Text> = [
   " ", " ", "\x1b[A", "\x1b[A", "\x1b[C", "\x1b[D", "a", "b", "c", "d", "e", "x", "\r", "\ry",
-  "\ry", "h", "h\ry", "?", "\x1b", "\x1b", "s", "3", "s12345\r", "h\r", "\x1b[B", "u", "p",
+  "\ry", "h", "h\ry", "?", "\x1b", "\x1b", "s", "3", "s12345\r", "h\r", "\x1b[B", "u", "p", "qn",
 ]
 
 // Turns a generated number into something that a player might type.
@@ -22,6 +22,8 @@ pub fn typing(choice: u8) -> Text { keys[choice % keys.size] }
 pub data Player { app: App, session: ui.Session = ui.Session.new((80, 24)) }
 
 pub fn Player.press(edit self, typed: Str) -> Frame {
+  // A session ignores keys once it has quit, which would cut a random game short.
+  if @session.has_quit() { self = Player { app: @app } }
   @session.send_keys(typed, uses_alt: false)
   edit state = @app
   @session.render((edit provider) => with ui.View = edit provider { view.show(edit state) })

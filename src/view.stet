@@ -11,18 +11,37 @@ pub fn show(edit app: App) {
   ui.with_size((columns, rows) => {
     if columns < page_columns or rows < page_rows {
       ui.text("This game needs a window of {page_columns} by {page_rows}. Enlarge it, or press q.")
+      if ui.is_pressed(:char('q')) { ui.quit() }
       return
     }
 
     margins = ((columns - page_columns) / 2 + 1, (rows - page_rows) / 2)
-    ui.column(height: :fill, padding: margins, () => match app.mode {
-      :welcome => welcome_screen.show(edit app)
-      :reading_help => welcome_screen.show_help(edit app)
-      :browsing | :confirming => day_screen.show(edit app)
-      :at_desk => desk_screen.show(edit app)
-      :finished(verdict, truth) => desk_screen.show_verdict(edit app, verdict, truth)
+    ui.column(height: :fill, padding: margins, () => {
+      if app.is_asked_to_give_up { ask_to_give_up(edit app) } else { show_mode(edit app) }
     })
   })
+}
 
-  if ui.is_pressed(:char('q')) { ui.quit() }
+fn show_mode(edit app: App) {
+  match app.mode {
+    :welcome => welcome_screen.show(edit app)
+    :reading_help => welcome_screen.show_help(edit app)
+    :browsing | :confirming => day_screen.show(edit app)
+    :at_desk => desk_screen.show(edit app)
+    :finished(verdict, truth) => desk_screen.show_verdict(edit app, verdict, truth)
+  }
+
+  if ui.is_pressed(:char('q')) {
+    if app.is_under_way() { app.perform(:propose_giving_up) } else { ui.quit() }
+  }
+}
+
+// This takes the whole page, so that its y can't be mistaken for that of an offer.
+fn ask_to_give_up(edit app: App) {
+  ui.spacer()
+  ui.label("Give up this day?", style: ink.blue, align: :center)
+  ui.spacer()
+  ink.key_line([("y", "give up and quit"), ("n", "keep playing")])
+  if ui.is_pressed(:char('y')) { ui.quit() }
+  if ui.is_pressed(:char('n')) or ui.is_pressed(:escape) { app.perform(:keep_playing) }
 }

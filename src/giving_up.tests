@@ -1,0 +1,92 @@
+// What q does at each point in a game.
+import ./app { App }
+import ./player { Player, day_at, row, typing }
+import ./puzzle { Level, Puzzle }
+
+const question = "Give up this day?"
+
+// Starts the trainee's first day, and types this.
+fn after(typed: Str, in_pencil: Bool = false) -> Player {
+  var player = Player { app: App(Puzzle.generate(:trainee, 1), in_pencil) }
+  _ = player.press(typed)
+  player
+}
+
+// The first mix-up, check-in once that's heard, an offer, the instructions and the desk.
+const during_the_day: List<Text> = [" ", " \x1b[A", "     h\r", " ?", "     s25\r"]
+
+test "a slip onto q loses neither her crossings nor their history" {
+  var player = after(" c", in_pencil: true)
+  before = player.screen()
+  asking = player.screen("q")
+  expect asking.contains(question)
+    and player.screen("a q") == asking
+    and not player.session.has_quit()
+  expect player.screen("n") == before and row(before, "Shuttle").starts_with("Ac ")
+  expect row(player.screen("u"), "Shuttle").starts_with("AC ")
+  _ = player.press("qy")
+  expect player.session.has_quit()
+}
+
+test "an offer and the desk go on from where she left them" {
+  var player = after("     ")
+  offer = player.at("Breakfast", :dev, "\r")
+  expect player.screen("q\x1b") == offer and offer.contains("1 question")
+  expect player.screen("y").contains("1 possibility, 0 questions")
+  expect player.screen("s25qn314\r").contains("★★★") and not player.session.has_quit()
+  _ = player.press("q")
+  expect player.session.has_quit()
+}
+
+test "during a day q asks, and then y quits, n and Esc go back, and other keys do nothing" {
+  var player = after(each(during_the_day), in_pencil: each(false, true))
+  before = player.app
+  asking = player.screen("q")
+  expect asking.contains(question) and not player.session.has_quit()
+
+  var keys: List<Text> = ["\r", "\t", "\x1b", "\x1b[A", "\x1b[B", "\x1b[C", "\x1b[D"]
+  for key in 32..u8(128) { keys.push("{Char(key)}") }
+  for key in keys {
+    var trial = Player { app: player.app }
+    screen = trial.screen(key)
+    expect trial.session.has_quit() == (key == "y")
+    if key is "n" | "\x1b" {
+      expect trial.app == before
+    } else {
+      expect trial.app == player.app and screen == asking
+    }
+  }
+}
+
+test "q quits at once before the first mix-up, at the verdict and at the welcome screen" {
+  verdict = "     s25314\r"
+  typed: Text = each("", "a", "?", verdict, "{verdict}n", "{verdict}l", "{verdict}l1")
+  expect after("{typed}q", in_pencil: each(false, true)).session.has_quit()
+}
+
+test "q quits at once in a window that's too small, even if she was being asked" {
+  var player = after(each(" ", " q"))
+  before = player.app
+  player.session.resize(each((79, 24), (80, 23)))
+  _ = player.press("yn")
+  expect player.app == before and not player.session.has_quit()
+  _ = player.press("q")
+  expect player.session.has_quit()
+}
+
+test "whatever is pressed, saying no after every key makes no difference" (
+  level: Level,
+  in_pencil: Bool,
+  head_start: u8,
+  choices: [u8; 12],
+) {
+  set_time_limit(120s)  // A hint on a manager's day in pencil is slow when it isn't optimized.
+  var player = Player { app: App(day_at(level), in_pencil) }
+  _ = player.press(" ".repeat(1 + head_start % 16))
+  for choice in choices {
+    (frame, before) = (player.press(typing(choice)), player.app)
+    if before.mode is :finished(_, _) { break }
+    expect player.screen("q").contains(question)
+    expect player.press("n").runs() == frame.runs() and player.app == before
+  }
+}
