@@ -35,6 +35,41 @@ test "an extra question costs the third star" {
   expect heading(player.screen("n")) == "Trainee, day 2 1 possibility, 2 questions"
 }
 
+const extra_warning = "An extra question rules out three stars."
+const settled_warning = "The ending is already settled."
+
+test "an offer warns of an extra question, and without pencil of a settled ending" {
+  in_pencil = each(false, true)
+  var player = Player { app: App(Puzzle.generate(:trainee, 2).with_allowance(2), in_pencil) }
+  _ = player.press("     ")
+  first = player.at("Beach", :dev, "\r")
+  expect first.contains("y spend a question")
+  expect not first.contains(extra_warning) and not first.contains(settled_warning)
+  _ = player.press("y")
+  second = player.at("Pool", :ada, "\r")
+  expect second.contains(extra_warning) and second.contains(settled_warning) == not in_pencil
+  (reply, verdict) = each(("n", "★★★"), ("y", "★★☆ Five bags home, with 1 extra question."))
+  expect player.screen("{reply}s15234\r").contains(verdict)
+}
+
+test "an offer says that the ending is settled even if the question would cost no star" {
+  var player = Player { app: App(Puzzle.generate(:manager, 4)) }
+  expect player.screen("         h\ryh\ry").contains("1 possibility, 1 question")
+  offer = player.at("Breakfast", player.app.knowledge().heard[2].party[0], "\r")
+  expect offer.contains(settled_warning) and not offer.contains(extra_warning)
+}
+
+// A scene has at most two remarks, and two answers leave nothing more to ask of it.
+test "a manager's fullest scene has room for the longest offer" {
+  var player = Player { app: App(Puzzle.generate(:manager, 38).with_allowance(9)) }
+  _ = player.press("         " + "h\ry".repeat(3))
+  _ = player.at("Lunch", :ada, "\ry")
+  offer = player.at("Lunch", :cleo, "\r")
+  expect offer.count("“") == 3 and offer.contains("Ask the waitress")
+  expect offer.contains(settled_warning) and offer.contains(extra_warning)
+  expect offer.contains("n never mind") and not offer.contains("…")
+}
+
 test "a hint as well costs no more, and the verdict mentions both" {
   var player = first_day(:trainee, 2)
   _ = player.at("Pool", :ada, "\ry")

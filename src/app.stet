@@ -258,8 +258,15 @@ fn App.question_prompt(self) -> Text {
   }
 
   names = answers.map(guest => "{guest.first_name}")
-  warning = if @inquiry.has_heard_all() { "" } else { " A later remark may tell you for free." }
-  "Ask the {witness} who put down the bag that {@guest.first_name} picked up?\nIt was {words.listed(names, "or")}.{warning}"
+  var prompt = "Ask the {witness} who put down the bag that {@guest.first_name} picked up?\nIt was {words.listed(names, "or")}."
+  if not @inquiry.has_heard_all() {
+    prompt += " A later remark may tell you for free."
+  } else if not @is_in_pencil() and ledger.is_settled(@inquiry.stories()) {
+    prompt += " The ending is already settled."
+  }
+
+  if @inquiry.is_next_question_extra() { prompt += "\nAn extra question rules out three stars." }
+  prompt
 }
 
 fn App.confirm_question(edit self) {

@@ -3,8 +3,9 @@ import ./cast { Guest }
 import ./chart_reader { Reading }
 import ./day { Story, hands_before }
 import ./english
+import ./hands { Hands }
 import ./player { Player, day_at, typing }
-import ./puzzle { Allowance, Level }
+import ./puzzle { Allowance, Level, Puzzle }
 
 fn guests_named_in(text: Str) -> List<Guest> {
   Guest.all.filter(guest => text.contains(guest.first_name))
@@ -70,6 +71,13 @@ fn expect_true_screen(app: App, screen: Str) {
 
     expect guests_named_in(offer) == if app.is_in_pencil() { scene.party } else { givers }
   }
+
+  is_offer = app.mode is :confirming
+  is_settled = heard.size == puzzle.scenes.size and count_endings(stories) == 1
+  expect screen.contains("An extra question rules out three stars.")
+    == (is_offer and app.inquiry.asked.size + 1 > puzzle.level.questions)
+  expect screen.contains("The ending is already settled.")
+    == (is_offer and is_settled and not app.is_in_pencil())
 }
 
 test "the screen is true at each scene, hint and answer" {
@@ -113,6 +121,21 @@ test "whatever is pressed, the screen is true" (
     screen = player.press(typing(choice)).text()
     if player.app.mode is :browsing | :confirming { expect_true_screen(player.app, screen) }
   }
+}
+
+test "one possibility so far isn't a settled ending" {
+  scenes: List<Scene> = [
+    Scene { place: :check_in, party: [] },
+    Scene { place: :shuttle, party: [:ada, :ben] },
+    Scene { place: :pool, party: [:ada, :ben], clues: [:holds(:ada, :alarm_clock)] },
+    Scene { place: :lunch, party: [:dev, :eva] },
+  ]
+  truth = List.filled(scenes.size, Hands.on_arrival())
+  puzzle = Puzzle.checked(:trainee, 1, scenes, truth) else panic("it's not fair")
+  var player = Player { app: App(puzzle) }
+  offer = player.screen("  \r")
+  expect offer.contains("1 possibility") and offer.contains("A later remark may tell you for free.")
+  expect not offer.contains("settled")
 }
 
 test "a pin's count is of the endings that it leaves, however many stories lead to each" {

@@ -45,6 +45,8 @@ pub fn Inquiry.questions_left(self) -> Size {
 // Returns how many questions she has asked beyond the level's usual number.
 pub fn Inquiry.extra_questions(self) -> Size { max(@asked.size - @puzzle.level.questions, 0) }
 
+pub fn Inquiry.is_next_question_extra(self) -> Bool { @asked.size >= @puzzle.level.questions }
+
 // All that the screens are told of a day before the verdict.
 pub data Knowledge {
   level: Level,
@@ -95,6 +97,11 @@ pub fn Inquiry.ask(edit self, question: Question) {
   claim succeeds == (question.is_open((old self).stories()) and (old self).questions_left() > 0)
   claim if fails { self == old self } else { @asked == old @asked + [question] }
   claim @puzzle == old @puzzle and @heard.size == old @heard.size
+
+  // It counts as an extra one exactly when it was said that it would.
+  claim if succeeds {
+    (@extra_questions() > (old self).extra_questions()) == (old self).is_next_question_extra()
+  }
 
   // She learns the answer, and nothing else.
   claim if succeeds {
