@@ -2,14 +2,9 @@
 import ./chart_reader { Reading }
 import ./day { Scene }
 import ./hands { catalog }
-import ./player { Player, day_at }
+import ./player { Player, day_at, room_keys }
 import ./puzzle { Allowance, Level, Puzzle }
 import ./samples { goggles_day }
-
-// Returns the keys that would send each owner to their bag, if the day had ended like this.
-fn room_keys(evening: Hands) -> Text {
-  Guest.all.map(owner => "{evening.holder_of(owner.own_bag).room - 100}").join("")
-}
 
 test "of the 120 ways to fill in the desk, only the true one earns a star" {
   (puzzle, guess) = (goggles_day(), each(catalog.all))

@@ -4,6 +4,7 @@ import extra/tui { Frame }
 import ./app { App }
 import ./cast { Guest }
 import ./chart_reader
+import ./hands { Hands }
 import ./puzzle { Level, Puzzle }
 import ./view
 import ./words
@@ -18,6 +19,11 @@ const keys: List<Text> = [
 
 // Turns a generated number into something that a player might type.
 pub fn typing(choice: u8) -> Text { keys[choice % keys.size] }
+
+// Returns the keys that would send each owner to their bag, if the day had ended like this.
+pub fn room_keys(evening: Hands) -> Text {
+  Guest.all.map(owner => "{evening.holder_of(owner.own_bag).room - 100}").join("")
+}
 
 pub data Player { app: App, session: ui.Session = ui.Session.new((80, 24)) }
 
