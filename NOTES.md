@@ -29,6 +29,7 @@ None.
 - The desk won't send anyone until all five owners have different rooms. Sending them is final.
 - The desk puts "ruled out" after an owner's room exactly when that room's "Could have" cell lacks their bag. A bag that my pins put in lower case is still there, and in pencil only my own ledger counts. A marked room stays chosen, and Enter still sends its owner.
 - A win earns three stars, or two if a hint pointed to a question or to a bag or I asked an extra question, or one if the clues still left another ending.
+- The verdict counts each different piece of advice as one hint: to ask this question, to cross out this bag in this cell, or to restore this bag in this cell. The same advice again that day adds nothing, even if it names other clues.
 - `--questions` gives me 1 to 9 questions each day, at every level, and lasts through n and l. Unused ones cost nothing, and don't carry over.
 - An extra question is one that I ask beyond the level's usual number, even once the ending is settled. Only the verdict on a win by deduction counts them.
 - The offer of an extra question adds "An extra question rules out three stars.", in pencil too, and even if that star is already lost. Without pencil, once the day is heard and one ending is left, any offer adds "The ending is already settled."

@@ -42,8 +42,8 @@ pub type Action =
   | propose_giving_up
   | keep_playing
 
-// What a hint has pointed to: a question to ask, or a bag to cross out or restore.
-pub type Hint = question(Question) | bag(Crossing)
+// A piece of advice. It's the same one whichever clues are named for it.
+pub type Hint = question(Question) | cross_out(Crossing) | restore(Crossing)
 
 pub type App {
   // This is private because it holds the truth, and the scenes that are still to come.
@@ -317,11 +317,12 @@ fn App.give_hint(edit self) {
   claim if @inquiry.has_heard_all()
       and @pencil is some(kept)
       and corrections.first_needed(@inquiry.heard, kept.crossings) is some(needed) {
-    @moment == needed.crossing().moment
-      and @guest == needed.crossing().guest
-      and @hints.has(:bag(needed.crossing()))
+    @moment == needed.crossing().moment and @guest == needed.crossing().guest and match needed {
+      :restore(wrong) => is_counted_once(:restore(wrong), old @hints, @hints)
+      :cross_out(found) => is_counted_once(:cross_out(found.crossing), old @hints, @hints)
+    }
   } else if @inquiry.advice() is :ask(question) {
-    @question() == question and @hints.has(:question(question))
+    @question() == question and is_counted_once(:question(question), old @hints, @hints)
   } else {
     @hints == old @hints
   }
@@ -336,13 +337,21 @@ fn App.give_hint(edit self) {
   @notice = "Your ledger is right. {@notice}"
 }
 
+spec fn is_counted_once(hint: Hint, before: [Hint], after: [Hint]) -> Bool {
+  if before.has(hint) { after == before } else { after == before + [hint] }
+}
+
 fn App.point_out(edit self, correction: Correction) {
   proved require correction.crossing().moment < @inquiry.heard.size
   claim @inquiry == old @inquiry
 
   crossing = correction.crossing()
   (@moment, @guest) = (crossing.moment, crossing.guest)
-  @hints.push_unique(:bag(crossing))
+  @hints.push_unique(match correction {
+    :restore(_) => :restore(crossing)
+    :cross_out(_) => :cross_out(crossing)
+  })
+
   (name, letter) = (crossing.guest.first_name, crossing.bag.letter)
   @notice = match correction {
     :restore(_) => "You've crossed out {letter} for {name} here, but the clues don't rule it out."
@@ -359,7 +368,7 @@ fn App.give_advice(edit self) {
 
   // The cursor goes to the question that's advised, and only such a hint costs a star.
   claim if @inquiry.advice() is :ask(question) {
-    @question() == question and @hints.has(:question(question))
+    @question() == question and is_counted_once(:question(question), old @hints, @hints)
   } else {
     @hints == old @hints
   }

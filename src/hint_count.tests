@@ -21,6 +21,14 @@ test "restoring a bag and crossing it out are two hints, however often each is g
     .contains("★★☆ Five bags home, with 2 hints from the night porter.")
 }
 
+test "the same advice adds nothing when it names another clue" {
+  var player = Player { app: App(Puzzle.generate(:trainee, 3), in_pencil: true) }
+  advice = "Ada can't have C here. That follows from 1 clue:"
+  expect player.screen("     hah").contains("{advice} 12:00 Ada.") and player.app.hints.size == 2
+  expect player.at("Shuttle", :cleo, "\ryh").contains("{advice} 8:30 Cleo (answer).")
+  expect player.app.hints.size == 2
+}
+
 // Takes a hint, and notes its advice by the cell and the first sentence, which names no clue.
 // Returns the keys that would follow that advice, or none if it gives none.
 fn take_hint(edit player: Player, edit given: Set<Text>) -> Text? {
