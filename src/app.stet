@@ -66,11 +66,23 @@ pub type App {
   claim @moment < @inquiry.heard.size
 
 pub fn App.new(take puzzle: Puzzle, in_pencil: Bool = false) -> App {
+  claim result.is_fresh()
+
   App {
     inquiry: Inquiry(puzzle),
     pencil: if in_pencil { Pencil() } else { none },
     notice: "Each guest starts with the bag that has their initial. Press Space to go on, or ? to learn how to play.",
   }
+}
+
+// Nothing that she has done is left to count for or against her.
+spec fn App.is_fresh(self) -> Bool {
+  @inquiry.heard == @inquiry.puzzle.scenes[..1]
+    and @inquiry.asked.is_empty()
+    and @hints.is_empty()
+    and @pinned.is_empty()
+    and @directions.is_empty()
+    and (@pencil is not some(marks) or (marks.crossings.is_empty() and marks.earlier.is_empty()))
 }
 
 // Starts at the welcome screen, where the player chooses the level at which to play this day.
@@ -112,19 +124,27 @@ pub fn App.stars(self, verdict: Verdict) -> Size {
   }
 }
 
-pub fn App.start(edit self, level: Level) { @deal(level, @inquiry.puzzle.number) }
+pub fn App.start(edit self, level: Level) {
+  claim @is_fresh()
 
-pub fn App.play_next_day(edit self) { @deal(@inquiry.puzzle.level, @next_day()) }
+  @deal(level, @inquiry.puzzle.number)
+}
+
+pub fn App.play_next_day(edit self) {
+  claim @is_fresh()
+
+  @deal(@inquiry.puzzle.level, @next_day())
+}
 
 pub fn App.choose_another_level(edit self) {
-  claim @inquiry.puzzle.allowance == old @inquiry.puzzle.allowance
+  claim @inquiry.puzzle.allowance == old @inquiry.puzzle.allowance and @is_fresh()
 
   self = App.at_welcome(@next_day(), @is_in_pencil(), @inquiry.puzzle.allowance)
 }
 
 // Starts a day afresh, and keeps only her choices of pencil and of questions.
 fn App.deal(edit self, level: Level, number: DayNumber) {
-  claim @inquiry.puzzle.allowance == old @inquiry.puzzle.allowance and @inquiry.asked.is_empty()
+  claim @inquiry.puzzle.allowance == old @inquiry.puzzle.allowance and @is_fresh()
 
   puzzle = Puzzle.generate(level, number).with_allowance(@inquiry.puzzle.allowance)
   self = App(puzzle, @is_in_pencil())

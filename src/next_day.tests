@@ -1,0 +1,58 @@
+// Nothing that she does during one day counts on the next, by n or by l.
+import ./app { App }
+import ./player { Player, day_at }
+import ./puzzle { Allowance, Level, Puzzle }
+
+test "one day's hint doesn't cost a star on the next" {
+  var player = Player { app: App(Puzzle.generate(:trainee, 1)) }
+  _ = player.press("     hhh")
+  expect player.at("Breakfast", :dev, "\rys25314\r").contains("★★☆ Five bags home, with 1 hint ")
+  _ = player.press("{each("n", "l1")}     ")
+  expect player.at("Beach", :dev, "\rys").count("Room ___") == 5
+  expect player.screen("15234\r").contains("★★★")
+}
+
+// Goes on from a verdict in each way. It compares whole games, so it covers fields that are added.
+fn expect_fresh_starts(finished: App) {
+  (known, in_pencil) = (finished.knowledge(), finished.is_in_pencil())
+  var player = Player { app: finished }
+  _ = player.press("l")
+  expect player.app == App.at_welcome(known.number + 1, in_pencil, known.allowance)
+  for (typed, level) in [("n", known.level), ("l1", :trainee), ("l2", :clerk), ("l3", :manager)] {
+    player = Player { app: finished }
+    _ = player.press(typed)
+    next = Puzzle.generate(level, known.number + 1).with_allowance(known.allowance)
+    expect player.app == App(next, in_pencil)
+  }
+}
+
+test "no hint, question, pin, crossing, undo history or room carries over" {
+  var player = Player {
+    app: App(Puzzle.generate(:trainee, 1).with_allowance(2), each(false, true)),
+  }
+
+  _ = player.press("     h")
+  _ = player.at("Pool", :ada, "\ry")
+  verdict = player.at("Breakfast", :dev, "\ryes25314\r")
+  expect verdict.contains("with 1 hint from the night porter and 1 extra question.")
+  if player.app.pencil is some(marks) {
+    expect marks.crossings.size == 1 and marks.earlier.size == 1
+  } else {
+    expect player.app.pinned.size == 1
+  }
+
+  expect_fresh_starts(player.app)
+}
+
+test "whatever is pressed during a day, the next is as if she had started with it" (
+  level: Level,
+  allowance: Allowance?,
+  in_pencil: Bool,
+  choices: [u8; 20],
+) {
+  set_time_limit(120s)  // A hint on a manager's day in pencil is slow when it isn't optimized.
+  var player = Player { app: App(day_at(level).with_allowance(allowance), in_pencil) }
+  player.play_to_the_evening(choices)
+  expect player.screen("s12345\r").contains("What really happened")
+  expect_fresh_starts(player.app)
+}
