@@ -28,7 +28,10 @@ With the level's usual number of questions, the remarks always leave several end
 | Enter, then y | Ask who had put down the bag that this guest picked up |
 | h | Point to a good question |
 | s | Go to the desk. There, 1 to 5 choose each owner's room, and Enter sends them |
-| ?, q | Instructions, and quit |
+| ? | Instructions |
+| q | Quit. From the first mix-up until the verdict, it asks first: y quits, and n or Esc goes back. Ctrl-C never asks |
+
+The desk puts "ruled out" after an owner's room if that room's "Could have" cell lacks their bag. Pins don't count, and you can send the owner there anyway. Once the day is heard and one ending is left, the offer of a question says that it's already settled.
 
 ## In pencil
 To do the deducing yourself, start with `--pencil`, or press p at the welcome screen. The days are the same, but the ledger applies no clue, and until the verdict only a hint counts the endings. A guest in a mix-up has every bag that anyone in it brought, less those that you've crossed out. Here Cleo says that she has her own bag, so A is crossed out for her, and C is still to be crossed out for Ada:
@@ -38,7 +41,7 @@ To do the deducing yourself, start with `--pencil`, or press p at the welcome sc
      8:30 Shuttle          [AC]────────┼─────────[aC]”       │          │
      9:15 Breakfast       [ACDE]”──────┼──────────┼────────[ACDE]─────[ACDE]
 
-Nothing stops a wrong crossing, and a cell with no bag left shows "?". An answer is one more clue, and crosses nothing out. If you leave a bag crossed out that the guest really had, the verdict names the first one. There are no pins, and these keys differ:
+Nothing stops a wrong crossing, and a cell with no bag left shows "?". An answer is one more clue, and crosses nothing out. The desk marks rooms by your own ledger, right or wrong, and no offer says that the ending is settled. If you leave a bag crossed out that the guest really had, the verdict names the first one. There are no pins, and these keys differ:
 
 | Key, in pencil | What it does |
 |-|-|
@@ -49,7 +52,7 @@ Nothing stops a wrong crossing, and a cell with no bag left shows "?". An answer
 ## Choosing your questions
 `--questions N` gives you N questions each day, from 1 to 9, in place of the level's usual number. It works with the other options, and lasts through n and l. Who meets on a day, and what really happened, are the same whatever N is. Questions that you don't ask cost nothing, and don't carry over.
 
-- **More than usual.** Each question that you ask beyond the usual number is an extra one. A win by deduction with any of those earns two stars, with or without hints, and the verdict says how many you asked.
+- **More than usual.** Each question that you ask beyond the usual number is an extra one, and its offer warns you. A win by deduction with any of those earns two stars, with or without hints, and the verdict says how many you asked.
 - **Fewer than usual.** The day would take luck, so the staff give some answers unasked, until your questions are enough. You hear those with their scenes, and they cost nothing.
 
 ## What's proved
@@ -77,7 +80,11 @@ The proofs cover the game's rules, and these gaps apply to all of them:
 | 9. Sound crossings | While the clues justify all your crossings, every cell has every bag that could be there. | |
 | 10. Hints in pencil | Once the day is heard, a hint goes to the first bag that you've crossed out but could still be there. Failing that, it goes to the bag in brackets that the fewest clues rule out, or the first if there's a tie. You've heard those clues, and they rule the bag out by themselves. | That a hint takes under a second is tested on random manager days. |
 | 11. The same day | Giving a day another number of questions never changes who meets, where, or what really happened. With at least the usual number, it changes no clue either. | That fewer questions only add answers, and leave all of yours needed, is tested on sample days. |
-| 12. Stars | You get three stars exactly when you win by deduction, with no extra question and no hint that pointed to anything. Any other deduction earns two, a lucky win one, and a loss none. | That one day's hints don't count against the next has only been tried by hand. |
+| 12. Stars | You get three stars exactly when you win by deduction, with no extra question and no hint that pointed to anything. Any other deduction earns two, a lucky win one, and a loss none. Before you ask a question, the game knows whether it would count as extra. | That an offer then warns you, or says that the ending is settled, is tested. |
+| 12. Counting hints | A hint adds one to your count exactly when its advice is new that day: to ask this question, to cross out this bag in this cell, or to restore it. The clues that it names make no difference. | |
+| 13. The desk's marks | A room is ruled out exactly when its cell lacks the owner's bag, whatever you've pinned. In pencil, that goes only by who met and your crossings. Without pencil, the right room is never ruled out. | That the desk marks just those rooms is tested. |
+| 14. Giving up | Being asked whether to give up, and saying no, changes nothing in the game. | When q asks, and that other keys then do nothing, are tested. |
+| 15. The next day | Going on to the next day, at the same level or another, leaves you with no hint, question asked, answer, pin, crossing, undo history or room from the last. | That you're dealt the same day whatever you did is tested. |
 
 ## What's checked as it runs
 Days are made up at random, and each is thrown away unless its remarks are true and a search finds that it can be solved without luck. It's proved that no day skips that check, and that the search says yes exactly when the questions are enough, whatever their answers are. With fewer questions than usual, answers are added until the same search says yes.
