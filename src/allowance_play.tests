@@ -52,6 +52,16 @@ test "an offer warns of an extra question, and without pencil of a settled endin
   expect player.screen("{reply}s15234\r").contains(verdict)
 }
 
+test "before the day is over, the offer of an extra question has three lines" {
+  var player = Player { app: App(Puzzle.generate(:trainee, 4).with_allowance(2)) }
+  offer = player.screen(" \ry \r").lines().map(line => "{line.trim()}")
+  expect offer[19..22].join("\n") == """
+    Ask the waiter who put down the bag that Ben picked up?
+    It was Dev or Eva. A later remark may tell you for free.
+    An extra question rules out three stars.
+    """
+}
+
 test "an offer says that the ending is settled even if the question would cost no star" {
   var player = Player { app: App(Puzzle.generate(:manager, 4)) }
   expect player.screen("         h\ryh\ry").contains("1 possibility, 1 question")

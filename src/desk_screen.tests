@@ -29,6 +29,26 @@ test "the arrows go back to an owner, whose room can be changed" {
   expect player.press("    s42351\x1b[A2\x1b[B1\r").text().contains("Five bags home")
 }
 
+test "the cursor wraps round the owners, and their rooms are kept when she leaves the desk" {
+  var player = first_day()
+  screen = player.screen("s\x1b[A4")
+  expect line_with(screen, "Eva wants").contains("Room 104")
+  expect line_with(screen, "▸").contains("Ada wants")
+  expect player.screen("\r").contains("Ada still needs a room to go to.")
+
+  again = player.screen("25\x1bs")
+  expect line_with(again, "▸").contains("Ada wants") and player.app.notice == ""
+  for (name, room) in [
+    ("Ada", "102"),
+    ("Ben", "105"),
+    ("Cleo", "___"),
+    ("Dev", "___"),
+    ("Eva", "104"),
+  ] {
+    expect line_with(again, "{name} wants").contains("Room {room}")
+  }
+}
+
 test "the desk shows what could be so, and the replay what was" {
   puzzle = day_at(each(Level.all))
   var player = Player { app: App(puzzle) }

@@ -74,6 +74,18 @@ test "q quits at once in a window that's too small, even if she was being asked"
   expect player.session.has_quit()
 }
 
+test "she's still being asked after the window has been too small, and n brings her offer back" {
+  var player = after("     h")
+  offer = player.screen("\r")
+  expect offer.contains("Ask the waiter who put down the bag that Dev picked up?")
+  _ = player.press("q")
+  player.session.resize((79, 24))
+  expect player.screen("y").contains("80 by 24") and not player.session.has_quit()
+  player.session.resize((80, 24))
+  expect player.screen().contains(question)
+  expect player.screen("n") == offer and offer.lines()[0].contains("1 question")
+}
+
 test "whatever is pressed, saying no after every key makes no difference" (
   level: Level,
   in_pencil: Bool,

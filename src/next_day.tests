@@ -56,3 +56,16 @@ test "whatever is pressed during a day, the next is as if she had started with i
   expect player.screen("s12345\r").contains("What really happened")
   expect_fresh_starts(player.app)
 }
+
+test "l keeps her choices from the last day to the first, and pencil can then be switched off" {
+  var player = Player {
+    app: App(Puzzle.generate(:trainee, 999_999).with_allowance(4), in_pencil: true),
+  }
+
+  welcome = player.screen("     s12345\rl")
+  expect welcome.contains("Choose your shift for day 1, in pencil")
+  expect welcome.count("mix-ups, 4 questions") == 3
+  top = player.screen("p2").lines()[0]
+  expect top.contains("Clerk, day 1 ") and top.contains("1 possibility, 4 questions")
+  expect not top.contains("in pencil")
+}

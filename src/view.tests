@@ -146,6 +146,24 @@ test "a remark or an answer knocks out a wrong pin, and leaves a right one" {
   expect row(screen_after(" d "), "Shuttle") == "8:30 Shuttle [D*] ┼ ┼ [A] │"
 }
 
+test "a pin that the last scene knocks out is reported before the day's outlook" {
+  var player = Player { app: App(Puzzle.generate(:trainee, 14)) }
+  expect ui.highlighted_text(player.press("    e")).trim() == "[acE*]"
+  expect player.cursor() == "Lunch Cleo"
+  screen = player.screen("\x1b[B")
+  expect row(screen, "▸").contains("Spa") and row(screen, "Evening") == "Evening D E AC AC B"
+  expect row(screen, "knocks")
+    .starts_with("That knocks out 1 pin. That's the whole day. It could have ended in 2 ways.")
+}
+
+test "a pin on a guest who wasn't in the mix-up shows without brackets, and outlasts the help" {
+  var player = Player { app: App(Puzzle.generate(:trainee, 1)) }
+  screen = player.screen("     {right}{right}a{up}")
+  expect row(screen, "Spa") == "16:15 Spa │ [aE] ┼ Ae* [B]”"
+  expect row(screen, "Evening") == "Evening D aE C Ae B"
+  expect player.screen("?").contains("How to play") and player.screen("?") == screen
+}
+
 test "the desk opens only in the evening, and can be left again" {
   expect screen_after("   s").contains("The desk opens in the evening.")
   expect row(screen_after("    s4"), "Ada wants") == "Ada wants the alarm clock (A) Room 104, Dev's"
