@@ -5,6 +5,7 @@ import ./day { Story }
 import ./desk { Directions, Verdict }
 import ./inquiry { Inquiry, Knowledge }
 import ./ledger
+import ./notices { Offer }
 import ./pencil { Crossing, Pencil }
 import ./pins { Pin }
 import ./puzzle { Allowance, DayNumber, Level, Puzzle, last_day }
@@ -71,7 +72,7 @@ pub fn App.new(take puzzle: Puzzle, in_pencil: Bool = false) -> App {
   App {
     inquiry: Inquiry(puzzle),
     pencil: if in_pencil { Pencil() } else { none },
-    notice: "Each guest starts with the bag that has their initial. Press Space to go on, or ? to learn how to play.",
+    notice: notices.day_begins,
   }
 }
 
@@ -228,7 +229,7 @@ fn App.step_forward(edit self) {
     if @inquiry.heard[@moment].party.first() is some(guest) { @guest = guest }
   }
 
-  if @inquiry.has_heard_all() { @notice = "That's the whole day. {@next_step()}" }
+  if @inquiry.has_heard_all() { @notice = notices.day_ends(@next_step()) }
   @review_pins()
 }
 
@@ -254,39 +255,36 @@ fn App.propose_question(edit self) {
       old @mode
     }
 
-  name = @guest.first_name
-  match @inquiry.refusal(@question()) {
-    some(:already_known) if not @inquiry.heard[@moment].party.has(@guest) =>
-      @notice = "{name} wasn't in a mix-up here. Ask about somebody in [brackets]."
-    some(:already_known) => @notice =
-      "The clues already show who put down the bag that {name} picked up. Save your question."
-    some(:no_questions_left) => @notice = "You have no questions left."
-    none => {
-      @mode = :confirming
-      @notice = @question_prompt()
-    }
+  if @inquiry.refusal(@question()) is some(reason) {
+    @notice = notices.question_refused(reason, @guest, @inquiry.heard[@moment])
+    return
   }
+
+  @mode = :confirming
+  @notice = notices.offer(@offer())
 }
 
-fn App.question_prompt(self) -> Text {
+// In pencil, an offer applies no clue for her.
+fn App.offer(self) -> Offer {
   scene = @inquiry.heard[@moment]
-  witness = words.setting(scene.place).witness
-  answers = if @is_in_pencil() {
-    scene.party
+  (answers, is_settled) = if @is_in_pencil() {
+    (scene.party, false)
   } else {
-    @question().possible_answers(@inquiry.stories())
+    possible = @inquiry.stories()
+    (
+      @question().possible_answers(possible),
+      @inquiry.has_heard_all() and ledger.is_settled(possible),
+    )
   }
 
-  names = answers.map(guest => "{guest.first_name}")
-  var prompt = "Ask the {witness} who put down the bag that {@guest.first_name} picked up?\nIt was {words.listed(names, "or")}."
-  if not @inquiry.has_heard_all() {
-    prompt += " A later remark may tell you for free."
-  } else if not @is_in_pencil() and ledger.is_settled(@inquiry.stories()) {
-    prompt += " The ending is already settled."
+  Offer {
+    place: scene.place,
+    guest: @guest,
+    answers,
+    is_early: not @inquiry.has_heard_all(),
+    is_settled,
+    is_extra: @inquiry.is_next_question_extra(),
   }
-
-  if @inquiry.is_next_question_extra() { prompt += "\nAn extra question rules out three stars." }
-  prompt
 }
 
 fn App.confirm_question(edit self) {
@@ -311,21 +309,14 @@ fn App.go_back(edit self) {
 // In pencil, only a hint may count the endings or say that they're settled.
 fn App.next_step(self) -> Text {
   if not @is_in_pencil() { return @outlook() }
-  "Cross out what the clues rule out, and press s when you're ready to send the owners."
+  notices.time_to_cross_out
 }
 
 // Says where things stand, once the whole day has been heard.
 fn App.outlook(self) -> Text {
   possible = @inquiry.stories()
-  if ledger.is_settled(possible) {
-    return "Only one ending is left. Press s to send the owners to their bags."
-  }
-
-  endings = "It could have ended in {ledger.ending_count(possible)} ways"
-  match @inquiry.questions_left() {
-    0 => "{endings}, and you'll have to guess. Press s to send the owners."
-    else => "{endings}. Which mix-ups still matter by evening? Move to one, and press Enter to ask about it."
-  }
+  if ledger.is_settled(possible) { return notices.one_ending }
+  notices.several_endings(ledger.ending_count(possible), can_ask: @inquiry.questions_left() > 0)
 }
 
 // In pencil, her ledger is put right before she's given any advice.
@@ -354,7 +345,7 @@ fn App.give_hint(edit self) {
   }
 
   @give_advice()
-  @notice = "Your ledger is right. {@notice}"
+  @notice = notices.ledger_is_right + @notice
 }
 
 spec fn is_counted_once(hint: Hint, before: [Hint], after: [Hint]) -> Bool {
@@ -372,15 +363,7 @@ fn App.point_out(edit self, correction: Correction) {
     :cross_out(_) => :cross_out(crossing)
   })
 
-  (name, letter) = (crossing.guest.first_name, crossing.bag.letter)
-  @notice = match correction {
-    :restore(_) => "You've crossed out {letter} for {name} here, but the clues don't rule it out."
-    :cross_out(grounds) => {
-      clues =
-        grounds.cited.map(cited => words.reference(cited.clue, @inquiry.heard[cited.moment].place))
-      "{name} can't have {letter} here. That follows from {clues.size.with_noun("clue", "clues")}: {words.listed(clues, "and")}."
-    }
-  }
+  @notice = notices.correction(correction, @inquiry.heard)
 }
 
 fn App.give_advice(edit self) {
@@ -394,14 +377,14 @@ fn App.give_advice(edit self) {
   }
 
   @notice = match @inquiry.advice() {
-    :hear_the_rest => "Hear the whole day first. Remarks are free, and questions aren't."
+    :hear_the_rest => notices.hear_the_rest
     :settled => @outlook()
     :needs_luck if @inquiry.questions_left() == 0 => @outlook()
-    :needs_luck => "No question is sure to settle it now, so you may have to guess."
+    :needs_luck => notices.needs_luck
     :ask(question) => {
       (@moment, @guest) = (question.moment, question.guest)
       @hints.push_unique(:question(question))
-      "Try asking about {@guest.first_name} here. Whatever the answer is, you'll be able to finish."
+      notices.try_asking(@guest)
     }
   }
 }
@@ -425,11 +408,7 @@ fn App.toggle_pin(edit self, bag: Bag) {
   pin = Pin { moment: @moment, guest: @guest, bag }
   if @pinned.has(pin) { return @pinned.retain(other => other != pin) }
   pins.place(edit @pinned, pin, @inquiry.stories()) catch reason {
-    denial = "{@guest.first_name} can't have the {bag.contents} here"
-    @notice = match reason {
-      :against_the_clues => "{denial}. The clues rule it out."
-      :against_other_pins => "{denial} if your other pins are right."
-    }
+    @notice = notices.pin_refused(reason, @guest, bag)
   }
 }
 
@@ -446,11 +425,7 @@ fn App.review_pins(edit self) {
   claim @pinned == pins.surviving(old @pinned, @inquiry.stories())
 
   kept = pins.surviving(@pinned, @inquiry.stories())
-  lost = @pinned.size - kept.size
-  if lost > 0 {
-    @notice = "That knocks out {lost.with_noun("pin", "pins")}. {@notice}"
-  }
-
+  @notice = notices.pins_knocked_out(@pinned.size - kept.size) + @notice
   @pinned = kept
 }
 
@@ -461,11 +436,7 @@ fn App.toggle_crossing(edit self, bag: Bag) {
   edit marks = @pencil else return
   @notice.clear()
   marks.toggle(@inquiry.heard, @moment, @guest, bag) catch reason {
-    name = @guest.first_name
-    @notice = match reason {
-      :no_mix_up_yet => "{name} has had no mix-up by then, so there's nothing to cross out."
-      :not_in_cell => "{name}'s cell has no {bag.letter} to cross out."
-    }
+    @notice = notices.crossing_refused(reason, @guest, bag)
   }
 }
 
@@ -481,7 +452,7 @@ fn App.undo_crossing(edit self) {
   claim @inquiry == old @inquiry
 
   edit marks = @pencil else return
-  @notice = if marks.undo() { "" } else { "There's no change to your crossings to undo." }
+  @notice = if marks.undo() { "" } else { notices.nothing_to_undo }
 }
 
 fn App.open_desk(edit self) {
@@ -489,7 +460,7 @@ fn App.open_desk(edit self) {
   claim @mode == if @inquiry.has_heard_all() { :at_desk } else { old @mode }
 
   if not @inquiry.has_heard_all() {
-    @notice = "The desk opens in the evening. Press Space to hear the rest of the day."
+    @notice = notices.desk_is_closed
     return
   }
 
@@ -521,9 +492,7 @@ fn App.send_owners(edit self) {
   }
 
   match desk.flaw(@directions) {
-    some(:not_sent(owner)) => @notice = "{owner.first_name} still needs a room to go to."
-    some(:shared_room(host)) =>
-      @notice = "Room {host.room} has only one bag, so it needs only one visitor."
+    some(flaw) => @notice = notices.sending_refused(flaw)
     none => @mode = :finished(desk.judge(@directions, @inquiry), @inquiry.puzzle.truth)
   }
 }
