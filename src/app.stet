@@ -3,7 +3,7 @@ import ./cast { Bag, Guest }
 import ./corrections { Correction }
 import ./day { Story }
 import ./desk { Directions, Verdict }
-import ./inquiry { Inquiry, Knowledge }
+import ./inquiry { Advice, Inquiry, Knowledge }
 import ./ledger
 import ./notices { Offer }
 import ./pencil { Crossing, Pencil }
@@ -338,14 +338,20 @@ fn App.give_hint(edit self) {
     @hints == old @hints
   }
 
-  if not @inquiry.has_heard_all() { return @give_advice() }
-  marks = @pencil else return @give_advice()
-  if corrections.first_needed(@inquiry.heard, marks.crossings) is some(correction) {
+  checks_ledger = @is_in_pencil() and @inquiry.has_heard_all()
+  if checks_ledger
+      and @pencil is some(own)
+      and corrections.first_needed(@inquiry.heard, own.crossings) is some(correction) {
     return @point_out(correction)
   }
 
-  @give_advice()
-  @notice = notices.ledger_is_right + @notice
+  advice = @inquiry.advice()
+  if advice is :ask(question) {
+    (@moment, @guest) = (question.moment, question.guest)
+    @hints.push_unique(:question(question))
+  }
+
+  @notice = notices.hint(@advice_in_words(advice), is_ledger_right: checks_ledger)
 }
 
 spec fn is_counted_once(hint: Hint, before: [Hint], after: [Hint]) -> Bool {
@@ -366,26 +372,13 @@ fn App.point_out(edit self, correction: Correction) {
   @notice = notices.correction(correction, @inquiry.heard)
 }
 
-fn App.give_advice(edit self) {
-  claim @inquiry == old @inquiry
-
-  // The cursor goes to the question that's advised, and only such a hint costs a star.
-  claim if @inquiry.advice() is :ask(question) {
-    @question() == question and is_counted_once(:question(question), old @hints, @hints)
-  } else {
-    @hints == old @hints
-  }
-
-  @notice = match @inquiry.advice() {
+fn App.advice_in_words(self, advice: Advice) -> Text {
+  match advice {
     :hear_the_rest => notices.hear_the_rest
     :settled => @outlook()
     :needs_luck if @inquiry.questions_left() == 0 => @outlook()
     :needs_luck => notices.needs_luck
-    :ask(question) => {
-      (@moment, @guest) = (question.moment, question.guest)
-      @hints.push_unique(:question(question))
-      notices.try_asking(@guest)
-    }
+    :ask(question) => notices.try_asking(question.guest)
   }
 }
 

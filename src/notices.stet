@@ -67,11 +67,12 @@ pub fn question_refused(reason: AskRefusal, guest: Guest, scene: Scene) -> Text 
 pub const hear_the_rest: Str = "Hear the whole day first. Remarks are free, and questions aren't."
 pub const needs_luck: Str = "No question is sure to settle it now, so you may have to guess."
 
-// This goes in front of the rest of a hint.
-pub const ledger_is_right: Str = "Your ledger is right. "
-
 pub fn try_asking(guest: Guest) -> Text {
   "Try asking about {guest.first_name} here. Whatever the answer is, you'll be able to finish."
+}
+
+pub fn hint(advice: Str, is_ledger_right: Bool) -> Text {
+  if is_ledger_right { "Your ledger is right. {advice}" } else { advice }
 }
 
 pub fn correction(needed: Correction, heard: [Scene]) -> Text {
