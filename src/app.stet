@@ -26,7 +26,8 @@ pub type Mode =
 pub type Action =
   | step_back
   | step_forward
-  | step_sideways(Int)
+  | previous_guest  // The guests are the ledger's columns, and the desk's rows.
+  | next_guest
   | propose_question
   | confirm_question
   | open_help
@@ -180,7 +181,8 @@ pub fn App.perform(edit self, action: Action) {
   match action {
     :step_back => @step_back()
     :step_forward => @step_forward()
-    :step_sideways(columns) => @step_sideways(columns)
+    :previous_guest => @shift_guest(-1)
+    :next_guest => @shift_guest(1)
     :propose_question => @propose_question()
     :confirm_question => @confirm_question()
     :open_help => @mode = :reading_help
@@ -234,11 +236,11 @@ fn App.step_forward(edit self) {
 }
 
 // The cursor wraps round from the last guest to the first.
-fn App.step_sideways(edit self, columns: Int) {
+fn App.shift_guest(edit self, offset: Int) {
   claim @inquiry == old @inquiry
 
   @notice.clear()
-  @guest = Guest.all[(Int(@guest) + columns).floor_mod(Guest.all.size)]
+  @guest = Guest.all[(Int(@guest) + offset).floor_mod(Guest.all.size)]
 }
 
 pub fn App.question(self) -> Question { Question { moment: @moment, guest: @guest } }
@@ -470,7 +472,7 @@ fn App.direct_to(edit self, host: Guest) {
   }
 
   @directions[@guest] = host
-  @step_sideways(1)
+  @shift_guest(1)
 }
 
 fn App.send_owners(edit self) {

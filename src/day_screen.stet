@@ -63,8 +63,8 @@ fn browsing_keys(edit app: App, has_heard_all: Bool) {
   )
   if ui.is_pressed(:char(' ')) or ui.is_pressed(:down) { app.perform(:step_forward) }
   if ui.is_pressed(:up) { app.perform(:step_back) }
-  if ui.is_pressed(:left) { app.perform(:step_sideways(-1)) }
-  if ui.is_pressed(:right) { app.perform(:step_sideways(1)) }
+  if ui.is_pressed(:left) { app.perform(:previous_guest) }
+  if ui.is_pressed(:right) { app.perform(:next_guest) }
   if ui.is_pressed(:enter) { app.perform(:propose_question) }
   if ui.is_pressed(:char('h')) { app.perform(:give_hint) }
   if ui.is_pressed(:char('s')) { app.perform(:open_desk) }

@@ -49,8 +49,8 @@ pub fn show(edit app: App) {
     if ui.is_pressed(:char(key)) { app.perform(:direct_to(Guest.all[i])) }
   }
 
-  if ui.is_pressed(:up) { app.perform(:step_sideways(-1)) }
-  if ui.is_pressed(:down) { app.perform(:step_sideways(1)) }
+  if ui.is_pressed(:up) { app.perform(:previous_guest) }
+  if ui.is_pressed(:down) { app.perform(:next_guest) }
   if ui.is_pressed(:enter) { app.perform(:send_owners) }
   if ui.is_pressed(:escape) { app.perform(:go_back) }
 }

@@ -71,7 +71,7 @@ fn expect_true_hints(app: App) {
       answered.perform(if answered.moment < question.moment { :step_forward } else { :step_back })
     }
 
-    answered.perform(:step_sideways(Int(question.guest) - Int(answered.guest)))
+    while answered.guest != question.guest { answered.perform(:next_guest) }
     answered.perform(:confirm_question)
     expect_true_hints(answered)
   }
