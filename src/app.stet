@@ -5,8 +5,9 @@ import ./day { Story }
 import ./desk { Directions, Verdict }
 import ./inquiry { Advice, Inquiry, Knowledge }
 import ./ledger
+import ./marks { Marks }
 import ./notices { Offer }
-import ./pencil { Crossing, Pencil }
+import ./pencil { Crossing }
 import ./pins { Pin }
 import ./puzzle { Allowance, DayNumber, Level, Puzzle, last_day }
 import ./questions { Question, is_in_doubt }
@@ -33,10 +34,8 @@ pub type Action =
   | open_help
   | go_back
   | give_hint
-  | toggle_pin(Bag)
-  | clear_pins
-  | toggle_crossing(Bag)
-  | clear_crossings
+  | toggle_mark(Bag)
+  | clear_marks
   | undo_crossing
   | open_desk
   | direct_to(Guest)
@@ -53,10 +52,7 @@ pub type App {
   pub readonly mode: Mode = :browsing,
   // This isn't a mode, since she goes back to the one that she was in if she says no.
   pub readonly is_asked_to_give_up: Bool = false,
-  // Her guesses, oldest first. They can all be right at once, for all that she has heard.
-  pub readonly pinned: List<Pin> = [],
-  // Her own ledger, if she has chosen to keep it in pencil.
-  pub readonly pencil: Pencil? = none,
+  pub readonly marks: Marks,
   pub readonly directions: Directions = Map(),
   pub readonly hints: List<Hint> = [],
   // The cursor, which is on one guest in a scene that has been heard.
@@ -70,11 +66,7 @@ pub type App {
 pub fn App.new(take puzzle: Puzzle, in_pencil: Bool = false) -> App {
   claim result.is_fresh()
 
-  App {
-    inquiry: Inquiry(puzzle),
-    pencil: if in_pencil { Pencil() } else { none },
-    notice: notices.day_begins,
-  }
+  App { inquiry: Inquiry(puzzle), marks: Marks(in_pencil), notice: notices.day_begins }
 }
 
 // Nothing that she has done is left to count for or against her.
@@ -82,9 +74,11 @@ spec fn App.is_fresh(self) -> Bool {
   @inquiry.heard == @inquiry.puzzle.scenes[..1]
     and @inquiry.asked.is_empty()
     and @hints.is_empty()
-    and @pinned.is_empty()
     and @directions.is_empty()
-    and (@pencil is not some(marks) or (marks.crossings.is_empty() and marks.earlier.is_empty()))
+    and match @marks {
+      :pins(pinned) => pinned.is_empty()
+      :pencil(own) => own.crossings.is_empty() and own.earlier.is_empty()
+    }
 }
 
 // Starts at the welcome screen, where the player chooses the level at which to play this day.
@@ -95,13 +89,13 @@ pub fn App.at_welcome(number: DayNumber, in_pencil: Bool, allowance: Allowance? 
   }
 }
 
-pub fn App.is_in_pencil(self) -> Bool { @pencil is not none }
+pub fn App.is_in_pencil(self) -> Bool { @marks is :pencil(_) }
 
 // The choice can't change during a day.
 pub fn App.switch_pencil(edit self) {
   require @mode is :welcome
 
-  @pencil = if @is_in_pencil() { none } else { Pencil() }
+  @marks = Marks(in_pencil: not @is_in_pencil())
 }
 
 pub fn App.knowledge(self) -> Knowledge { @inquiry.knowledge() }
@@ -162,16 +156,21 @@ pub fn App.perform(edit self, action: Action) {
   claim action is :confirm_question | :step_forward or @inquiry == old @inquiry
 
   // Her pins and rooms stay until she changes them or a clue does, and a hint is never forgotten.
-  claim action is :toggle_pin(_) | :clear_pins
-    or @pinned == old @pinned
-    or @pinned == pins.surviving(old @pinned, @inquiry.stories())
+  claim if old @marks is :pins(pinned) {
+    action is :toggle_mark(_) | :clear_marks
+      or @marks == old @marks
+      or @marks == :pins(pins.surviving(pinned, @inquiry.stories()))
+  }
+
   claim action is :direct_to(_) or identical(@directions, old @directions)
   claim action is :give_hint or @hints == old @hints
   claim every hint in old @hints { @hints.has(hint) }
 
   // She's in pencil for the whole day or none of it, and no clue or hint touches her crossings.
   claim @is_in_pencil() == (old self).is_in_pencil()
-  claim action is :toggle_crossing(_) | :clear_crossings | :undo_crossing or @pencil == old @pencil
+  claim if @is_in_pencil() {
+    action is :toggle_mark(_) | :clear_marks | :undo_crossing or @marks == old @marks
+  }
 
   // Being asked whether to give up, and saying no, changes nothing else.
   claim if action is :propose_giving_up | :keep_playing {
@@ -188,10 +187,8 @@ pub fn App.perform(edit self, action: Action) {
     :open_help => @mode = :reading_help
     :go_back => @go_back()
     :give_hint => @give_hint()
-    :toggle_pin(bag) => @toggle_pin(bag)
-    :clear_pins => @clear_pins()
-    :toggle_crossing(bag) => @toggle_crossing(bag)
-    :clear_crossings => @clear_crossings()
+    :toggle_mark(bag) => @toggle_mark(bag)
+    :clear_marks => @clear_marks()
     :undo_crossing => @undo_crossing()
     :open_desk => @open_desk()
     :direct_to(host) => @direct_to(host)
@@ -214,7 +211,9 @@ fn App.step_forward(edit self) {
   spec next = (old @inquiry).heard.size
   claim if old @moment + 1 >= next and next < @inquiry.puzzle.scenes.size {
     @inquiry.heard == old @inquiry.heard + [@inquiry.puzzle.scenes[next]]
-      and @pinned == pins.surviving(old @pinned, @inquiry.stories())
+      and if old @marks is :pins(pinned) {
+        @marks == :pins(pins.surviving(pinned, @inquiry.stories()))
+      }
   } else {
     @inquiry == old @inquiry
   }
@@ -292,8 +291,11 @@ fn App.offer(self) -> Offer {
 fn App.confirm_question(edit self) {
   claim @inquiry.asked == old @inquiry.asked + [(old self).question()]
   claim @inquiry.puzzle == old @inquiry.puzzle
-  claim @pinned == pins.surviving(old @pinned, @inquiry.stories())
-  claim pins.are_possible(@pinned, @inquiry.stories())
+  claim if old @marks is :pins(pinned) {
+    @marks == :pins(pins.surviving(pinned, @inquiry.stories()))
+  }
+
+  claim if @marks is :pins(pinned) { pins.are_possible(pinned, @inquiry.stories()) }
 
   @inquiry.ask(@question()) catch _ { panic("only a question that can be asked is proposed") }
   @mode = :browsing
@@ -328,7 +330,7 @@ fn App.give_hint(edit self) {
   // The cursor goes to the bag to put right, or else to the question that's advised, and only such
   // a hint costs a star.
   claim if @inquiry.has_heard_all()
-      and @pencil is some(kept)
+      and @marks is :pencil(kept)
       and corrections.first_needed(@inquiry.heard, kept.crossings) is some(needed) {
     @moment == needed.crossing().moment and @guest == needed.crossing().guest and match needed {
       :restore(wrong) => is_counted_once(:restore(wrong), old @hints, @hints)
@@ -342,7 +344,7 @@ fn App.give_hint(edit self) {
 
   checks_ledger = @is_in_pencil() and @inquiry.has_heard_all()
   if checks_ledger
-      and @pencil is some(own)
+      and @marks is :pencil(own)
       and corrections.first_needed(@inquiry.heard, own.crossings) is some(correction) {
     return @point_out(correction)
   }
@@ -384,70 +386,72 @@ fn App.advice_in_words(self, advice: Advice) -> Text {
   }
 }
 
-// Pins this bag to the cell under the cursor, or unpins it if it's there already.
-fn App.toggle_pin(edit self, bag: Bag) {
+// Pins this bag under the cursor, or in pencil crosses it out. Doing so again takes that back.
+fn App.toggle_mark(edit self, bag: Bag) {
   claim @inquiry == old @inquiry
   spec guess = Pin { moment: old @moment, guest: old @guest, bag }
-  claim @pinned.has(guess)
-    == (not (old @pinned).has(guess) and any story in @inquiry.stories() {
-      pins.is_right(guess, story) and every other in old @pinned {
-        pins.share_a_cell(other, guess) or pins.is_right(other, story)
+  claim if old @marks is :pins(before) {
+    @marks is :pins(after)
+      and after.has(guess)
+        == (not before.has(guess) and any story in @inquiry.stories() {
+          pins.is_right(guess, story) and every other in before {
+            pins.share_a_cell(other, guess) or pins.is_right(other, story)
+          }
+        })
+  }
+
+  claim if old @marks is :pins(before) {
+    @marks is :pins(after) and every other: Pin {
+      pins.share_a_cell(other, guess) or after.has(other) == before.has(other)
+    }
+  }
+
+  @notice.clear()
+  match edit @marks {
+    :pins(pinned) => {
+      pin = Pin { moment: @moment, guest: @guest, bag }
+      if pinned.has(pin) { return pinned.retain(other => other != pin) }
+      pins.place(edit pinned, pin, @inquiry.stories()) catch reason {
+        @notice = notices.pin_refused(reason, @guest, bag)
       }
-    })
-
-  claim every other: Pin {
-    pins.share_a_cell(other, guess) or @pinned.has(other) == (old @pinned).has(other)
-  }
-
-  @notice.clear()
-  pin = Pin { moment: @moment, guest: @guest, bag }
-  if @pinned.has(pin) { return @pinned.retain(other => other != pin) }
-  pins.place(edit @pinned, pin, @inquiry.stories()) catch reason {
-    @notice = notices.pin_refused(reason, @guest, bag)
+    }
+    :pencil(own) => own.toggle(@inquiry.heard, @moment, @guest, bag) catch reason {
+      @notice = notices.crossing_refused(reason, @guest, bag)
+    }
   }
 }
 
-fn App.clear_pins(edit self) {
+fn App.clear_marks(edit self) {
   claim @inquiry == old @inquiry
 
   @notice.clear()
-  @pinned.clear()
-}
-
-// Takes out the pins that a new clue has disproved, and says so ahead of any other notice.
-fn App.review_pins(edit self) {
-  claim @inquiry == old @inquiry
-  claim @pinned == pins.surviving(old @pinned, @inquiry.stories())
-
-  kept = pins.surviving(@pinned, @inquiry.stories())
-  @notice = notices.pins_knocked_out(@pinned.size - kept.size) + @notice
-  @pinned = kept
-}
-
-// Crosses this bag out for the guest under the cursor, or restores it.
-fn App.toggle_crossing(edit self, bag: Bag) {
-  claim @inquiry == old @inquiry
-
-  edit marks = @pencil else return
-  @notice.clear()
-  marks.toggle(@inquiry.heard, @moment, @guest, bag) catch reason {
-    @notice = notices.crossing_refused(reason, @guest, bag)
+  match edit @marks {
+    :pins(pinned) => pinned.clear()
+    :pencil(own) => own.clear()
   }
-}
-
-fn App.clear_crossings(edit self) {
-  claim @inquiry == old @inquiry
-
-  edit marks = @pencil else return
-  @notice.clear()
-  marks.clear()
 }
 
 fn App.undo_crossing(edit self) {
   claim @inquiry == old @inquiry
 
-  edit marks = @pencil else return
-  @notice = if marks.undo() { "" } else { notices.nothing_to_undo }
+  if edit @marks is :pencil(own) {
+    @notice = if own.undo() { "" } else { notices.nothing_to_undo }
+  }
+}
+
+// Takes out the pins that a new clue has disproved, and says so ahead of any other notice.
+fn App.review_pins(edit self) {
+  claim @inquiry == old @inquiry
+  claim @marks == match old @marks {
+    :pins(pinned) => :pins(pins.surviving(pinned, @inquiry.stories()))
+    :pencil(_) => old @marks
+  }
+
+  if edit @marks is :pins(pinned) {
+    kept = pins.surviving(pinned, @inquiry.stories())
+    @notice = notices.pins_knocked_out(pinned.size - kept.size) + @notice
+    pinned = kept
+  }
 }
 
 fn App.open_desk(edit self) {

@@ -20,7 +20,7 @@ test "whatever is pressed, the screen fits and the rules hold" (
     inquiry = player.app.inquiry
     expect inquiry.puzzle == puzzle and inquiry.asked.size <= (allowance else level.questions)
     expect inquiry.stories().has(puzzle.truth[..inquiry.heard.size])
-    expect pins.are_possible(player.app.pinned, inquiry.stories())
+    expect if player.app.marks is :pins(pinned) { pins.are_possible(pinned, inquiry.stories()) }
   }
 }
 

@@ -1,29 +1,24 @@
 // Draws the ledger: a row for each scene, a column for each guest, and in each cell the bags that
 // the guest could be holding when that scene is over.
 import extra/tui { Run, Style }
-import ./app { App }
 import ./cast { Bag, Guest }
 import ./day { Place, Scene, Story }
 import ./ink { accent, faint, plain, strong }
-import ./inquiry { Knowledge }
 import ./ledger
+import ./marks { Marks }
 import ./pencil { Crossing }
-import ./pins { Pin }
+import ./pins
 import ./words
 
 const label_width = 20
 const cell_width = 11
 
-// What the cells are worked out from.
-pub type Entries = deduced(stories: List<Story>, pinned: List<Pin>) | in_pencil(List<Crossing>)
-
-// Returns what the player's ledger shows before the verdict.
-pub fn entries(app: App, known: Knowledge) -> Entries {
-  if app.pencil is some(marks) { return :in_pencil(marks.crossings) }
-  :deduced(known.stories, app.pinned)
+pub data Chart {
+  scenes: [Scene],
+  stories: [Story],
+  marks: read Marks,
+  cursor: (Size, Guest)? = none,
 }
-
-pub data Chart { scenes: List<Scene>, entries: Entries, cursor: (Size, Guest)? = none }
 
 pub fn guest_names() -> List<Run> {
   [plain(" ".repeat(label_width))][..]
@@ -48,8 +43,8 @@ pub fn Chart.scene_row(self, moment: Size) -> List<Run> {
     has_right = scene.party.any(other => Int(other) > Int(guest))
     is_in_party = scene.party.has(guest)
     is_quoted = scene.clues.any(clue => clue.subject() == guest)
-    is_pinned = @entries is :deduced(_, pinned)
-      and pinned.any(pin => pin.moment == moment and pin.guest == guest)
+    is_pinned =
+      @marks is :pins(pinned) and pinned.any(pin => pin.moment == moment and pin.guest == guest)
     var contents = @letters(moment, guest, shows_crossings: true)
     if is_pinned { contents.push(strong("*")) }
     var cell: List<Run> = if is_in_party {
@@ -92,20 +87,15 @@ pub fn legend() -> List<Run> {
 
 // A bag that only the pins rule out, or that she has crossed out here, is in lower case.
 fn Chart.letters(self, moment: Size, guest: Guest, shows_crossings: Bool) -> List<Run> {
-  (kept, shown) = match @entries {
-    :deduced(stories, pinned) => (
-      ledger.possible_bags(pins.matching(stories, pinned), moment, guest),
-      ledger.possible_bags(stories, moment, guest),
+  bags = @marks.cell(@scenes, @stories, moment, guest)
+  (kept, shown) = match @marks {
+    :pins(pinned) => (ledger.possible_bags(pins.matching(@stories, pinned), moment, guest), bags)
+    :pencil(own) => (
+      bags,
+      Bag.all.filter(bag => {
+        bags.has(bag) or (shows_crossings and own.crossings.has(Crossing { moment, guest, bag }))
+      }),
     )
-    :in_pencil(crossings) => {
-      left = pencil.bags(@scenes, crossings, moment, guest)
-      (
-        left,
-        Bag.all.filter(bag => {
-          left.has(bag) or (shows_crossings and crossings.has(Crossing { moment, guest, bag }))
-        }),
-      )
-    }
   }
 
   runs = shown.map(bag => {

@@ -1,5 +1,6 @@
 import ./chart_reader { Reading }
 import ./day { Clue, hands_before }
+import ./pins { Pin }
 
 fn text_of(runs: [Run]) -> Text { runs.map(run => run.text).join("") }
 
@@ -12,11 +13,7 @@ fn highlight_of(runs: [Run]) -> Text {
 
 fn expect_reads_back(chart: Chart) {
   header = text_of(guest_names())
-  reading = match chart.entries {
-    :deduced(stories, pinned) => Reading { header, scenes: chart.scenes, stories, pinned }
-    :in_pencil(crossings) => Reading { header, scenes: chart.scenes, stories: [], crossings }
-  }
-
+  reading = Reading { header, scenes: chart.scenes, stories: chart.stories, marks: chart.marks }
   for moment in 0..chart.scenes.size {
     row = chart.scene_row(moment)
     reading.expect_scene_row(text_of(row), moment, chart.cursor is some((at, _)) and at == moment)
@@ -37,7 +34,8 @@ test "the brackets show just who met, for every party" {
   ]
   expect_reads_back(Chart {
     scenes,
-    entries: each(Entries.deduced(ledger.stories(scenes), []), :in_pencil([])),
+    stories: ledger.stories(scenes),
+    marks: Marks(in_pencil: each(false, true)),
     cursor: (each(0, 1), Guest.cleo),
   })
 }
@@ -60,7 +58,7 @@ test "a ledger reads back, with any remarks, pins and cursor" (
   }
 
   pinned = guesses.map(((moment, guest)) => Pin { moment, guest, bag: truth[moment].bag_of(guest) })
-  expect_reads_back(Chart { scenes, entries: :deduced(ledger.stories(scenes), pinned), cursor })
+  expect_reads_back(Chart { scenes, stories: ledger.stories(scenes), marks: :pins(pinned), cursor })
 }
 
 test "a ledger in pencil reads back, with any remarks, crossings and cursor" (
@@ -75,7 +73,12 @@ test "a ledger in pencil reads back, with any remarks, crossings and cursor" (
   crossings = marks
     .map(((moment, guest, bag)) => Crossing { moment, guest, bag })
     .filter(crossing => scenes[crossing.moment].party.has(crossing.guest))
-  expect_reads_back(Chart { scenes, entries: :in_pencil(crossings), cursor })
+  expect_reads_back(Chart {
+    scenes,
+    stories: [],
+    marks: :pencil(pencil.with_crossings(crossings)),
+    cursor,
+  })
 }
 
 test "the fullest cell fits its column" {
@@ -86,14 +89,15 @@ test "the fullest cell fits its column" {
   ]
   chart = Chart {
     scenes,
-    entries: :deduced(ledger.stories(scenes), [Pin { moment: 2, guest: :dev, bag: :goggles }]),
+    stories: ledger.stories(scenes),
+    marks: :pins([Pin { moment: 2, guest: :dev, bag: :goggles }]),
   }
 
   expect text_of(chart.scene_row(2)).contains("[abcDe*]”")
   expect_reads_back(chart)
 
   crossings = Bag.all.map(bag => Crossing { moment: 2, guest: :dev, bag })
-  emptied = Chart { scenes, entries: :in_pencil(crossings) }
+  emptied = Chart { scenes, stories: [], marks: :pencil(pencil.with_crossings(crossings)) }
   expect text_of(emptied.scene_row(2)).contains("[abcde?]”")
   expect_reads_back(emptied)
 }

@@ -1,8 +1,9 @@
 // Reads the drawn ledger as a player would, by what's under each guest's name, and compares that
-// with the stories, or in pencil with the crossings. It calls nothing in chart.stet, ledger.stet or
-// pencil.stet.
+// with the stories, or in pencil with the crossings. It calls nothing in chart.stet, ledger.stet,
+// marks.stet or pencil.stet.
 import ./cast { Bag, Guest }
 import ./day { Scene, Story }
+import ./marks { Marks }
 import ./pencil { Crossing }
 import ./pins { Pin }
 
@@ -11,8 +12,7 @@ pub data Reading {
   header: Text,
   scenes: List<Scene>,
   stories: List<Story>,
-  pinned: List<Pin> = [],
-  crossings: List<Crossing>? = none,  // This is none unless it's in pencil.
+  marks: Marks = :pins([]),
 }
 
 // Returns what's in this row within five columns of the middle of the guest's name.
@@ -49,18 +49,24 @@ fn Reading.pencil_letters(self, crossings: [Crossing], moment: Size, guest: Gues
 }
 
 // Returns a letter for each bag that the guest could have, in lower case if the pins rule it out.
-fn Reading.letters(self, moment: Size, guest: Guest) -> Text {
-  if @crossings is some(crossings) { return @pencil_letters(crossings, moment, guest) }
+fn Reading.pinned_letters(self, pinned: [Pin], moment: Size, guest: Guest) -> Text {
   var letters = ""
   for bag in Bag.all {
     fitting = @stories.filter(story => story[moment].bag_of(guest) == bag)
     if fitting.is_empty() { continue }
     suits_pins =
-      fitting.any(story => @pinned.all(pin => story[pin.moment].bag_of(pin.guest) == pin.bag))
+      fitting.any(story => pinned.all(pin => story[pin.moment].bag_of(pin.guest) == pin.bag))
     letters.push_char(if suits_pins { bag.letter } else { bag.letter.lower_ascii() })
   }
 
   letters
+}
+
+fn Reading.letters(self, moment: Size, guest: Guest) -> Text {
+  match @marks {
+    :pins(pinned) => @pinned_letters(pinned, moment, guest)
+    :pencil(own) => @pencil_letters(own.crossings, moment, guest)
+  }
 }
 
 pub fn Reading.expect_scene_row(self, row: Str, moment: Size, has_cursor: Bool) {
@@ -68,7 +74,8 @@ pub fn Reading.expect_scene_row(self, row: Str, moment: Size, has_cursor: Bool) 
   expect row.contains("▸") == has_cursor
   for guest in Guest.all {
     drawn = cell(@header, row, guest)
-    is_pinned = @pinned.any(pin => pin.moment == moment and pin.guest == guest)
+    is_pinned =
+      @marks is :pins(pinned) and pinned.any(pin => pin.moment == moment and pin.guest == guest)
     is_quoted = scene.clues.any(clue => clue.subject() == guest)
     wanted = @letters(moment, guest) + if is_pinned { "*" } else { "" }
     shown = drawn.replace("─", "").replace("”", "").replace(" ", "")
@@ -96,7 +103,7 @@ fn is_joined(party: [Guest], column: Int) -> Bool {
 pub fn Reading.expect_summary_row(self, row: Str) {
   for guest in Guest.all {
     var wanted = @letters(@scenes.size - 1, guest)
-    if @crossings is not none {
+    if @marks is :pencil(_) {
       for bag in Bag.all { wanted = wanted.replace("{bag.letter.lower_ascii()}", "") }
     }
 

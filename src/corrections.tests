@@ -88,11 +88,11 @@ fn follow_corrections(edit player: Player) {
   known = player.app.knowledge()
   model = Model(known.heard)
   loop {
-    marks = player.app.pencil else panic("it's not in pencil")
+    :pencil(own) = copy player.app.marks else panic("it's not in pencil")
     screen = player.press("h").text()
-    expect player.app.pencil == marks and player.app.knowledge() == known
+    expect player.app.marks == :pencil(own) and player.app.knowledge() == known
     expect not screen.contains("…") and screen.contains("q quit")
-    (crossing, fewest) = model.easiest(known.heard, marks.crossings) else break
+    (crossing, fewest) = model.easiest(known.heard, own.crossings) else break
     expect (player.app.moment, player.app.guest) == (crossing.moment, crossing.guest)
     expect screen.contains(
       "{crossing.guest.first_name} can't have {crossing.bag.letter} here. That follows from {fewest} clue"
@@ -103,9 +103,9 @@ fn follow_corrections(edit player: Player) {
   }
 
   expect player.app.notice.starts_with("Your ledger is right. ")
-  marks = player.app.pencil else panic("it's not in pencil")
+  :pencil(own) = player.app.marks else panic("it's not in pencil")
   for moment in 0..known.heard.size {
-    expect pencil_row(known.heard, marks.crossings, moment).map(cell => Set.of(cell))
+    expect pencil_row(known.heard, own.crossings, moment).map(cell => Set.of(cell))
       == Guest.all.map(guest => Set.of(ledger.possible_bags(known.stories, moment, guest)))
   }
 }

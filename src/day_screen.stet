@@ -2,10 +2,11 @@
 import extra/term_ui as ui
 import ./app { App }
 import ./cast { Bag }
-import ./chart { Chart, Entries }
-import ./day { Scene }
+import ./chart { Chart }
+import ./day { Scene, Story }
 import ./ink { faint, line, plain }
 import ./ledger
+import ./marks { Marks }
 import ./pins
 import ./words
 
@@ -13,7 +14,8 @@ pub fn show(edit app: App) {
   known = app.knowledge()
   shown = Chart {
     scenes: known.heard,
-    entries: chart.entries(app, known),
+    stories: known.stories,
+    marks: app.marks,
     cursor: (app.moment, app.guest),
   }
 
@@ -27,7 +29,8 @@ pub fn show(edit app: App) {
   line(shown.summary_row(if known.upcoming.is_empty() { "Evening" } else { "So far" }))
   scene_report(known.heard[app.moment])
   ui.spacer()
-  ui.text(if app.notice.is_empty() { reminder(shown.entries) } else { app.notice }, style: ink.blue)
+  notice = if app.notice.is_empty() { reminder(app.marks, known.stories) } else { app.notice }
+  ui.text(notice, style: ink.blue)
   line(chart.legend())
   if app.mode is :confirming {
     confirming_keys(edit app)
@@ -36,14 +39,15 @@ pub fn show(edit app: App) {
   }
 }
 
-fn reminder(entries: Entries) -> Text {
-  match entries {
-    :deduced(_, []) | :in_pencil([]) => ""
-    :deduced(stories, pinned) => {
+fn reminder(marks: Marks, stories: [Story]) -> Text {
+  match marks {
+    :pins([]) => ""
+    :pins(pinned) => {
       count = ledger.ending_count(pins.matching(stories, pinned))
       "If your pins are right, that leaves {count.with_noun("possibility", "possibilities")}. Press x to unpin."
     }
-    :in_pencil(_) => "Press a letter again to restore its bag, or x to remove all your crossings."
+    :pencil(own) if own.crossings.is_empty() => ""
+    :pencil(_) => "Press a letter again to restore its bag, or x to remove all your crossings."
   }
 }
 
@@ -70,13 +74,11 @@ fn browsing_keys(edit app: App, has_heard_all: Bool) {
   if ui.is_pressed(:char('s')) { app.perform(:open_desk) }
   if ui.is_pressed(:char('?')) { app.perform(:open_help) }
   if ui.is_pressed(:char('u')) { app.perform(:undo_crossing) }
-  if ui.is_pressed(:char('x')) {
-    app.perform(if app.is_in_pencil() { :clear_crossings } else { :clear_pins })
-  }
+  if ui.is_pressed(:char('x')) { app.perform(:clear_marks) }
 
   for bag in Bag.all {
     if ui.is_pressed(:char(bag.letter.lower_ascii())) or ui.is_pressed(:char(bag.letter)) {
-      app.perform(if app.is_in_pencil() { :toggle_crossing(bag) } else { :toggle_pin(bag) })
+      app.perform(:toggle_mark(bag))
     }
   }
 }

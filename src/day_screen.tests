@@ -21,7 +21,7 @@ fn expect_true_screen(app: App, screen: Str) {
   stories = ledger.stories(heard)
   expect rows[0].contains("in pencil") == app.is_in_pencil()
   if app.is_in_pencil() {
-    expect not screen.contains("possibilit") and app.pinned.is_empty()
+    expect not screen.contains("possibilit")
   } else {
     expect rows[0].contains(" {count_endings(stories)} possibilit")
   }
@@ -35,8 +35,7 @@ fn expect_true_screen(app: App, screen: Str) {
 
   if screen.contains("Only one ending") { expect count_endings(stories) == 1 }
 
-  crossings = app.pencil.map(marks => copy marks.crossings)
-  reading = Reading { header: rows[1], scenes: heard, stories, pinned: app.pinned, crossings }
+  reading = Reading { header: rows[1], scenes: heard, stories, marks: app.marks }
   for moment in 0..heard.size {
     reading.expect_scene_row(rows[2 + moment], moment, moment == app.moment)
   }

@@ -3,7 +3,9 @@ import ./cast { Guest }
 import ./day { Story, fits }
 import ./inquiry { Inquiry, Knowledge }
 import ./ledger
-import ./pencil { Pencil }
+import ./marks { Marks }
+import ./pencil
+import ./pins { Pin }
 
 // For each owner, the guest whose room they're sent to. That may be their own.
 pub type Directions = Map<Guest, Guest>
@@ -28,33 +30,30 @@ pub fn flaw(directions: Directions) -> Flaw? {
   none
 }
 
-// Returns whether the host's cell, in the last row of her ledger, lacks the owner's bag. Pins are
-// only guesses, so they rule out no room.
-pub fn is_ruled_out(owner: Guest, host: Guest, known: Knowledge, marks: Pencil?) -> Bool {
+// Returns whether the host's cell, in the last row of her ledger, lacks the owner's bag.
+pub fn is_ruled_out(owner: Guest, host: Guest, known: Knowledge, marks: Marks) -> Bool {
   require not known.heard.is_empty()
   spec row = known.heard.size - 1
   claim result
-    == if marks is some(own) {
+    == if marks is :pencil(own) {
       not pencil.cell_has(known.heard, own.crossings, row, host, owner.own_bag)
     } else {
       every story in known.stories { story[row].bag_of(host) != owner.own_bag }
     }
 
-  evening = known.heard.size - 1
-  cell = if marks is some(kept) {
-    pencil.bags(known.heard, kept.crossings, evening, host)
-  } else {
-    ledger.possible_bags(known.stories, evening, host)
-  }
-
-  not cell.has(owner.own_bag)
+  not marks.cell(known.heard, known.stories, known.heard.size - 1, host).has(owner.own_bag)
 }
 
 // Without pencil, she's never warned away from the room where a bag really is.
-pub proof fn never_marks_the_right_room(inquiry: Inquiry, owner: Guest, host: Guest) {
+pub proof fn never_marks_the_right_room(
+  inquiry: Inquiry,
+  pinned: List<Pin>,
+  owner: Guest,
+  host: Guest,
+) {
   require inquiry.has_heard_all()
   require inquiry.puzzle.truth[inquiry.puzzle.truth.size - 1].bag_of(host) == owner.own_bag
-  claim not is_ruled_out(owner, host, inquiry.knowledge(), none)
+  claim not is_ruled_out(owner, host, inquiry.knowledge(), :pins(pinned))
 }
 
 // A win is `lucky` if the clues still left another ending.

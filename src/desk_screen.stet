@@ -18,7 +18,7 @@ pub fn show(edit app: App) {
   ui.label("")
   line(chart.guest_names())
   line(chart.room_numbers())
-  shown = Chart { scenes: known.heard, entries: chart.entries(app, known) }
+  shown = Chart { scenes: known.heard, stories: known.stories, marks: app.marks }
   line(shown.summary_row("Could have"))
   ui.label("")
   ink.heading("20:00 The desk is besieged")
@@ -27,7 +27,7 @@ pub fn show(edit app: App) {
   for owner in Guest.all {
     host = app.directions.get(owner)
     var runs = request(owner, host, owner == app.guest)
-    if host is some(chosen) and desk.is_ruled_out(owner, chosen, known, app.pencil) {
+    if host is some(chosen) and desk.is_ruled_out(owner, chosen, known, app.marks) {
       runs.push(Run { text: "  ruled out", style: Style { color: :red, bold: true } })
     }
 
@@ -72,7 +72,7 @@ pub fn show_verdict(edit app: App, verdict: Verdict, truth: Story) {
   known = app.knowledge()
   ink.masthead(known, app.is_in_pencil(), "What really happened")
   line(chart.guest_names())
-  replay = Chart { scenes: known.heard, entries: :deduced([truth], []) }
+  replay = Chart { scenes: known.heard, stories: [truth], marks: :pins([]) }
   for moment in 0..replay.scenes.size { line(replay.scene_row(moment)) }
   line(replay.summary_row("Evening"))
   ink.heading("20:15 Upstairs")
@@ -84,7 +84,7 @@ pub fn show_verdict(edit app: App, verdict: Verdict, truth: Story) {
 
   ui.spacer()
   ui.text(closing_words(app, verdict, evening), style: ink.blue)
-  if app.pencil is some(marks) and pencil.first_wrong(marks.crossings, [truth]) is some(wrong) {
+  if app.marks is :pencil(own) and pencil.first_wrong(own.crossings, [truth]) is some(wrong) {
     (name, time) = (wrong.guest.first_name, words.setting(known.heard[wrong.moment].place).time)
     ui.label("You crossed out {wrong.bag.letter} for {name} at {time}, but {name} really had it.")
   }

@@ -59,7 +59,7 @@ test "the desk shows what could be so, and the replay what was" {
     header: desk_rows[2],
     scenes,
     stories: ledger.stories(scenes),
-    pinned: player.app.pinned,
+    marks: player.app.marks,
   }
 
   possible.expect_summary_row(desk_rows[4])

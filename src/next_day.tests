@@ -35,10 +35,9 @@ test "no hint, question, pin, crossing, undo history or room carries over" {
   _ = player.at("Pool", :ada, "\ry")
   verdict = player.at("Breakfast", :dev, "\ryes25314\r")
   expect verdict.contains("with 1 hint from the night porter and 1 extra question.")
-  if player.app.pencil is some(marks) {
-    expect marks.crossings.size == 1 and marks.earlier.size == 1
-  } else {
-    expect player.app.pinned.size == 1
+  match player.app.marks {
+    :pins(pinned) => expect pinned.size == 1
+    :pencil(own) => expect own.crossings.size == 1 and own.earlier.size == 1
   }
 
   expect_fresh_starts(player.app)

@@ -1,6 +1,9 @@
 import ./ledger
 import ./samples { goggles_day }
 
+// Makes these crossings, even any that `toggle` would refuse.
+pub fn with_crossings(crossings: [Crossing]) -> Pencil { Pencil { crossings } }
+
 // Writes a row of the sample day's ledger, with a word for each guest.
 fn row(pencil: Pencil, moment: Size) -> Text {
   scenes = goggles_day().scenes

@@ -13,7 +13,7 @@ pub fn gives_nothing_away(edit one: App, edit other: App, action: Action) -> Pro
 
   prove if should_match { one.inquiry.heard == other.inquiry.heard }
   prove if should_match { one.inquiry.asked == other.inquiry.asked }
-  prove if should_match { one.pinned == other.pinned }
+  prove if should_match { one.marks == other.marks }
   prove if should_match { one.notice == other.notice } by { cases action }
   proof_only(not should_match or look_alike(one, other))
 }
