@@ -11,7 +11,6 @@ import ./pencil { Crossing }
 import ./pins { Pin }
 import ./puzzle { Allowance, DayNumber, Level, Puzzle, last_day }
 import ./questions { Question, is_in_doubt }
-import ./words
 
 part secrecy
 

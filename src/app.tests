@@ -1,6 +1,7 @@
 // Whole games, played by pressing keys at random on generated days.
 import ./day { Clue, Scene, Story }
 import ./player { Player, day_at, typing }
+import ./words
 
 test "whatever is pressed, the screen fits and the rules hold" (
   level: Level,

@@ -3,6 +3,7 @@ import extra/term_ui as ui
 import ./app { App }
 import ./day_screen
 import ./desk_screen
+import ./help_screen
 import ./ink { page_columns, page_rows }
 import ./welcome_screen
 
@@ -25,7 +26,7 @@ pub fn show(edit app: App) {
 fn show_mode(edit app: App) {
   match app.mode {
     :welcome => welcome_screen.show(edit app)
-    :reading_help => welcome_screen.show_help(edit app)
+    :reading_help => help_screen.show(edit app)
     :browsing | :confirming => day_screen.show(edit app)
     :at_desk => desk_screen.show(edit app)
     :finished(verdict, truth) => desk_screen.show_verdict(edit app, verdict, truth)
