@@ -1,11 +1,9 @@
 // Games with a chosen number of questions, played by their keys.
 import ./app { App }
+import ./keys { clerk_home, trainee_home }
 import ./player { Player, row }
 import ./puzzle { Allowance, Level, Puzzle }
 import ./words
-
-const trainee_home = "s25314\r"
-const clerk_home = "s54132\r"
 
 // Starts this level's first day, and hears all of it.
 fn first_day(level: Level, allowance: Allowance, in_pencil: Bool = false) -> Player {

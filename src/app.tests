@@ -1,6 +1,7 @@
 // Whole games, played by pressing keys at random on generated days.
 import ./day { Clue, Scene, Story }
-import ./player { Player, day_at, typing }
+import ./keys { escape, right, room_keys, typing }
+import ./player { Player, day_at, row }
 import ./words
 
 test "whatever is pressed, the screen fits and the rules hold" (
@@ -10,7 +11,7 @@ test "whatever is pressed, the screen fits and the rules hold" (
   head_start: u8,
   choices: [u8; 30],
 ) {
-  set_time_limit(120s)  // A hint on a manager's day in pencil is slow when it isn't optimized.
+  set_time_limit(120s)
   puzzle = day_at(level).with_allowance(allowance)
   var player = Player { app: App(puzzle, in_pencil) }
   _ = player.press(" ".repeat(head_start % 16))
@@ -76,7 +77,7 @@ test "whatever is pressed, the screen depends only on what has been heard" (
 }
 
 // A hint, the offer of a question, a pin, the desk and the instructions.
-const look_around: List<Text> = ["h", "\r", "n", "abcde", "s", "1\r", "\x1b", "?"]
+const look_around: List<Text> = ["h", "\r", "n", "abcde", "s", "1\r", escape, "?"]
 
 test "after each answer, the screen is the same for every story that's left" {
   level = each(Level.all)
@@ -97,9 +98,9 @@ test "after each scene, the screen gives away nothing of the later ones" {
 
 test "in pencil too, the screen is the same for every story that's left" {
   puzzle = day_at(:clerk)
-  ask_all = "       " + "\ry\x1b[C".repeat(5)
+  ask_all = "       " + "\ry{right}".repeat(5)
   opening: Text = each("   ", "       ", ask_all)
-  more_hints: List<Text> = ["\x1b", "h", "uh", "xh"]
+  more_hints: List<Text> = [escape, "h", "uh", "xh"]
   script = [opening][..] + look_around + more_hints
   for story in stories_after(puzzle, script, in_pencil: true) {
     expect_same_screens(puzzle, twin_of(puzzle, story), script, in_pencil: true)
@@ -128,9 +129,7 @@ test "the fullest verdict fits, with hints, extra questions and a wrong crossing
   _ = player.press(" \ry".repeat(6) + "   abcde")
   while player.app.inquiry.advice() is :ask(question) { player.app.inquiry.ask(question) }
   player.app.hints = List.filled(100, Hint.question(player.app.question()))
-  evening = ledger.ending(puzzle.truth)
-  rooms = Guest.all.map(owner => "{evening.holder_of(owner.own_bag).room - 100}").join("")
-  screen = player.screen("s{rooms}\r")
+  screen = player.screen("s{room_keys(ledger.ending(puzzle.truth))}\r")
   extras = player.app.inquiry.asked.size - 3
   expect screen.words()
     .list()

@@ -4,7 +4,8 @@ import ./chart_reader { Reading }
 import ./day { Story, hands_before }
 import ./english
 import ./hands { Hands }
-import ./player { Player, day_at, typing }
+import ./keys { right, typing, up }
+import ./player { Player, day_at, row }
 import ./puzzle { Allowance, Level, Puzzle }
 
 fn guests_named_in(text: Str) -> List<Guest> {
@@ -97,7 +98,7 @@ test "the screen is true, and fits, if she asks about everybody as the day goes 
   for _ in 0..Level.manager.meetings {
     _ = player.press(" ")
     for step in 0..2 * Guest.all.size {
-      screen = player.screen(if step % 2 == 0 { "\r" } else { "y\x1b[C" })
+      screen = player.screen(if step % 2 == 0 { "\r" } else { "y{right}" })
       expect_true_screen(player.app, screen)
       expect screen.contains("q quit") or screen.contains("n never mind")
     }
@@ -113,7 +114,7 @@ test "whatever is pressed, the screen is true" (
   head_start: u8,
   choices: [u8; 20],
 ) {
-  set_time_limit(120s)  // A hint on a manager's day in pencil is slow when it isn't optimized.
+  set_time_limit(120s)
   var player = Player { app: App(day_at(level).with_allowance(allowance), in_pencil) }
   _ = player.press(" ".repeat(head_start % 16))
   for choice in choices {
@@ -142,7 +143,7 @@ test "a pin's count is of the endings that it leaves, however many stories lead 
   stories = ledger.stories(puzzle.scenes)
   expect count_endings(stories) < stories.size
   var player = Player { app: App(puzzle) }
-  screen = player.press("a{" ".repeat(puzzle.level.meetings)}\x1b[A").text()
+  screen = player.press("a{" ".repeat(puzzle.level.meetings)}{up}").text()
   expect screen.contains("that leaves {count_endings(stories)} possibilities")
 }
 

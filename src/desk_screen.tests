@@ -2,7 +2,8 @@
 import ./chart_reader { Reading }
 import ./day { Scene }
 import ./hands { catalog }
-import ./player { Player, day_at, room_keys }
+import ./keys { down, escape, right, room_keys, sample_home, up }
+import ./player { Player, day_at, row }
 import ./puzzle { Allowance, Level, Puzzle }
 import ./samples { goggles_day }
 
@@ -19,24 +20,24 @@ test "of the 120 ways to fill in the desk, only the true one earns a star" {
 }
 
 test "only a hint that points to a question costs a star" {
-  (keys, stars) = each(("h    \ry\x1b[A\x1b[C\ryh", 3), ("    h\ryh\ry", 2), ("    h\ry", 1))
+  (keys, stars) = each(("h    \ry{up}{right}\ryh", 3), ("    h\ryh\ry", 2), ("    h\ry", 1))
   var player = Player { app: App(goggles_day()) }
-  expect player.press("{keys}s41352\r").text().count("★") == stars
+  expect player.press("{keys}{sample_home}").text().count("★") == stars
 }
 
 test "the arrows go back to an owner, whose room can be changed" {
   var player = Player { app: App(goggles_day()) }
-  expect player.press("    s42351\x1b[A2\x1b[B1\r").text().contains("Five bags home")
+  expect player.press("    s42351{up}2{down}1\r").text().contains("Five bags home")
 }
 
 test "the cursor wraps round the owners, and their rooms are kept when she leaves the desk" {
   var player = first_day()
-  screen = player.screen("s\x1b[A4")
+  screen = player.screen("s{up}4")
   expect line_with(screen, "Eva wants").contains("Room 104")
   expect line_with(screen, "▸").contains("Ada wants")
   expect player.screen("\r").contains("Ada still needs a room to go to.")
 
-  again = player.screen("25\x1bs")
+  again = player.screen("25{escape}s")
   expect line_with(again, "▸").contains("Ada wants") and player.app.notice == ""
   for (name, room) in [
     ("Ada", "102"),
@@ -107,7 +108,7 @@ fn first_day(in_pencil: Bool = false) -> Player {
 test "rooms that a later answer rules out are marked, and stay as she chose them" {
   var player = first_day()
   expect marked_owners(player.screen("s45312")) == []
-  _ = player.press("\x1b")
+  _ = player.press(escape)
   screen = player.at("Breakfast", :dev, "\rys")
   expect could_have(screen) == "D A C E B" and marked_owners(screen) == [:ada, :eva]
   expect line_with(screen, "Ada wants").contains("Room 104, Dev's  ruled out")
@@ -129,7 +130,7 @@ test "a room that only her pins rule out isn't marked" {
 test "in pencil, the marks go by her crossings, right or wrong, and not by the clues" {
   var player = first_day(in_pencil: true)
   expect marked_owners(player.at("Breakfast", :dev, "\rys45312")) == []
-  _ = player.press("\x1b")
+  _ = player.press(escape)
   expect marked_owners(player.at("Lunch", :dev, "es25314")) == [:eva]
   verdict = player.screen("\r")
   expect verdict.contains("★★★") and verdict.contains("You crossed out E for Dev at 12:00")
@@ -141,7 +142,7 @@ test "whatever is pressed, a room is marked exactly when its cell lacks the owne
   in_pencil: Bool,
   choices: [u8; 20],
 ) {
-  set_time_limit(120s)  // A hint on a manager's day in pencil is slow when it isn't optimized.
+  set_time_limit(120s)
   puzzle = day_at(level).with_allowance(allowance)
   var player = Player { app: App(puzzle, in_pencil) }
   player.play_to_the_evening(choices)

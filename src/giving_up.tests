@@ -1,6 +1,7 @@
 // What q does at each point in a game.
 import ./app { App }
-import ./player { Player, day_at, row, typing }
+import ./keys { down, escape, left, right, trainee_home, typing, up }
+import ./player { Player, day_at, row }
 import ./puzzle { Level, Puzzle }
 
 const question = "Give up this day?"
@@ -13,7 +14,7 @@ fn after(typed: Str, in_pencil: Bool = false) -> Player {
 }
 
 // The first mix-up, check-in once that's heard, an offer, the instructions and the desk.
-const during_the_day: List<Text> = [" ", " \x1b[A", "     h\r", " ?", "     s25\r"]
+const during_the_day: List<Text> = [" ", " {up}", "     h\r", " ?", "     s25\r"]
 
 test "a slip onto q loses neither her crossings nor their history" {
   var player = after(" c", in_pencil: true)
@@ -31,7 +32,7 @@ test "a slip onto q loses neither her crossings nor their history" {
 test "an offer and the desk go on from where she left them" {
   var player = after("     ")
   offer = player.at("Breakfast", :dev, "\r")
-  expect player.screen("q\x1b") == offer and offer.contains("1 question")
+  expect player.screen("q{escape}") == offer and offer.contains("1 question")
   expect player.screen("y").contains("1 possibility, 0 questions")
   expect player.screen("s25qn314\r").contains("★★★") and not player.session.has_quit()
   _ = player.press("q")
@@ -44,13 +45,13 @@ test "during a day q asks, and then y quits, n and Esc go back, and other keys d
   asking = player.screen("q")
   expect asking.contains(question) and not player.session.has_quit()
 
-  var keys: List<Text> = ["\r", "\t", "\x1b", "\x1b[A", "\x1b[B", "\x1b[C", "\x1b[D"]
+  var keys: List<Text> = ["\r", "\t", escape, up, down, right, left]
   for key in 32..u8(128) { keys.push("{Char(key)}") }
   for key in keys {
     var trial = Player { app: player.app }
     screen = trial.screen(key)
     expect trial.session.has_quit() == (key == "y")
-    if key is "n" | "\x1b" {
+    if key == "n" or key == escape {
       expect trial.app == before
     } else {
       expect trial.app == player.app and screen == asking
@@ -59,7 +60,7 @@ test "during a day q asks, and then y quits, n and Esc go back, and other keys d
 }
 
 test "q quits at once before the first mix-up, at the verdict and at the welcome screen" {
-  verdict = "     s25314\r"
+  verdict = "     {trainee_home}"
   typed: Text = each("", "a", "?", verdict, "{verdict}n", "{verdict}l", "{verdict}l1")
   expect after("{typed}q", in_pencil: each(false, true)).session.has_quit()
 }
@@ -92,7 +93,7 @@ test "whatever is pressed, saying no after every key makes no difference" (
   head_start: u8,
   choices: [u8; 12],
 ) {
-  set_time_limit(120s)  // A hint on a manager's day in pencil is slow when it isn't optimized.
+  set_time_limit(120s)
   var player = Player { app: App(day_at(level), in_pencil) }
   _ = player.press(" ".repeat(1 + head_start % 16))
   for choice in choices {

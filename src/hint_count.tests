@@ -1,14 +1,15 @@
 // The verdict's count of hints, compared with the advice that she read on the screen.
 import ./app { App }
 import ./cast { Bag, Guest }
+import ./keys { right, room_keys, trainee_home }
 import ./ledger
-import ./player { Player, room_keys }
+import ./player { Player }
 import ./puzzle { Puzzle }
 import ./words
 
 test "restoring a bag and crossing it out are two hints, however often each is given" {
   var player = Player { app: App(Puzzle.generate(:trainee, 1), in_pencil: true) }
-  _ = player.press(" c\x1b[C\x1b[Ca ae   ")
+  _ = player.press(" c{right}{right}a ae   ")
   for _ in 0..2 {
     expect player.screen("h")
       .contains("You've crossed out E for Ada here, but the clues don't rule it out.")
@@ -17,7 +18,7 @@ test "restoring a bag and crossing it out are two hints, however often each is g
   _ = player.press("e")
   _ = player.at("Breakfast", :dev, "\ry")
   for _ in 0..2 { expect player.screen("h").contains("Ada can't have E here.") }
-  expect player.screen("s25314\r")
+  expect player.screen(trainee_home)
     .contains("★★☆ Five bags home, with 2 hints from the night porter.")
 }
 

@@ -1,12 +1,14 @@
 // Nothing that she does during one day counts on the next, by n or by l.
 import ./app { App }
+import ./keys { trainee_home }
 import ./player { Player, day_at }
 import ./puzzle { Allowance, Level, Puzzle }
 
 test "one day's hint doesn't cost a star on the next" {
   var player = Player { app: App(Puzzle.generate(:trainee, 1)) }
   _ = player.press("     hhh")
-  expect player.at("Breakfast", :dev, "\rys25314\r").contains("★★☆ Five bags home, with 1 hint ")
+  expect player.at("Breakfast", :dev, "\ry{trainee_home}")
+    .contains("★★☆ Five bags home, with 1 hint ")
   _ = player.press("{each("n", "l1")}     ")
   expect player.at("Beach", :dev, "\rys").count("Room ___") == 5
   expect player.screen("15234\r").contains("★★★")
@@ -33,7 +35,7 @@ test "no hint, question, pin, crossing, undo history or room carries over" {
 
   _ = player.press("     h")
   _ = player.at("Pool", :ada, "\ry")
-  verdict = player.at("Breakfast", :dev, "\ryes25314\r")
+  verdict = player.at("Breakfast", :dev, "\rye{trainee_home}")
   expect verdict.contains("with 1 hint from the night porter and 1 extra question.")
   match player.app.marks {
     :pins(pinned) => expect pinned.size == 1
@@ -49,7 +51,7 @@ test "whatever is pressed during a day, the next is as if she had started with i
   in_pencil: Bool,
   choices: [u8; 20],
 ) {
-  set_time_limit(120s)  // A hint on a manager's day in pencil is slow when it isn't optimized.
+  set_time_limit(120s)
   var player = Player { app: App(day_at(level).with_allowance(allowance), in_pencil) }
   player.play_to_the_evening(choices)
   expect player.screen("s12345\r").contains("What really happened")

@@ -1,10 +1,9 @@
 // Games in pencil, played by their keys. Most are on the trainee's first day.
 import ./app { App }
 import ./cast { Guest }
-import ./player { Player, row, typing }
+import ./keys { escape, trainee_home, typing }
+import ./player { Player, row }
 import ./puzzle { Puzzle }
-
-const send_home = "s25314\r"
 
 // Starts the trainee's first day in pencil, and hears all of it.
 fn first_day() -> Player {
@@ -48,7 +47,7 @@ test "a crossing shows at its mix-up, and u undoes each change" {
   both = player.at("Shuttle", :ada, "c")
   expect row(both, "Evening") == "ADE ABDE C ADE ABDE" and both.contains("x to remove all")
   expect row(player.screen("s"), "Could have") == "ADE ABDE C ADE ABDE"
-  _ = player.screen("\x1b")
+  _ = player.screen(escape)
   cleared = player.screen("x")
   expect row(cleared, "Shuttle") == "AC B AC D E" and row(cleared, "Evening") == unmarked_evening
   expect player.screen("u") == both
@@ -79,7 +78,7 @@ test "u never takes back a scene, a question or a hint" {
 
 test "the next day has no crossings, and none to undo" {
   var player = first_day()
-  expect player.screen("b{send_home}nu").contains("no change to your crossings to undo")
+  expect player.screen("b{trainee_home}nu").contains("no change to your crossings to undo")
   expect row(player.screen("     "), "Evening") == "ACD BCDE ACD BCDE BCDE"
 }
 
@@ -98,7 +97,7 @@ test "a question lists everyone in the mix-up, and its answer crosses nothing ou
   answered = player.screen("y")
   expect answered.contains("The waiter: “Dev left with the bag that Eva put down.”")
   expect row(answered, "Evening") == unmarked_evening and not counts_endings(answered)
-  expect player.screen(send_home).count("★") == 3
+  expect player.screen(trainee_home).count("★") == 3
   expect row(player.screen("n     "), "Evening") == "ACD BCDE ACD BCDE BCDE"
   expect player.screen().contains("Trainee, day 2, in pencil")
 }
@@ -122,7 +121,7 @@ test "switching pencil on and off again gives the usual game" {
 test "the choice can't change during a day, and lasts through n and l" {
   in_pencil = each(false, true)
   var player = Player { app: App(Puzzle.generate(:trainee, 1), in_pencil) }
-  for typed in ["p     p", "?p\x1b", "sp", "25314\rp", "n", "     s12345\rl", "2"] {
+  for typed in ["p     p", "?p{escape}", "sp", "25314\rp", "n", "     s12345\rl", "2"] {
     expect player.screen(typed).contains("in pencil") == in_pencil
   }
 
@@ -163,7 +162,7 @@ test "hints go on to a bag that takes two clues, and then to a question" {
   expect row(player.screen("b"), "Evening") == "D AE C AE B"
   expect player.screen("h").contains("Your ledger is right. Try asking about Dev here.")
   expect player.cursor() == "Breakfast Dev"
-  expect player.screen("\ry{send_home}").contains("★★☆ Five bags home, with 2 hints")
+  expect player.screen("\ry{trainee_home}").contains("★★☆ Five bags home, with 2 hints")
 }
 
 test "an answer is a clue too, and only a hint says that the day is settled" {
@@ -186,7 +185,7 @@ test "a hint waits until the day is heard, and costs a star only if it points to
   (typed, stars) = each(("", 3), ("h", 2), ("xh", 2))
   _ = player.screen("    {typed}")
   _ = player.at("Breakfast", :dev, "\ry")
-  expect player.screen(send_home).count("★") == stars
+  expect player.screen(trainee_home).count("★") == stars
 }
 
 test "of several wrong crossings, a hint takes the earliest, the leftmost and the first letter" {
@@ -211,7 +210,7 @@ test "the verdict names the first crossing of a bag that the guest really had" {
   var player = first_day()
   _ = player.at("Spa", :eva, "b")
   _ = player.at("Shuttle", :cleo, "c")
-  (rooms, stars) = each((send_home, 1), ("s12345\r", 0))
+  (rooms, stars) = each((trainee_home, 1), ("s12345\r", 0))
   verdict = player.screen(rooms)
   expect verdict.count("★") == stars and verdict.contains("lucky guess") == (stars == 1)
   expect verdict.contains("You crossed out C for Cleo at 8:30, but Cleo really had it.")
@@ -223,7 +222,7 @@ test "the verdict passes over a crossing that was removed, or that was a right g
   var player = first_day()
   _ = player.at("Shuttle", :cleo, "cc")
   _ = player.at("Breakfast", :dev, "a")
-  expect not player.screen(send_home).contains("crossed out")
+  expect not player.screen(trainee_home).contains("crossed out")
 }
 
 test "the instructions explain pencil play, and fit on the page" {

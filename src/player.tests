@@ -4,26 +4,13 @@ import extra/tui { Frame }
 import ./app { App }
 import ./cast { Guest }
 import ./chart_reader
-import ./hands { Hands }
+import ./keys { down, escape, right, typing, up }
 import ./puzzle { Level, Puzzle }
 import ./view
 import ./words
 
 // A generated day for each level.
 pub fn day_at(level: Level) -> Puzzle { Puzzle.generate(level, 5) }
-
-const keys: List<Text> = [
-  " ", " ", "\x1b[A", "\x1b[A", "\x1b[C", "\x1b[D", "a", "b", "c", "d", "e", "x", "\r", "\ry",
-  "\ry", "h", "h\ry", "?", "\x1b", "\x1b", "s", "3", "s12345\r", "h\r", "\x1b[B", "u", "p", "qn",
-]
-
-// Turns a generated number into something that a player might type.
-pub fn typing(choice: u8) -> Text { keys[choice % keys.size] }
-
-// Returns the keys that would send each owner to their bag, if the day had ended like this.
-pub fn room_keys(evening: Hands) -> Text {
-  Guest.all.map(owner => "{evening.holder_of(owner.own_bag).room - 100}").join("")
-}
 
 pub data Player { app: App, session: ui.Session = ui.Session.new((80, 24)) }
 
@@ -46,7 +33,7 @@ pub fn Player.play_to_the_evening(edit self, choices: [u8]) {
     if @app.mode is :finished(_, _) { self = Player { app: before } }
   }
 
-  _ = @press("\x1b")
+  _ = @press(escape)
 }
 
 // Moves the cursor to this cell by the arrows, and types there.
@@ -55,7 +42,7 @@ pub fn Player.at(edit self, title: Str, guest: Guest, typed: Str = "") -> Text {
   moment =
     heard.find_where(scene => words.setting(scene.place).title == title) else panic("no {title}")
   across = (Int(guest) - Int(@app.guest)).floor_mod(Guest.all.size)
-  @screen("\x1b[A".repeat(heard.size) + "\x1b[B".repeat(moment) + "\x1b[C".repeat(across) + typed)
+  @screen(up.repeat(heard.size) + down.repeat(moment) + right.repeat(across) + typed)
 }
 
 // Returns the letters under each guest's name, in the first row that has this label.

@@ -3,6 +3,7 @@
 import ./app { App }
 import ./cast { Guest }
 import ./day { hands_before }
+import ./keys { right, up }
 import ./ledger
 import ./player { Player, day_at }
 import ./puzzle { Level, Puzzle }
@@ -52,10 +53,10 @@ test "in every cell, what's said of a question that's refused is true" {
     for _ in Guest.all {
       _ = player.press("\r")
       if player.app.mode is not :confirming { expect_true_reply(player.app) }
-      _ = player.press("n\x1b[C")
+      _ = player.press("n{right}")
     }
 
-    _ = player.press("\x1b[A")
+    _ = player.press(up)
   }
 }
 

@@ -1,12 +1,9 @@
 // A Session runs the view with no terminal.
 import extra/tui
+import ./keys { down, escape, left, right, sample_home, up }
 import ./player { Player }
 import ./puzzle { Puzzle }
 import ./samples { goggles_day }
-
-const up = "\x1b[A"
-const right = "\x1b[C"
-const left = "\x1b[D"
 
 fn render(edit session: ui.Session, edit app: App) -> tui.Frame {
   session.render((edit provider) => with ui.View = edit provider { show(edit app) })
@@ -64,7 +61,7 @@ test "a question is spent only when it's confirmed" {
   prompt = screen_after("   \r")
   expect prompt.contains("Ask the waitress who put down the bag that Ben picked up?")
   expect prompt.contains("It was Ben or Eva. A later remark may tell you for free.")
-  expect screen_after("   \r{each("\r", "n", "\x1b", "ny")}").contains("2 questions")
+  expect screen_after("   \r{each("\r", "n", escape, "ny")}").contains("2 questions")
 
   answered = screen_after("   \ry")
   expect answered.contains("The waitress: “Ben left with the bag that Eva put down.”")
@@ -150,7 +147,7 @@ test "a pin that the last scene knocks out is reported before the day's outlook"
   var player = Player { app: App(Puzzle.generate(:trainee, 14)) }
   expect ui.highlighted_text(player.press("    e")).trim() == "[acE*]"
   expect player.cursor() == "Lunch Cleo"
-  screen = player.screen("\x1b[B")
+  screen = player.screen(down)
   expect row(screen, "▸").contains("Spa") and row(screen, "Evening") == "Evening D E AC AC B"
   expect row(screen, "knocks")
     .starts_with("That knocks out 1 pin. That's the whole day. It could have ended in 2 ways.")
@@ -167,7 +164,7 @@ test "a pin on a guest who wasn't in the mix-up shows without brackets, and outl
 test "the desk opens only in the evening, and can be left again" {
   expect screen_after("   s").contains("The desk opens in the evening.")
   expect row(screen_after("    s4"), "Ada wants") == "Ada wants the alarm clock (A) Room 104, Dev's"
-  expect screen_after("    s4\x1b").contains("Sunset bar")
+  expect screen_after("    s4{escape}").contains("Sunset bar")
 }
 
 test "the desk won't send an owner nowhere, or two to one room" {
@@ -176,7 +173,7 @@ test "the desk won't send an owner nowhere, or two to one room" {
 }
 
 test "the verdict replays what really happened" {
-  screen = screen_after("    s41352\r")
+  screen = screen_after("    {sample_home}")
   expect row(screen, "Lunch") == "12:00 Lunch │ [E] ┼ ┼ [D]"
   expect screen.contains("✓ Ada knocks at 104, and Dev hands over the alarm clock.")
   expect screen.contains("✓ Cleo goes back to 103, and had the castanets all along.")
@@ -184,8 +181,8 @@ test "the verdict replays what really happened" {
 }
 
 test "the verdict tells a deduction from one that took hints" {
-  expect screen_after("    \ry{up}{right}\rys41352\r").contains("by pure deduction")
-  expect screen_after("    hh\ryh\rys41352\r").contains("with 2 hints")
+  expect screen_after("    \ry{up}{right}\ry{sample_home}").contains("by pure deduction")
+  expect screen_after("    hh\ryh\ry{sample_home}").contains("with 2 hints")
 }
 
 test "an owner who's sent to the wrong room is told where the bag was" {
@@ -195,24 +192,24 @@ test "an owner who's sent to the wrong room is told where the bag was" {
 }
 
 test "nothing can be changed once the owners are sent" {
-  expect screen_after("    s41325\r\x1bs41352\r") == screen_after("    s41325\r")
+  expect screen_after("    s41325\r{escape}{sample_home}") == screen_after("    s41325\r")
 }
 
 test "the instructions fit on the page, and return to the game as it was" {
   expect screen_after("?").contains("h points to a good") and not screen_after("?").contains("…")
-  expect screen_after("    c?\x1b") == screen_after("    c")
+  expect screen_after("    c?{escape}") == screen_after("    c")
 }
 
 test "the next day starts afresh, at the same level or another" {
-  next = screen_after("    c\rys41352\rn")
+  next = screen_after("    c\ry{sample_home}n")
   expect next.contains("Clerk, day 2") and next.contains("2 questions") and not next.contains("*")
-  expect screen_after("    s41352\rl").contains("Choose your shift for day 2")
-  expect screen_after("    s41352\rl3").contains("Manager, day 2")
+  expect screen_after("    {sample_home}l").contains("Choose your shift for day 2")
+  expect screen_after("    {sample_home}l3").contains("Manager, day 2")
 }
 
 test "in a small window, the game waits and only q works" {
   var app = App(goggles_day()), session = ui.Session.new((79, 24))
-  session.send_keys("    a\ryhs41352\r", uses_alt: false)
+  session.send_keys("    a\ryh{sample_home}", uses_alt: false)
   _ = render(edit session, edit app)
   session.resize((80, 24))
   expect render(edit session, edit app).text() == screen_after("") and not session.has_quit()
