@@ -1,8 +1,9 @@
 // Games with a chosen number of questions, played by their keys.
 import ./app { App }
 import ./keys { clerk_home, trainee_home }
-import ./player { Player, row }
+import ./player { Player }
 import ./puzzle { Allowance, Level, Puzzle }
+import ./screen_reader { bags_in_row, heading, prose }
 import ./words
 
 // Starts this level's first day, and hears all of it.
@@ -12,13 +13,10 @@ fn first_day(level: Level, allowance: Allowance, in_pencil: Bool = false) -> Pla
   player
 }
 
-// Returns what follows the game's name on the top row, with single spaces.
-fn heading(screen: Str) -> Text { screen.lines()[0].words().list()[4..].join(" ") }
-
 test "a question that she had but didn't ask costs nothing" {
   var player = first_day(:trainee, 2)
   expect player.screen().contains("2 possibilities, 2 questions")
-  expect row(player.screen(), "Evening") == "D AE C AE B"
+  expect bags_in_row(player.screen(), "Evening") == "D AE C AE B"
   expect player.at("Breakfast", :dev, "\ry").contains("1 possibility, 1 question")
   expect player.screen(trainee_home).contains("★★★ Five bags home, by pure deduction.")
 }
@@ -159,9 +157,8 @@ test "the instructions say how her questions compare with what's needed, and fit
   in_pencil = each(false, true)
   var player = first_day(level, allowance, in_pencil)
   help = player.screen("?")
-  prose = help.words().list().join(" ")
-  expect prose.contains(sentence)
-    and prose.contains("just enough") == (allowance == level.questions)
+  text = prose(help)
+  expect text.contains(sentence) and text.contains("just enough") == (allowance == level.questions)
   ending = if in_pencil { "and costs the third star." } else { "h points to a good question." }
-  expect prose.ends_with("{ending} Esc back") and not help.contains("…")
+  expect text.ends_with("{ending} Esc back") and not help.contains("…")
 }

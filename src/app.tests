@@ -1,7 +1,8 @@
 // Whole games, played by pressing keys at random on generated days.
 import ./day { Clue, Scene, Story }
 import ./keys { escape, right, room_keys, typing }
-import ./player { Player, day_at, row }
+import ./player { Player, day_at }
+import ./screen_reader { prose }
 import ./words
 
 test "whatever is pressed, the screen fits and the rules hold" (
@@ -131,12 +132,9 @@ test "the fullest verdict fits, with hints, extra questions and a wrong crossing
   player.app.hints = List.filled(100, Hint.question(player.app.question()))
   screen = player.screen("s{room_keys(ledger.ending(puzzle.truth))}\r")
   extras = player.app.inquiry.asked.size - 3
-  expect screen.words()
-    .list()
-    .join(" ")
-    .contains(
-      "★★☆ Five bags home, with 100 hints from the night porter and {extras} extra questions."
-    )
+  expect prose(screen).contains(
+    "★★☆ Five bags home, with 100 hints from the night porter and {extras} extra questions."
+  )
   expect screen.contains("really had it.") and screen.contains("q quit")
 }
 

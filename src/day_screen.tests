@@ -5,7 +5,7 @@ import ./day { Story, hands_before }
 import ./english
 import ./hands { Hands }
 import ./keys { right, typing, up }
-import ./player { Player, day_at, row }
+import ./player { Player, day_at }
 import ./puzzle { Allowance, Level, Puzzle }
 
 fn guests_named_in(text: Str) -> List<Guest> {

@@ -3,9 +3,10 @@ import ./chart_reader { Reading }
 import ./day { Scene }
 import ./hands { catalog }
 import ./keys { down, escape, right, room_keys, sample_home, up }
-import ./player { Player, day_at, row }
+import ./player { Player, day_at }
 import ./puzzle { Allowance, Level, Puzzle }
 import ./samples { goggles_day }
+import ./screen_reader { bags_in_row, line_with }
 
 test "of the 120 ways to fill in the desk, only the true one earns a star" {
   (puzzle, guess) = (goggles_day(), each(catalog.all))
@@ -87,16 +88,11 @@ test "an owner whose bag went astray and came back didn't have it all along" {
   expect screen.contains("Cleo goes back to 103, and had the castanets all along.")
 }
 
-// Returns the first line of the screen that has this text.
-fn line_with(screen: Str, text: Str) -> Text {
-  screen.lines().first_where(row => row.contains(text)) else panic("no {text} in {screen}")
-}
-
 fn marked_owners(screen: Str) -> List<Guest> {
   Guest.all.filter(owner => line_with(screen, "{owner.first_name} wants").contains("ruled out"))
 }
 
-fn could_have(screen: Str) -> Text { player.row(screen, "Could have") }
+fn could_have(screen: Str) -> Text { bags_in_row(screen, "Could have") }
 
 // Starts the trainee's first day, and hears all of it.
 fn first_day(in_pencil: Bool = false) -> Player {

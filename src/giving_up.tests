@@ -1,8 +1,9 @@
 // What q does at each point in a game.
 import ./app { App }
 import ./keys { down, escape, left, right, trainee_home, typing, up }
-import ./player { Player, day_at, row }
+import ./player { Player, day_at }
 import ./puzzle { Level, Puzzle }
+import ./screen_reader { bags_in_row, heading }
 
 const question = "Give up this day?"
 
@@ -23,8 +24,8 @@ test "a slip onto q loses neither her crossings nor their history" {
   expect asking.contains(question)
     and player.screen("a q") == asking
     and not player.session.has_quit()
-  expect player.screen("n") == before and row(before, "Shuttle").starts_with("Ac ")
-  expect row(player.screen("u"), "Shuttle").starts_with("AC ")
+  expect player.screen("n") == before and bags_in_row(before, "Shuttle").starts_with("Ac ")
+  expect bags_in_row(player.screen("u"), "Shuttle").starts_with("AC ")
   _ = player.press("qy")
   expect player.session.has_quit()
 }
@@ -84,7 +85,7 @@ test "she's still being asked after the window has been too small, and n brings 
   expect player.screen("y").contains("80 by 24") and not player.session.has_quit()
   player.session.resize((80, 24))
   expect player.screen().contains(question)
-  expect player.screen("n") == offer and offer.lines()[0].contains("1 question")
+  expect player.screen("n") == offer and heading(offer).contains("1 question")
 }
 
 test "whatever is pressed, saying no after every key makes no difference" (

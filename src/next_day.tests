@@ -3,6 +3,7 @@ import ./app { App }
 import ./keys { trainee_home }
 import ./player { Player, day_at }
 import ./puzzle { Allowance, Level, Puzzle }
+import ./screen_reader { heading }
 
 test "one day's hint doesn't cost a star on the next" {
   var player = Player { app: App(Puzzle.generate(:trainee, 1)) }
@@ -66,7 +67,5 @@ test "l keeps her choices from the last day to the first, and pencil can then be
   welcome = player.screen("     s12345\rl")
   expect welcome.contains("Choose your shift for day 1, in pencil")
   expect welcome.count("mix-ups, 4 questions") == 3
-  top = player.screen("p2").lines()[0]
-  expect top.contains("Clerk, day 1 ") and top.contains("1 possibility, 4 questions")
-  expect not top.contains("in pencil")
+  expect heading(player.screen("p2")) == "Clerk, day 1 1 possibility, 4 questions"
 }

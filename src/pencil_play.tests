@@ -2,8 +2,9 @@
 import ./app { App }
 import ./cast { Guest }
 import ./keys { escape, trainee_home, typing }
-import ./player { Player, row }
+import ./player { Player }
 import ./puzzle { Puzzle }
+import ./screen_reader { bags_in_row }
 
 // Starts the trainee's first day in pencil, and hears all of it.
 fn first_day() -> Player {
@@ -22,11 +23,11 @@ test "the ledger and the desk apply no clue, and nothing counts the endings" {
   var player = first_day()
   evening = player.screen()
   expect evening.contains("Trainee, day 1, in pencil") and not counts_endings(evening)
-  expect row(evening, "Evening") == unmarked_evening
+  expect bags_in_row(evening, "Evening") == unmarked_evening
   shuttle = player.at("Shuttle", :cleo)
-  expect row(shuttle, "Shuttle") == "AC B AC D E" and shuttle.contains("(has C)")
+  expect bags_in_row(shuttle, "Shuttle") == "AC B AC D E" and shuttle.contains("(has C)")
   desk = player.screen("s")
-  expect desk.contains("in pencil") and row(desk, "Could have") == unmarked_evening
+  expect desk.contains("in pencil") and bags_in_row(desk, "Could have") == unmarked_evening
 }
 
 test "whatever is pressed but h, nothing counts the endings before the verdict" (
@@ -43,16 +44,18 @@ test "whatever is pressed but h, nothing counts the endings before the verdict" 
 test "a crossing shows at its mix-up, and u undoes each change" {
   var player = first_day()
   one = player.at("Lunch", :cleo, "a")
-  expect row(one, "Shuttle") == "AC ┼ aC │ │" and row(one, "Evening") == "ACDE ABCDE C ACDE ABCDE"
+  expect bags_in_row(one, "Shuttle") == "AC ┼ aC │ │"
+    and bags_in_row(one, "Evening") == "ACDE ABCDE C ACDE ABCDE"
   both = player.at("Shuttle", :ada, "c")
-  expect row(both, "Evening") == "ADE ABDE C ADE ABDE" and both.contains("x to remove all")
-  expect row(player.screen("s"), "Could have") == "ADE ABDE C ADE ABDE"
+  expect bags_in_row(both, "Evening") == "ADE ABDE C ADE ABDE" and both.contains("x to remove all")
+  expect bags_in_row(player.screen("s"), "Could have") == "ADE ABDE C ADE ABDE"
   _ = player.screen(escape)
   cleared = player.screen("x")
-  expect row(cleared, "Shuttle") == "AC B AC D E" and row(cleared, "Evening") == unmarked_evening
+  expect bags_in_row(cleared, "Shuttle") == "AC B AC D E"
+    and bags_in_row(cleared, "Evening") == unmarked_evening
   expect player.screen("u") == both
-  expect row(player.screen("u"), "Shuttle") == "AC B aC D E"
-  expect row(player.at("Lunch", :cleo, "A"), "Evening") == unmarked_evening
+  expect bags_in_row(player.screen("u"), "Shuttle") == "AC B aC D E"
+  expect bags_in_row(player.at("Lunch", :cleo, "A"), "Evening") == unmarked_evening
   expect player.screen("uuu").contains("no change to your crossings to undo")
 }
 
@@ -61,8 +64,8 @@ test "a crossing is accepted whether right or wrong, and a refusal says why" {
   expect player.at("Pool", :ben, "b").contains("Ben has had no mix-up by then")
   expect player.at("Shuttle", :cleo, "e").contains("Cleo's cell has no E")
   emptied = player.screen("ac")
-  expect row(emptied, "Shuttle") == "AC B ac? D E"
-  expect row(emptied, "Evening") == "ACDE ABCDE ? ACDE ABCDE"
+  expect bags_in_row(emptied, "Shuttle") == "AC B ac? D E"
+  expect bags_in_row(emptied, "Evening") == "ACDE ABCDE ? ACDE ABCDE"
 }
 
 test "u never takes back a scene, a question or a hint" {
@@ -73,13 +76,13 @@ test "u never takes back a scene, a question or a hint" {
   _ = player.screen("uuu")
   expect player.app.knowledge() == before.knowledge() and player.app.hints == before.hints
   expect before.hints.size == 1 and before.knowledge().questions_left == 0
-  expect row(player.screen(), "Evening") == unmarked_evening
+  expect bags_in_row(player.screen(), "Evening") == unmarked_evening
 }
 
 test "the next day has no crossings, and none to undo" {
   var player = first_day()
   expect player.screen("b{trainee_home}nu").contains("no change to your crossings to undo")
-  expect row(player.screen("     "), "Evening") == "ACD BCDE ACD BCDE BCDE"
+  expect bags_in_row(player.screen("     "), "Evening") == "ACD BCDE ACD BCDE BCDE"
 }
 
 test "the key line has the keys for crossing out, and none for pins" {
@@ -96,9 +99,9 @@ test "a question lists everyone in the mix-up, and its answer crosses nothing ou
   expect player.at("Breakfast", :dev, "\r").contains("It was Ada, Dev or Eva.")
   answered = player.screen("y")
   expect answered.contains("The waiter: “Dev left with the bag that Eva put down.”")
-  expect row(answered, "Evening") == unmarked_evening and not counts_endings(answered)
+  expect bags_in_row(answered, "Evening") == unmarked_evening and not counts_endings(answered)
   expect player.screen(trainee_home).count("★") == 3
-  expect row(player.screen("n     "), "Evening") == "ACD BCDE ACD BCDE BCDE"
+  expect bags_in_row(player.screen("n     "), "Evening") == "ACD BCDE ACD BCDE BCDE"
   expect player.screen().contains("Trainee, day 2, in pencil")
 }
 
@@ -115,7 +118,7 @@ test "switching pencil on and off again gives the usual game" {
   var player = Player { app: App.at_welcome(1, in_pencil: false) }
   screen = player.screen("pp1     ")
   expect screen.contains("2 possibilities, 1 question") and not screen.contains("pencil")
-  expect row(screen, "Evening") == "D AE C AE B"
+  expect bags_in_row(screen, "Evening") == "D AE C AE B"
 }
 
 test "the choice can't change during a day, and lasts through n and l" {
@@ -132,11 +135,11 @@ test "a hint names a bag to cross out and its clue, unless a crossing is wrong" 
   var player = first_day()
   hinted = player.screen("h")
   expect hinted.contains("Ada can't have C here. That follows from 1 clue: 8:30 Cleo.")
-  expect player.cursor() == "Shuttle Ada" and row(hinted, "Evening") == unmarked_evening
+  expect player.cursor() == "Shuttle Ada" and bags_in_row(hinted, "Evening") == unmarked_evening
   _ = player.at("Shuttle", :cleo, "c")
   warned = player.at("Spa", :ben, "h")
   expect warned.contains("You've crossed out C for Cleo here, but the clues don't rule it out.")
-  expect player.cursor() == "Shuttle Cleo" and row(warned, "Shuttle") == "AC B Ac D E"
+  expect player.cursor() == "Shuttle Cleo" and bags_in_row(warned, "Shuttle") == "AC B Ac D E"
 }
 
 const all_but_one: List<(Text, Guest, Text)> = [
@@ -159,7 +162,7 @@ test "hints go on to a bag that takes two clues, and then to a question" {
     hinted.contains("Ben can't have B here. That follows from 2 clues: {time} Ada and 16:15 Eva.")
   })
 
-  expect row(player.screen("b"), "Evening") == "D AE C AE B"
+  expect bags_in_row(player.screen("b"), "Evening") == "D AE C AE B"
   expect player.screen("h").contains("Your ledger is right. Try asking about Dev here.")
   expect player.cursor() == "Breakfast Dev"
   expect player.screen("\ry{trainee_home}").contains("★★☆ Five bags home, with 2 hints")
@@ -215,7 +218,7 @@ test "the verdict names the first crossing of a bag that the guest really had" {
   expect verdict.count("★") == stars and verdict.contains("lucky guess") == (stars == 1)
   expect verdict.contains("You crossed out C for Cleo at 8:30, but Cleo really had it.")
   expect verdict.count("crossed out") == 1 and verdict.contains("day 1, in pencil")
-  expect row(verdict, "Evening") == "D A C E B"
+  expect bags_in_row(verdict, "Evening") == "D A C E B"
 }
 
 test "the verdict passes over a crossing that was removed, or that was a right guess" {

@@ -3,7 +3,6 @@ import extra/term_ui as ui
 import extra/tui { Frame }
 import ./app { App }
 import ./cast { Guest }
-import ./chart_reader
 import ./keys { down, escape, right, typing, up }
 import ./puzzle { Level, Puzzle }
 import ./view
@@ -43,17 +42,6 @@ pub fn Player.at(edit self, title: Str, guest: Guest, typed: Str = "") -> Text {
     heard.find_where(scene => words.setting(scene.place).title == title) else panic("no {title}")
   across = (Int(guest) - Int(@app.guest)).floor_mod(Guest.all.size)
   @screen(up.repeat(heard.size) + down.repeat(moment) + right.repeat(across) + typed)
-}
-
-// Returns the letters under each guest's name, in the first row that has this label.
-pub fn row(screen: Str, label: Str) -> Text {
-  rows = screen.lines()
-  header = rows.first_where(text => text.contains("Cleo")) else panic("no names in {screen}")
-  found = rows.first_where(text => text.contains(label)) else panic("no {label} in {screen}")
-  Guest.all
-    .map(guest => chart_reader.cell(header, found, guest).replace("─", "").replace("”", ""))
-    .map(cell => "{cell.trim_chars(ascii_set(" []"))}")
-    .join(" ")
 }
 
 // Returns the scene and the guest that the cursor is on.

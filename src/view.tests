@@ -4,6 +4,7 @@ import ./keys { down, escape, left, right, sample_home, up }
 import ./player { Player }
 import ./puzzle { Puzzle }
 import ./samples { goggles_day }
+import ./screen_reader { words_in_row }
 
 fn render(edit session: ui.Session, edit app: App) -> tui.Frame {
   session.render((edit provider) => with ui.View = edit provider { show(edit app) })
@@ -19,29 +20,22 @@ fn frame_after(keys: Str, size: (Int, Int) = (80, 24)) -> tui.Frame {
 
 fn screen_after(keys: Str) -> Text { frame_after(keys).text() }
 
-// Returns the words of the first row that has this label, with single spaces between them.
-fn row(screen: Str, label: Str) -> Text {
-  found =
-    screen.lines().first_where(text => text.contains(label)) else panic("no {label} in {screen}")
-  found.replace("─", " ").words().list().join(" ")
-}
-
 test "a scene shows who met, and what each of them could be holding" {
   screen = screen_after(" ")
-  expect row(screen, "Shuttle") == "▸ 8:30 Shuttle [AD] B C [AD] E"
+  expect words_in_row(screen, "Shuttle") == "▸ 8:30 Shuttle [AD] B C [AD] E"
   expect screen.contains("Ada and Dev sling their bags") and screen.contains("2 possibilities")
 }
 
 test "a scene that's still to come gives nothing away" {
-  expect row(screen_after(" "), "Pool") == "10:30 Pool"
+  expect words_in_row(screen_after(" "), "Pool") == "10:30 Pool"
   expect not screen_after(" ").contains("Ben:")
 }
 
 test "a remark changes the rows above it and below it" {
   screen = screen_after("  ")
   expect screen.contains("Ben: “Who put the diving goggles in my bag?” (has D)")
-  expect row(screen, "Shuttle") == "8:30 Shuttle [D] ┼ ┼ [A] │"
-  expect row(screen_after("    "), "Evening") == "Evening BC DE BC A DE"
+  expect words_in_row(screen, "Shuttle") == "8:30 Shuttle [D] ┼ ┼ [A] │"
+  expect words_in_row(screen_after("    "), "Evening") == "Evening BC DE BC A DE"
 }
 
 test "the cursor stays on the scenes that have been heard" {
@@ -66,7 +60,7 @@ test "a question is spent only when it's confirmed" {
   answered = screen_after("   \ry")
   expect answered.contains("The waitress: “Ben left with the bag that Eva put down.”")
   expect answered.contains("1 possibility, 1 question")
-  expect row(answered, "Lunch") == "▸12:00 Lunch B [E]” C A [D]"
+  expect words_in_row(answered, "Lunch") == "▸12:00 Lunch B [E]” C A [D]"
 }
 
 test "a question that can't be asked says why" {
@@ -85,7 +79,7 @@ test "knowing who put a bag down isn't knowing which bag it is" {
 
 test "a guest may miss a mix-up that their own bag is in" {
   screen = screen_after("    {right}\r")
-  expect row(screen, "Sunset bar") == "▸18:30 Sunset bar [BC] DE [BC] A DE"
+  expect words_in_row(screen, "Sunset bar") == "▸18:30 Sunset bar [BC] DE [BC] A DE"
   expect screen.contains("Ben wasn't in a mix-up here.")
 }
 
@@ -113,13 +107,13 @@ test "with a question to spare, a hint still goes to a mix-up that matters" {
   var player = Player { app: App(Puzzle.generate(:manager, 4)) }
   screen = player.press("         h\ryh").text()
   expect screen.contains("2 possibilities, 2 questions")
-  expect row(screen, "▸").contains("Sunset bar")
+  expect words_in_row(screen, "▸").contains("Sunset bar")
 }
 
 test "a pin shows what would follow from it, and leaves the evidence alone" {
   screen = screen_after("    c")
-  expect row(screen, "Sunset bar") == "▸18:30 Sunset bar [bC*] DE [Bc] A DE"
-  expect row(screen, "Evening") == "Evening bC DE Bc A DE"
+  expect words_in_row(screen, "Sunset bar") == "▸18:30 Sunset bar [bC*] DE [Bc] A DE"
+  expect words_in_row(screen, "Evening") == "Evening bC DE Bc A DE"
   expect screen.contains("4 possibilities, 2 questions")
   expect screen.contains("If your pins are right, that leaves 2 possibilities.")
   expect screen_after("    {each("cc", "Cx")}") == screen_after("    {right}{left}")
@@ -140,7 +134,7 @@ test "a pin that can't be right says why" {
 test "a remark or an answer knocks out a wrong pin, and leaves a right one" {
   expect screen_after(" a ").contains("That knocks out 1 pin.")
   expect screen_after("    c\ry").contains("That knocks out 1 pin.")
-  expect row(screen_after(" d "), "Shuttle") == "8:30 Shuttle [D*] ┼ ┼ [A] │"
+  expect words_in_row(screen_after(" d "), "Shuttle") == "8:30 Shuttle [D*] ┼ ┼ [A] │"
 }
 
 test "a pin that the last scene knocks out is reported before the day's outlook" {
@@ -148,22 +142,24 @@ test "a pin that the last scene knocks out is reported before the day's outlook"
   expect ui.highlighted_text(player.press("    e")).trim() == "[acE*]"
   expect player.cursor() == "Lunch Cleo"
   screen = player.screen(down)
-  expect row(screen, "▸").contains("Spa") and row(screen, "Evening") == "Evening D E AC AC B"
-  expect row(screen, "knocks")
+  expect words_in_row(screen, "▸").contains("Spa")
+    and words_in_row(screen, "Evening") == "Evening D E AC AC B"
+  expect words_in_row(screen, "knocks")
     .starts_with("That knocks out 1 pin. That's the whole day. It could have ended in 2 ways.")
 }
 
 test "a pin on a guest who wasn't in the mix-up shows without brackets, and outlasts the help" {
   var player = Player { app: App(Puzzle.generate(:trainee, 1)) }
   screen = player.screen("     {right}{right}a{up}")
-  expect row(screen, "Spa") == "16:15 Spa │ [aE] ┼ Ae* [B]”"
-  expect row(screen, "Evening") == "Evening D aE C Ae B"
+  expect words_in_row(screen, "Spa") == "16:15 Spa │ [aE] ┼ Ae* [B]”"
+  expect words_in_row(screen, "Evening") == "Evening D aE C Ae B"
   expect player.screen("?").contains("How to play") and player.screen("?") == screen
 }
 
 test "the desk opens only in the evening, and can be left again" {
   expect screen_after("   s").contains("The desk opens in the evening.")
-  expect row(screen_after("    s4"), "Ada wants") == "Ada wants the alarm clock (A) Room 104, Dev's"
+  expect words_in_row(screen_after("    s4"), "Ada wants")
+    == "Ada wants the alarm clock (A) Room 104, Dev's"
   expect screen_after("    s4{escape}").contains("Sunset bar")
 }
 
@@ -174,7 +170,7 @@ test "the desk won't send an owner nowhere, or two to one room" {
 
 test "the verdict replays what really happened" {
   screen = screen_after("    {sample_home}")
-  expect row(screen, "Lunch") == "12:00 Lunch │ [E] ┼ ┼ [D]"
+  expect words_in_row(screen, "Lunch") == "12:00 Lunch │ [E] ┼ ┼ [D]"
   expect screen.contains("✓ Ada knocks at 104, and Dev hands over the alarm clock.")
   expect screen.contains("✓ Cleo goes back to 103, and had the castanets all along.")
   expect screen.contains("a lucky guess")
