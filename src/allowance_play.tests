@@ -1,20 +1,13 @@
 // Games with a chosen number of questions, played by their keys.
 import ./app { App }
 import ./keys { clerk_home, trainee_home }
-import ./player { Player }
-import ./puzzle { Allowance, Level, Puzzle }
+import ./player { Player, hear_day, start_day }
+import ./puzzle { Level }
 import ./screen_reader { bags_in_row, heading, prose }
 import ./words
 
-// Starts this level's first day, and hears all of it.
-fn first_day(level: Level, allowance: Allowance, in_pencil: Bool = false) -> Player {
-  var player = Player { app: App(Puzzle.generate(level, 1).with_allowance(allowance), in_pencil) }
-  _ = player.press(" ".repeat(level.meetings))
-  player
-}
-
 test "a question that she had but didn't ask costs nothing" {
-  var player = first_day(:trainee, 2)
+  var player = hear_day(:trainee, 1, allowance: 2)
   expect player.screen().contains("2 possibilities, 2 questions")
   expect bags_in_row(player.screen(), "Evening") == "D AE C AE B"
   expect player.at("Breakfast", :dev, "\ry").contains("1 possibility, 1 question")
@@ -22,7 +15,7 @@ test "a question that she had but didn't ask costs nothing" {
 }
 
 test "an extra question costs the third star" {
-  var player = first_day(:trainee, 2)
+  var player = hear_day(:trainee, 1, allowance: 2)
   answered = player.at("Pool", :ada, "\ry")
   expect answered.contains("Ada picked the same bag up again.")
   expect answered.contains("2 possibilities, 1 question")
@@ -36,8 +29,7 @@ const settled_warning = "The ending is already settled."
 
 test "an offer warns of an extra question, and without pencil of a settled ending" {
   in_pencil = each(false, true)
-  var player = Player { app: App(Puzzle.generate(:trainee, 2).with_allowance(2), in_pencil) }
-  _ = player.press("     ")
+  var player = hear_day(:trainee, 2, allowance: 2, in_pencil)
   first = player.at("Beach", :dev, "\r")
   expect first.contains("y spend a question")
   expect not first.contains(extra_warning) and not first.contains(settled_warning)
@@ -49,7 +41,7 @@ test "an offer warns of an extra question, and without pencil of a settled endin
 }
 
 test "before the day is over, the offer of an extra question has three lines" {
-  var player = Player { app: App(Puzzle.generate(:trainee, 4).with_allowance(2)) }
+  var player = start_day(:trainee, 4, allowance: 2)
   offer = player.screen(" \ry \r").lines().map(line => "{line.trim()}")
   expect offer[19..22].join("\n") == """
     Ask the waiter who put down the bag that Ben picked up?
@@ -59,16 +51,16 @@ test "before the day is over, the offer of an extra question has three lines" {
 }
 
 test "an offer says that the ending is settled even if the question would cost no star" {
-  var player = Player { app: App(Puzzle.generate(:manager, 4)) }
-  expect player.screen("         h\ryh\ry").contains("1 possibility, 1 question")
+  var player = hear_day(:manager, 4)
+  expect player.screen("h\ryh\ry").contains("1 possibility, 1 question")
   offer = player.at("Breakfast", player.app.knowledge().heard[2].party[0], "\r")
   expect offer.contains(settled_warning) and not offer.contains(extra_warning)
 }
 
 // A scene has at most two remarks, and two answers leave nothing more to ask of it.
 test "a manager's fullest scene has room for the longest offer" {
-  var player = Player { app: App(Puzzle.generate(:manager, 38).with_allowance(9)) }
-  _ = player.press("         " + "h\ry".repeat(3))
+  var player = hear_day(:manager, 38, allowance: 9)
+  _ = player.press("h\ry".repeat(3))
   _ = player.at("Lunch", :ada, "\ry")
   offer = player.at("Lunch", :cleo, "\r")
   expect offer.count("“") == 3 and offer.contains("Ask the waitress")
@@ -77,7 +69,7 @@ test "a manager's fullest scene has room for the longest offer" {
 }
 
 test "a hint as well costs no more, and the verdict mentions both" {
-  var player = first_day(:trainee, 2)
+  var player = hear_day(:trainee, 1, allowance: 2)
   _ = player.at("Pool", :ada, "\ry")
   expect player.screen("h").contains("Try asking about Dev here.")
   expect player.cursor() == "Breakfast Dev"
@@ -86,7 +78,7 @@ test "a hint as well costs no more, and the verdict mentions both" {
 }
 
 test "after extra questions, a lucky win still earns one star, and a loss none" {
-  var player = first_day(:clerk, 3)
+  var player = hear_day(:clerk, 1, allowance: 3)
   _ = player.at("Pool", :ada, "\ry")
   _ = player.at("Lunch", :cleo, "\ry")
   expect player.at("Tennis", :cleo, "\ry").contains("3 possibilities, 0 questions")
@@ -97,7 +89,7 @@ test "after extra questions, a lucky win still earns one star, and a loss none" 
 }
 
 test "in pencil too, the usual number of questions can earn three stars" {
-  var player = first_day(:clerk, 9, in_pencil: true)
+  var player = hear_day(:clerk, 1, allowance: 9, in_pencil: true)
   _ = player.at("Pool", :ada, "\ry")
   expect player.at("Sunset bar", :dev, "\ry").contains("7 questions")
   expect player.screen(clerk_home).contains("★★★")
@@ -127,7 +119,7 @@ test "if she doesn't choose, each level has its usual number, before l and after
 }
 
 test "with fewer questions than usual, an answer that she didn't ask for costs nothing" {
-  var player = first_day(:clerk, 1)
+  var player = hear_day(:clerk, 1, allowance: 1)
   expect player.screen().contains("possibilities, 1 question")
   heard = player.app.knowledge().heard
   given = heard.first_where(scene => scene.clues.any(clue => clue is :took(_, _)))
@@ -155,7 +147,7 @@ test "the instructions say how her questions compare with what's needed, and fit
     (Level.manager, 2, "The staff answer some unasked, so you have enough questions"),
   )
   in_pencil = each(false, true)
-  var player = first_day(level, allowance, in_pencil)
+  var player = hear_day(level, 1, allowance, in_pencil)
   help = player.screen("?")
   text = prose(help)
   expect text.contains(sentence) and text.contains("just enough") == (allowance == level.questions)

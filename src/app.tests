@@ -14,7 +14,7 @@ test "whatever is pressed, the screen fits and the rules hold" (
 ) {
   set_time_limit(120s)
   puzzle = day_at(level).with_allowance(allowance)
-  var player = Player { app: App(puzzle, in_pencil) }
+  var player = Player(puzzle, in_pencil)
   _ = player.press(" ".repeat(head_start % 16))
   for choice in choices {
     screen = player.press(typing(choice)).text()
@@ -44,7 +44,7 @@ fn twin_of(puzzle: Puzzle, story: Story) -> Puzzle {
 
 // Types the script as far as the verdict, and returns the stories that are left.
 fn stories_after(puzzle: Puzzle, script: [Text], in_pencil: Bool = false) -> List<Story> {
-  var player = Player { app: App(puzzle, in_pencil) }
+  var player = Player(puzzle, in_pencil)
   for typed in script {
     if player.app.mode is not :finished(_, _) { _ = player.press(typed) }
   }
@@ -54,7 +54,7 @@ fn stories_after(puzzle: Puzzle, script: [Text], in_pencil: Bool = false) -> Lis
 
 // Compares each screen before the verdict, down to its colors.
 fn expect_same_screens(puzzle: Puzzle, twin: Puzzle, script: [Text], in_pencil: Bool = false) {
-  var one = Player { app: App(puzzle, in_pencil) }, other = Player { app: App(twin, in_pencil) }
+  var one = Player(puzzle, in_pencil), other = Player(twin, in_pencil)
   for typed in script {
     (mine, theirs) = (one.press(typed), other.press(typed))
     if one.app.mode is :finished(_, _) { return }
@@ -110,7 +110,7 @@ test "in pencil too, the screen is the same for every story that's left" {
 
 test "the fullest page has room for a hint that names a dozen clues, or nine with six answers" {
   (count, answers) = each((12, 3), (9, 6))
-  var player = Player { app: App(day_at(:manager), in_pencil: true) }
+  var player = Player(day_at(:manager), in_pencil: true)
   _ = player.press("         ")
   names: List<Text> =
     List.filled(count - answers, "13:30 Cleo") + List.filled(answers, "16:15 Cleo (answer)")
@@ -126,7 +126,7 @@ test "the fullest page has room for a hint that names a dozen clues, or nine wit
 
 test "the fullest verdict fits, with hints, extra questions and a wrong crossing" {
   puzzle = day_at(:manager).with_allowance(9)
-  var player = Player { app: App(puzzle, in_pencil: true) }
+  var player = Player(puzzle, in_pencil: true)
   _ = player.press(" \ry".repeat(6) + "   abcde")
   while player.app.inquiry.advice() is :ask(question) { player.app.inquiry.ask(question) }
   player.app.hints = List.filled(100, Hint.question(player.app.question()))

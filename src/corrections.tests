@@ -1,9 +1,8 @@
 // Follows the hints through whole days in pencil, and compares what each says with a slow model.
-import ./app { App }
 import ./chart_reader { pencil_row }
 import ./day { Story, hands_before }
-import ./player { Player }
-import ./puzzle { Level, Puzzle }
+import ./player { Player, hear_day }
+import ./puzzle { Level }
 import ./words
 
 // A set of clues is a number, with a bit for each. `refuters` has, for each bag in each cell, the
@@ -112,8 +111,7 @@ fn follow_corrections(edit player: Player) {
 
 test "each hint names the easiest bag and a smallest set of clues, before and after each answer" {
   (level, number) = each((Level.trainee, each(1..=8)), (Level.clerk, each(1..=3)))
-  var player = Player { app: App(Puzzle.generate(level, number), in_pencil: true) }
-  _ = player.press(" ".repeat(level.meetings))
+  var player = hear_day(level, number, in_pencil: true)
   follow_corrections(edit player)
   while player.app.notice.contains("Try asking") {
     _ = player.press("\ry")

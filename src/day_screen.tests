@@ -83,7 +83,7 @@ fn expect_true_screen(app: App, screen: Str) {
 test "the screen is true at each scene, hint and answer" {
   puzzle = day_at(each(Level.all))
   expect puzzle.scenes.any(scene => scene.party.size == 3)
-  var player = Player { app: App(puzzle) }
+  var player = Player(puzzle)
   for key in "x{" ".repeat(puzzle.level.meetings)}{"h\ry".repeat(puzzle.level.questions)}h".chars {
     screen = player.press("{key}").text()
     expect_true_screen(player.app, screen)
@@ -94,7 +94,7 @@ test "the screen is true at each scene, hint and answer" {
 
 test "the screen is true, and fits, if she asks about everybody as the day goes by" {
   (allowance, in_pencil) = (each(1, 2, 9), each(false, true))
-  var player = Player { app: App(day_at(:manager).with_allowance(allowance), in_pencil) }
+  var player = Player(day_at(:manager).with_allowance(allowance), in_pencil)
   for _ in 0..Level.manager.meetings {
     _ = player.press(" ")
     for step in 0..2 * Guest.all.size {
@@ -115,7 +115,7 @@ test "whatever is pressed, the screen is true" (
   choices: [u8; 20],
 ) {
   set_time_limit(120s)
-  var player = Player { app: App(day_at(level).with_allowance(allowance), in_pencil) }
+  var player = Player(day_at(level).with_allowance(allowance), in_pencil)
   _ = player.press(" ".repeat(head_start % 16))
   for choice in choices {
     screen = player.press(typing(choice)).text()
@@ -132,7 +132,7 @@ test "one possibility so far isn't a settled ending" {
   ]
   truth = List.filled(scenes.size, Hands.on_arrival())
   puzzle = Puzzle.checked(:trainee, 1, scenes, truth) else panic("it's not fair")
-  var player = Player { app: App(puzzle) }
+  var player = Player(puzzle)
   offer = player.screen("  \r")
   expect offer.contains("1 possibility") and offer.contains("A later remark may tell you for free.")
   expect not offer.contains("settled")
@@ -142,13 +142,13 @@ test "a pin's count is of the endings that it leaves, however many stories lead 
   puzzle = day_at(:manager)
   stories = ledger.stories(puzzle.scenes)
   expect count_endings(stories) < stories.size
-  var player = Player { app: App(puzzle) }
+  var player = Player(puzzle)
   screen = player.press("a{" ".repeat(puzzle.level.meetings)}{up}").text()
   expect screen.contains("that leaves {count_endings(stories)} possibilities")
 }
 
 test "no key but y spends a question, or changes the evidence" {
-  var player = Player { app: App(day_at(:trainee)) }
+  var player = Player(day_at(:trainee))
   _ = player.press("     h" + each("", "\r", "s", "?"))
   before = player.app
   for key in 1..u8(128) {

@@ -3,7 +3,7 @@ import ./chart_reader { Reading }
 import ./day { Scene }
 import ./hands { catalog }
 import ./keys { down, escape, right, room_keys, sample_home, up }
-import ./player { Player, day_at }
+import ./player { Player, day_at, hear_day }
 import ./puzzle { Allowance, Level, Puzzle }
 import ./samples { goggles_day }
 import ./screen_reader { bags_in_row, line_with }
@@ -11,7 +11,7 @@ import ./screen_reader { bags_in_row, line_with }
 test "of the 120 ways to fill in the desk, only the true one earns a star" {
   (puzzle, guess) = (goggles_day(), each(catalog.all))
   evening = puzzle.truth[4]
-  var player = Player { app: App(puzzle) }
+  var player = Player(puzzle)
   screen = player.press("    s{room_keys(guess)}\r").text()
   expect screen.count("★") == if guess == evening { 1 } else { 0 }
   for owner in Guest.all {
@@ -22,17 +22,17 @@ test "of the 120 ways to fill in the desk, only the true one earns a star" {
 
 test "only a hint that points to a question costs a star" {
   (keys, stars) = each(("h    \ry{up}{right}\ryh", 3), ("    h\ryh\ry", 2), ("    h\ry", 1))
-  var player = Player { app: App(goggles_day()) }
+  var player = Player(goggles_day())
   expect player.press("{keys}{sample_home}").text().count("★") == stars
 }
 
 test "the arrows go back to an owner, whose room can be changed" {
-  var player = Player { app: App(goggles_day()) }
+  var player = Player(goggles_day())
   expect player.press("    s42351{up}2{down}1\r").text().contains("Five bags home")
 }
 
 test "the cursor wraps round the owners, and their rooms are kept when she leaves the desk" {
-  var player = first_day()
+  var player = hear_day(:trainee, 1)
   screen = player.screen("s{up}4")
   expect line_with(screen, "Eva wants").contains("Room 104")
   expect line_with(screen, "▸").contains("Ada wants")
@@ -53,7 +53,7 @@ test "the cursor wraps round the owners, and their rooms are kept when she leave
 
 test "the desk shows what could be so, and the replay what was" {
   puzzle = day_at(each(Level.all))
-  var player = Player { app: App(puzzle) }
+  var player = Player(puzzle)
   desk_rows =
     player.press("{" ".repeat(puzzle.level.meetings)}abcdes").text().lines().map(row => copy row)
   scenes = puzzle.scenes
@@ -82,7 +82,7 @@ test "an owner whose bag went astray and came back didn't have it all along" {
   ]
   truth: List<Hands> = [arrival, Hands { ..arrival, ada: :binoculars, ben: :alarm_clock }, arrival]
   puzzle = Puzzle.checked(:trainee, 1, scenes, truth) else panic("it's not fair")
-  var player = Player { app: App(puzzle) }
+  var player = Player(puzzle)
   screen = player.press("  s12345\r").text()
   expect screen.contains("Ada goes back to 101. The alarm clock had already come home.")
   expect screen.contains("Cleo goes back to 103, and had the castanets all along.")
@@ -94,15 +94,8 @@ fn marked_owners(screen: Str) -> List<Guest> {
 
 fn could_have(screen: Str) -> Text { bags_in_row(screen, "Could have") }
 
-// Starts the trainee's first day, and hears all of it.
-fn first_day(in_pencil: Bool = false) -> Player {
-  var player = Player { app: App(Puzzle.generate(:trainee, 1), in_pencil) }
-  _ = player.press("     ")
-  player
-}
-
 test "rooms that a later answer rules out are marked, and stay as she chose them" {
-  var player = first_day()
+  var player = hear_day(:trainee, 1)
   expect marked_owners(player.screen("s45312")) == []
   _ = player.press(escape)
   screen = player.at("Breakfast", :dev, "\rys")
@@ -117,14 +110,14 @@ test "rooms that a later answer rules out are marked, and stay as she chose them
 }
 
 test "a room that only her pins rule out isn't marked" {
-  var player = first_day()
+  var player = hear_day(:trainee, 1)
   screen = player.at("Spa", :ben, "as45312")
   expect could_have(screen) == "D Ae C aE B" and marked_owners(screen) == []
   expect marked_owners(player.screen("1")) == [:ada]
 }
 
 test "in pencil, the marks go by her crossings, right or wrong, and not by the clues" {
-  var player = first_day(in_pencil: true)
+  var player = hear_day(:trainee, 1, in_pencil: true)
   expect marked_owners(player.at("Breakfast", :dev, "\rys45312")) == []
   _ = player.press(escape)
   expect marked_owners(player.at("Lunch", :dev, "es25314")) == [:eva]
@@ -140,7 +133,7 @@ test "whatever is pressed, a room is marked exactly when its cell lacks the owne
 ) {
   set_time_limit(120s)
   puzzle = day_at(level).with_allowance(allowance)
-  var player = Player { app: App(puzzle, in_pencil) }
+  var player = Player(puzzle, in_pencil)
   player.play_to_the_evening(choices)
   _ = player.press("s")
   for host in Guest.all {
@@ -154,6 +147,6 @@ test "whatever is pressed, a room is marked exactly when its cell lacks the owne
 }
 
 test "an owner who has no room yet has no mark" {
-  var player = first_day(in_pencil: each(false, true))
+  var player = hear_day(:trainee, 1, in_pencil: each(false, true))
   expect not player.screen("s").contains("ruled out")
 }

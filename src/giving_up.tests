@@ -1,25 +1,17 @@
 // What q does at each point in a game.
-import ./app { App }
 import ./keys { down, escape, left, right, trainee_home, typing, up }
-import ./player { Player, day_at }
-import ./puzzle { Level, Puzzle }
+import ./player { Player, day_at, hear_day, start_day }
+import ./puzzle { Level }
 import ./screen_reader { bags_in_row, heading }
 
 const question = "Give up this day?"
-
-// Starts the trainee's first day, and types this.
-fn after(typed: Str, in_pencil: Bool = false) -> Player {
-  var player = Player { app: App(Puzzle.generate(:trainee, 1), in_pencil) }
-  _ = player.press(typed)
-  player
-}
 
 // The first mix-up, check-in once that's heard, an offer, the instructions and the desk.
 const during_the_day: List<Text> = [" ", " {up}", "     h\r", " ?", "     s25\r"]
 
 test "a slip onto q loses neither her crossings nor their history" {
-  var player = after(" c", in_pencil: true)
-  before = player.screen()
+  var player = start_day(:trainee, 1, in_pencil: true)
+  before = player.screen(" c")
   asking = player.screen("q")
   expect asking.contains(question)
     and player.screen("a q") == asking
@@ -31,7 +23,7 @@ test "a slip onto q loses neither her crossings nor their history" {
 }
 
 test "an offer and the desk go on from where she left them" {
-  var player = after("     ")
+  var player = hear_day(:trainee, 1)
   offer = player.at("Breakfast", :dev, "\r")
   expect player.screen("q{escape}") == offer and offer.contains("1 question")
   expect player.screen("y").contains("1 possibility, 0 questions")
@@ -41,7 +33,8 @@ test "an offer and the desk go on from where she left them" {
 }
 
 test "during a day q asks, and then y quits, n and Esc go back, and other keys do nothing" {
-  var player = after(each(during_the_day), in_pencil: each(false, true))
+  var player = start_day(:trainee, 1, in_pencil: each(false, true))
+  _ = player.press(each(during_the_day))
   before = player.app
   asking = player.screen("q")
   expect asking.contains(question) and not player.session.has_quit()
@@ -63,11 +56,14 @@ test "during a day q asks, and then y quits, n and Esc go back, and other keys d
 test "q quits at once before the first mix-up, at the verdict and at the welcome screen" {
   verdict = "     {trainee_home}"
   typed: Text = each("", "a", "?", verdict, "{verdict}n", "{verdict}l", "{verdict}l1")
-  expect after("{typed}q", in_pencil: each(false, true)).session.has_quit()
+  var player = start_day(:trainee, 1, in_pencil: each(false, true))
+  _ = player.press("{typed}q")
+  expect player.session.has_quit()
 }
 
 test "q quits at once in a window that's too small, even if she was being asked" {
-  var player = after(each(" ", " q"))
+  var player = start_day(:trainee, 1)
+  _ = player.press(each(" ", " q"))
   before = player.app
   player.session.resize(each((79, 24), (80, 23)))
   _ = player.press("yn")
@@ -77,8 +73,8 @@ test "q quits at once in a window that's too small, even if she was being asked"
 }
 
 test "she's still being asked after the window has been too small, and n brings her offer back" {
-  var player = after("     h")
-  offer = player.screen("\r")
+  var player = hear_day(:trainee, 1)
+  offer = player.screen("h\r")
   expect offer.contains("Ask the waiter who put down the bag that Dev picked up?")
   _ = player.press("q")
   player.session.resize((79, 24))
@@ -95,7 +91,7 @@ test "whatever is pressed, saying no after every key makes no difference" (
   choices: [u8; 12],
 ) {
   set_time_limit(120s)
-  var player = Player { app: App(day_at(level), in_pencil) }
+  var player = Player(day_at(level), in_pencil)
   _ = player.press(" ".repeat(1 + head_start % 16))
   for choice in choices {
     (frame, before) = (player.press(typing(choice)), player.app)

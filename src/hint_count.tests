@@ -1,14 +1,13 @@
 // The verdict's count of hints, compared with the advice that she read on the screen.
-import ./app { App }
-import ./cast { Bag, Guest }
+import ./cast { Bag }
 import ./keys { right, room_keys, trainee_home }
 import ./ledger
-import ./player { Player }
+import ./player { Player, start_day }
 import ./puzzle { Puzzle }
 import ./words
 
 test "restoring a bag and crossing it out are two hints, however often each is given" {
-  var player = Player { app: App(Puzzle.generate(:trainee, 1), in_pencil: true) }
+  var player = start_day(:trainee, 1, in_pencil: true)
   _ = player.press(" c{right}{right}a ae   ")
   for _ in 0..2 {
     expect player.screen("h")
@@ -23,7 +22,7 @@ test "restoring a bag and crossing it out are two hints, however often each is g
 }
 
 test "the same advice adds nothing when it names another clue" {
-  var player = Player { app: App(Puzzle.generate(:trainee, 3), in_pencil: true) }
+  var player = start_day(:trainee, 3, in_pencil: true)
   advice = "Ada can't have C here. That follows from 1 clue:"
   expect player.screen("     hah").contains("{advice} 12:00 Ada.") and player.app.hints.size == 2
   expect player.at("Shuttle", :cleo, "\ryh").contains("{advice} 8:30 Cleo (answer).")
@@ -52,7 +51,7 @@ test "whatever she does, the verdict counts each different piece of advice once"
 ) {
   set_time_limit(120s)  // It takes dozens of hints, which are slow when they aren't optimized.
   puzzle = Puzzle.generate(:trainee, 1 + Int(day)).with_allowance(9)
-  var player = Player { app: App(puzzle, in_pencil) }, given = Set<Text>()
+  var player = Player(puzzle, in_pencil), given = Set<Text>()
   _ = player.press("     ")
   _ = take_hint(edit player, edit given)
 

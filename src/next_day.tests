@@ -1,13 +1,13 @@
 // Nothing that she does during one day counts on the next, by n or by l.
 import ./app { App }
 import ./keys { trainee_home }
-import ./player { Player, day_at }
+import ./player { Player, day_at, hear_day, start_day }
 import ./puzzle { Allowance, Level, Puzzle }
 import ./screen_reader { heading }
 
 test "one day's hint doesn't cost a star on the next" {
-  var player = Player { app: App(Puzzle.generate(:trainee, 1)) }
-  _ = player.press("     hhh")
+  var player = hear_day(:trainee, 1)
+  _ = player.press("hhh")
   expect player.at("Breakfast", :dev, "\ry{trainee_home}")
     .contains("★★☆ Five bags home, with 1 hint ")
   _ = player.press("{each("n", "l1")}     ")
@@ -30,9 +30,7 @@ fn expect_fresh_starts(finished: App) {
 }
 
 test "no hint, question, pin, crossing, undo history or room carries over" {
-  var player = Player {
-    app: App(Puzzle.generate(:trainee, 1).with_allowance(2), each(false, true)),
-  }
+  var player = start_day(:trainee, 1, allowance: 2, in_pencil: each(false, true))
 
   _ = player.press("     h")
   _ = player.at("Pool", :ada, "\ry")
@@ -53,16 +51,14 @@ test "whatever is pressed during a day, the next is as if she had started with i
   choices: [u8; 20],
 ) {
   set_time_limit(120s)
-  var player = Player { app: App(day_at(level).with_allowance(allowance), in_pencil) }
+  var player = Player(day_at(level).with_allowance(allowance), in_pencil)
   player.play_to_the_evening(choices)
   expect player.screen("s12345\r").contains("What really happened")
   expect_fresh_starts(player.app)
 }
 
 test "l keeps her choices from the last day to the first, and pencil can then be switched off" {
-  var player = Player {
-    app: App(Puzzle.generate(:trainee, 999_999).with_allowance(4), in_pencil: true),
-  }
+  var player = start_day(:trainee, 999_999, allowance: 4, in_pencil: true)
 
   welcome = player.screen("     s12345\rl")
   expect welcome.contains("Choose your shift for day 1, in pencil")

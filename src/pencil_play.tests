@@ -2,16 +2,8 @@
 import ./app { App }
 import ./cast { Guest }
 import ./keys { escape, trainee_home, typing }
-import ./player { Player }
-import ./puzzle { Puzzle }
+import ./player { Player, hear_day, start_day }
 import ./screen_reader { bags_in_row }
-
-// Starts the trainee's first day in pencil, and hears all of it.
-fn first_day() -> Player {
-  var player = Player { app: App(Puzzle.generate(:trainee, 1), in_pencil: true) }
-  _ = player.press("     ")
-  player
-}
 
 fn counts_endings(screen: Str) -> Bool {
   ["possibilit", "ending", "ended in", "settle", "guess"].any(word => screen.contains(word))
@@ -20,7 +12,7 @@ fn counts_endings(screen: Str) -> Bool {
 const unmarked_evening = "ACDE ABCDE AC ACDE ABCDE"
 
 test "the ledger and the desk apply no clue, and nothing counts the endings" {
-  var player = first_day()
+  var player = hear_day(:trainee, 1, in_pencil: true)
   evening = player.screen()
   expect evening.contains("Trainee, day 1, in pencil") and not counts_endings(evening)
   expect bags_in_row(evening, "Evening") == unmarked_evening
@@ -33,7 +25,7 @@ test "the ledger and the desk apply no clue, and nothing counts the endings" {
 test "whatever is pressed but h, nothing counts the endings before the verdict" (
   choices: [u8; 30],
 ) {
-  var player = first_day()
+  var player = hear_day(:trainee, 1, in_pencil: true)
   for choice in choices {
     screen = player.screen(typing(choice).replace("h", ""))
     if player.app.mode is :finished(_, _) { break }
@@ -42,7 +34,7 @@ test "whatever is pressed but h, nothing counts the endings before the verdict" 
 }
 
 test "a crossing shows at its mix-up, and u undoes each change" {
-  var player = first_day()
+  var player = hear_day(:trainee, 1, in_pencil: true)
   one = player.at("Lunch", :cleo, "a")
   expect bags_in_row(one, "Shuttle") == "AC ┼ aC │ │"
     and bags_in_row(one, "Evening") == "ACDE ABCDE C ACDE ABCDE"
@@ -60,7 +52,7 @@ test "a crossing shows at its mix-up, and u undoes each change" {
 }
 
 test "a crossing is accepted whether right or wrong, and a refusal says why" {
-  var player = first_day()
+  var player = hear_day(:trainee, 1, in_pencil: true)
   expect player.at("Pool", :ben, "b").contains("Ben has had no mix-up by then")
   expect player.at("Shuttle", :cleo, "e").contains("Cleo's cell has no E")
   emptied = player.screen("ac")
@@ -69,7 +61,7 @@ test "a crossing is accepted whether right or wrong, and a refusal says why" {
 }
 
 test "u never takes back a scene, a question or a hint" {
-  var player = first_day()
+  var player = hear_day(:trainee, 1, in_pencil: true)
   _ = player.screen("h")
   _ = player.at("Breakfast", :dev, "a\ry")
   before = player.app
@@ -80,20 +72,20 @@ test "u never takes back a scene, a question or a hint" {
 }
 
 test "the next day has no crossings, and none to undo" {
-  var player = first_day()
+  var player = hear_day(:trainee, 1, in_pencil: true)
   expect player.screen("b{trainee_home}nu").contains("no change to your crossings to undo")
   expect bags_in_row(player.screen("     "), "Evening") == "ACD BCDE ACD BCDE BCDE"
 }
 
 test "the key line has the keys for crossing out, and none for pins" {
-  var player = Player { app: App(Puzzle.generate(:trainee, 1), in_pencil: true) }
+  var player = start_day(:trainee, 1, in_pencil: true)
   rest = "a-e cross out  u undo  Enter ask  h hint  s send  ? help  q quit"
   expect player.screen().contains("Space next  {rest}")
   expect player.screen("     ").contains("←↑↓→ move  {rest}")
 }
 
 test "a question lists everyone in the mix-up, and its answer crosses nothing out" {
-  var player = first_day()
+  var player = hear_day(:trainee, 1, in_pencil: true)
   refused = player.at("Spa", :ben, "\r")
   expect refused.contains("The clues already show who put down") and refused.contains("1 question")
   expect player.at("Breakfast", :dev, "\r").contains("It was Ada, Dev or Eva.")
@@ -110,7 +102,7 @@ test "p switches pencil at the welcome screen, which shows the choice" {
   expect player.screen().contains("Pencil    off") and not player.screen().contains("in pencil")
   expect player.screen("p").contains("Pencil    on")
     and player.screen().contains("day 1, in pencil")
-  var by_option = first_day()
+  var by_option = hear_day(:trainee, 1, in_pencil: true)
   expect player.screen("1     ") == by_option.screen()
 }
 
@@ -123,7 +115,7 @@ test "switching pencil on and off again gives the usual game" {
 
 test "the choice can't change during a day, and lasts through n and l" {
   in_pencil = each(false, true)
-  var player = Player { app: App(Puzzle.generate(:trainee, 1), in_pencil) }
+  var player = start_day(:trainee, 1, in_pencil: in_pencil)
   for typed in ["p     p", "?p{escape}", "sp", "25314\rp", "n", "     s12345\rl", "2"] {
     expect player.screen(typed).contains("in pencil") == in_pencil
   }
@@ -132,7 +124,7 @@ test "the choice can't change during a day, and lasts through n and l" {
 }
 
 test "a hint names a bag to cross out and its clue, unless a crossing is wrong" {
-  var player = first_day()
+  var player = hear_day(:trainee, 1, in_pencil: true)
   hinted = player.screen("h")
   expect hinted.contains("Ada can't have C here. That follows from 1 clue: 8:30 Cleo.")
   expect player.cursor() == "Shuttle Ada" and bags_in_row(hinted, "Evening") == unmarked_evening
@@ -155,7 +147,7 @@ const all_but_one: List<(Text, Guest, Text)> = [
 ]
 
 test "hints go on to a bag that takes two clues, and then to a question" {
-  var player = first_day()
+  var player = hear_day(:trainee, 1, in_pencil: true)
   for (title, guest, letters) in all_but_one { _ = player.at(title, guest, letters) }
   hinted = player.screen("h")
   expect player.cursor() == "Spa Ben" and ["10:30", "12:00"].any(time => {
@@ -169,7 +161,7 @@ test "hints go on to a bag that takes two clues, and then to a question" {
 }
 
 test "an answer is a clue too, and only a hint says that the day is settled" {
-  var player = first_day()
+  var player = hear_day(:trainee, 1, in_pencil: true)
   for (title, guest, letters) in all_but_one { _ = player.at(title, guest, letters) }
   _ = player.at("Spa", :ben, "b")
   _ = player.at("Breakfast", :dev, "\ry")
@@ -182,7 +174,7 @@ test "an answer is a clue too, and only a hint says that the day is settled" {
 }
 
 test "a hint waits until the day is heard, and costs a star only if it points to something" {
-  var player = Player { app: App(Puzzle.generate(:trainee, 1), in_pencil: true) }
+  var player = start_day(:trainee, 1, in_pencil: true)
   early = player.screen(" ah")
   expect early.contains("Hear the whole day first.") and not early.contains("ledger")
   (typed, stars) = each(("", 3), ("h", 2), ("xh", 2))
@@ -192,7 +184,7 @@ test "a hint waits until the day is heard, and costs a star only if it points to
 }
 
 test "of several wrong crossings, a hint takes the earliest, the leftmost and the first letter" {
-  var player = first_day()
+  var player = hear_day(:trainee, 1, in_pencil: true)
   for (title, guest, letters, named) in [
     ("Spa", Guest.ben, "a", "A for Ben"),
     ("Breakfast", :eva, "a", "A for Eva"),
@@ -210,7 +202,7 @@ test "of several wrong crossings, a hint takes the earliest, the leftmost and th
 }
 
 test "the verdict names the first crossing of a bag that the guest really had" {
-  var player = first_day()
+  var player = hear_day(:trainee, 1, in_pencil: true)
   _ = player.at("Spa", :eva, "b")
   _ = player.at("Shuttle", :cleo, "c")
   (rooms, stars) = each((trainee_home, 1), ("s12345\r", 0))
@@ -222,14 +214,14 @@ test "the verdict names the first crossing of a bag that the guest really had" {
 }
 
 test "the verdict passes over a crossing that was removed, or that was a right guess" {
-  var player = first_day()
+  var player = hear_day(:trainee, 1, in_pencil: true)
   _ = player.at("Shuttle", :cleo, "cc")
   _ = player.at("Breakfast", :dev, "a")
   expect not player.screen(trainee_home).contains("crossed out")
 }
 
 test "the instructions explain pencil play, and fit on the page" {
-  var player = first_day()
+  var player = hear_day(:trainee, 1, in_pencil: true)
   help = player.screen("?")
   expect help.contains("How to play, in pencil") and help.contains("u to undo")
   expect help.contains("third star.") and help.contains("Esc back")

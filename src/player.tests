@@ -4,7 +4,8 @@ import extra/tui { Frame }
 import ./app { App }
 import ./cast { Guest }
 import ./keys { down, escape, right, typing, up }
-import ./puzzle { Level, Puzzle }
+import ./puzzle { Allowance, DayNumber, Level, Puzzle }
+import ./samples { goggles_day }
 import ./view
 import ./words
 
@@ -12,6 +13,41 @@ import ./words
 pub fn day_at(level: Level) -> Puzzle { Puzzle.generate(level, 5) }
 
 pub data Player { app: App, session: ui.Session = ui.Session.new((80, 24)) }
+
+pub fn Player.new(take puzzle: Puzzle, in_pencil: Bool = false) -> Player {
+  Player { app: App(puzzle, in_pencil) }
+}
+
+// Starts a generated day, and leaves her at check-in.
+pub fn start_day(
+  level: Level,
+  number: DayNumber,
+  allowance: Allowance? = none,
+  in_pencil: Bool = false,
+) -> Player {
+  Player(Puzzle.generate(level, number).with_allowance(allowance), in_pencil)
+}
+
+// Starts a generated day, and hears all of it.
+pub fn hear_day(
+  level: Level,
+  number: DayNumber,
+  allowance: Allowance? = none,
+  in_pencil: Bool = false,
+) -> Player {
+  var player = start_day(level, number, allowance, in_pencil)
+  _ = player.press(" ".repeat(level.meetings))
+  player
+}
+
+// Types these keys on the sample day.
+pub fn sample_frame(typed: Str, size: (Int, Int) = (80, 24)) -> Frame {
+  var player = Player(goggles_day())
+  player.session.resize(size)
+  player.press(typed)
+}
+
+pub fn sample_screen(typed: Str) -> Text { sample_frame(typed).text() }
 
 pub fn Player.press(edit self, typed: Str) -> Frame {
   // A session ignores keys once it has quit, which would cut a random game short.

@@ -47,7 +47,7 @@ test "in every cell, what's said of a question that's refused is true" {
   puzzle = day_at(each(Level.all))
   answers = each(0..=puzzle.level.questions)
   to_last_scene = " ".repeat(puzzle.level.meetings)
-  var player = Player { app: App(puzzle) }
+  var player = Player(puzzle)
   _ = player.press(to_last_scene + "h\ry".repeat(answers) + to_last_scene)
   for _ in puzzle.scenes {
     for _ in Guest.all {
