@@ -1,7 +1,8 @@
 // Whole games, played by pressing keys at random on generated days.
 import ./day { Clue, Scene, Story }
 import ./keys { escape, right, room_keys, typing }
-import ./player { Player, day_at }
+import ./player { Player }
+import ./samples { day_at }
 import ./screen_reader { prose }
 import ./words
 

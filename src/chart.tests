@@ -1,6 +1,7 @@
 import ./chart_reader { Reading }
 import ./day { Clue, hands_before }
 import ./pins { Pin }
+import ./samples { Row, meetings_of }
 
 fn text_of(runs: [Run]) -> Text { runs.map(run => run.text).join("") }
 
@@ -40,8 +41,6 @@ test "the brackets show just who met, for every party" {
   })
 }
 
-type Row = Size where it < 3
-
 test "a ledger reads back, with any remarks, pins and cursor" (
   parties: [(Guest, Guest, Guest); 3],
   story: u8,
@@ -49,8 +48,7 @@ test "a ledger reads back, with any remarks, pins and cursor" (
   guesses: List<(Row, Guest)>,
   cursor: (Row, Guest)?,
 ) {
-  var scenes =
-    parties[..].map(((a, b, c)) => Scene { place: :pool, party: Set.of([a, b, c]).keys() })
+  var scenes = meetings_of(parties)
   unremarked = ledger.stories(scenes)
   truth = unremarked[story % unremarked.size]
   for (moment, clue) in remarks {
@@ -67,8 +65,7 @@ test "a ledger in pencil reads back, with any remarks, crossings and cursor" (
   marks: List<(Row, Guest, Bag)>,
   cursor: (Row, Guest)?,
 ) {
-  var scenes =
-    parties[..].map(((a, b, c)) => Scene { place: :pool, party: Set.of([a, b, c]).keys() })
+  var scenes = meetings_of(parties)
   for (moment, clue) in remarks { scenes[moment].clues.push(clue) }
   crossings = marks
     .map(((moment, guest, bag)) => Crossing { moment, guest, bag })

@@ -5,8 +5,9 @@ import ./day { Story, hands_before }
 import ./english
 import ./hands { Hands }
 import ./keys { right, typing, up }
-import ./player { Player, day_at }
+import ./player { Player }
 import ./puzzle { Allowance, Level, Puzzle }
+import ./samples { day_at }
 
 fn guests_named_in(text: Str) -> List<Guest> {
   Guest.all.filter(guest => text.contains(guest.first_name))

@@ -1,15 +1,9 @@
 import ./hands { Hands, catalog }
 import ./questions { Question }
-import ./samples { goggles_day }
+import ./samples { goggles_day, whole_day }
 
 fn directions_for(hands: Hands) -> Directions {
   Map.of(Guest.all, host => (Guest.all[Int(hands.bag_of(host))], host))
-}
-
-fn evening() -> Inquiry {
-  var inquiry = Inquiry(goggles_day())
-  while not inquiry.has_heard_all() { inquiry.hear_next_scene() }
-  inquiry
 }
 
 const right: Directions = Map.of_pairs([
@@ -21,7 +15,7 @@ const right: Directions = Map.of_pairs([
 ])
 
 test "just one of the 120 ways to send the owners wins" {
-  inquiry = evening()
+  inquiry = whole_day(goggles_day())
   expect catalog.all
       .map(hands => directions_for(hands))
       .filter(sent => judge(sent, inquiry) != :wrong)
@@ -29,7 +23,7 @@ test "just one of the 120 ways to send the owners wins" {
 }
 
 test "a win is a deduction only if no other ending was left" {
-  var inquiry = evening()
+  var inquiry = whole_day(goggles_day())
   inquiry.ask(Question { moment: 3, guest: :eva })
   expect judge(right, inquiry) == :lucky
   inquiry.ask(Question { moment: 4, guest: :ada })

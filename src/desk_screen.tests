@@ -3,9 +3,9 @@ import ./chart_reader { Reading }
 import ./day { Scene }
 import ./hands { catalog }
 import ./keys { down, escape, right, room_keys, sample_home, up }
-import ./player { Player, day_at, hear_day }
+import ./player { Player, hear_day }
 import ./puzzle { Allowance, Level, Puzzle }
-import ./samples { goggles_day }
+import ./samples { day_at, goggles_day }
 import ./screen_reader { bags_in_row, line_with }
 
 test "of the 120 ways to fill in the desk, only the true one earns a star" {

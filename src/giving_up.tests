@@ -1,7 +1,8 @@
 // What q does at each point in a game.
 import ./keys { down, escape, left, right, trainee_home, typing, up }
-import ./player { Player, day_at, hear_day, start_day }
+import ./player { Player, hear_day, start_day }
 import ./puzzle { Level }
+import ./samples { day_at }
 import ./screen_reader { bags_in_row, heading }
 
 const question = "Give up this day?"

@@ -1,5 +1,5 @@
 import ./cast { Bag, Guest }
-import ./samples { goggles_day }
+import ./samples { Row, goggles_day, meetings_of }
 
 // The slow model: lists the stories that fit just these clues, and looks for the bag in them.
 fn is_justified(crossing: Crossing, cited: [Citation], scenes: [Scene]) -> Bool {
@@ -34,15 +34,12 @@ test "fewer clues come before reading order, which breaks ties" {
   expect simplest(scenes, [needs_both, second, first]).crossing == first
 }
 
-type Row = Size where it < 3
-
 test "the search agrees with trying every set of clues" (
   parties: [(Guest, Guest, Guest); 3],
   story: u8,
   remarks: [(Row, Clue); 8],
 ) {
-  var scenes =
-    parties[..].map(((a, b, c)) => Scene { place: :pool, party: Set.of([a, b, c]).keys() })
+  var scenes = meetings_of(parties)
   unremarked = ledger.stories(scenes)
   truth = unremarked[story % unremarked.size]
   var clues = List<Citation>()

@@ -1,10 +1,4 @@
-import ./samples { goggles_day }
-
-fn whole_day(take puzzle: Puzzle) -> Inquiry {
-  var inquiry = Inquiry(puzzle)
-  while not inquiry.has_heard_all() { inquiry.hear_next_scene() }
-  inquiry
-}
+import ./samples { goggles_day, whole_day }
 
 test "a remark counts only once it has been heard" {
   var inquiry = Inquiry(goggles_day())

@@ -1,6 +1,4 @@
-import ./day { Clue }
-
-fn meeting(party: [Guest], clues: [Clue] = []) -> Scene { Scene { place: :pool, party, clues } }
+import ./samples { meeting, meetings_of }
 
 // Writes the ledger with a word for each guest, and a line for each scene.
 fn chart(scenes: [Scene]) -> List<Text> {
@@ -52,7 +50,7 @@ fn deals(party: [Guest], pile: [Bag], held: [Bag]) -> List<List<Bag>> {
 test "the stories are those that come of dealing out each pile" (
   parties: [(Guest, Guest, Guest); 3],
 ) {
-  scenes = parties.map(((a, b, c)) => meeting(Set.of([a, b, c]).keys()))
+  scenes = meetings_of(parties)
   var dealt: List<List<List<Bag>>> = [[copy Bag.all[..]]]
   for scene in scenes {
     dealt = dealt.flat_map(rows => {

@@ -1,8 +1,9 @@
 // Nothing that she does during one day counts on the next, by n or by l.
 import ./app { App }
 import ./keys { trainee_home }
-import ./player { Player, day_at, hear_day, start_day }
+import ./player { Player, hear_day, start_day }
 import ./puzzle { Allowance, Level, Puzzle }
+import ./samples { day_at }
 import ./screen_reader { heading }
 
 test "one day's hint doesn't cost a star on the next" {

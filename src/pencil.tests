@@ -1,5 +1,5 @@
 import ./ledger
-import ./samples { goggles_day }
+import ./samples { goggles_day, meetings_of }
 
 // Makes these crossings, even any that `toggle` would refuse.
 pub fn with_crossings(crossings: [Crossing]) -> Pencil { Pencil { crossings } }
@@ -62,7 +62,7 @@ test "undo goes back through each change, and clearing nothing isn't one" {
 test "with no crossings, a cell has the bags that it could have if nobody had spoken" (
   parties: [(Guest, Guest, Guest); 3],
 ) {
-  scenes = parties[..].map(((a, b, c)) => Scene { place: :pool, party: Set.of([a, b, c]).keys() })
+  scenes = meetings_of(parties)
   stories = ledger.stories(scenes)
   for moment in 0..scenes.size {
     for guest in Guest.all {

@@ -9,9 +9,6 @@ import ./samples { goggles_day }
 import ./view
 import ./words
 
-// A generated day for each level.
-pub fn day_at(level: Level) -> Puzzle { Puzzle.generate(level, 5) }
-
 pub data Player { app: App, session: ui.Session = ui.Session.new((80, 24)) }
 
 pub fn Player.new(take puzzle: Puzzle, in_pencil: Bool = false) -> Player {

@@ -1,7 +1,6 @@
-import ./day { Clue, Scene }
+import ./day { Scene }
 import ./ledger
-
-fn meeting(party: [Guest], clues: [Clue] = []) -> Scene { Scene { place: :pool, party, clues } }
+import ./samples { meeting }
 
 fn questions_needed(scenes: [Scene]) -> Size {
   possible = ledger.stories(scenes)

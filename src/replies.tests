@@ -5,9 +5,10 @@ import ./cast { Guest }
 import ./day { hands_before }
 import ./keys { right, up }
 import ./ledger
-import ./player { Player, day_at }
+import ./player { Player }
 import ./puzzle { Level, Puzzle }
 import ./questions { open_questions }
+import ./samples { day_at }
 
 // GUEST stands for the guest under the cursor, and COUNT for the number of endings.
 fn is_true(clause: Str, app: App) -> Bool {
