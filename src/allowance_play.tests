@@ -150,7 +150,8 @@ test "the instructions say how her questions compare with what's needed, and fit
   var player = hear_day(level, 1, allowance, in_pencil)
   help = player.screen("?")
   text = prose(help)
-  expect text.contains(sentence) and text.contains("just enough") == (allowance == level.questions)
+  expect text.contains(sentence)
+    and text.contains("just enough") == (allowance == level.usual_questions)
   ending = if in_pencil { "and costs the third star." } else { "h points to a good question." }
   expect text.ends_with("{ending} Esc back") and not help.contains("…")
 }

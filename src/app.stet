@@ -103,7 +103,7 @@ pub fn App.knowledge(self) -> Knowledge { @inquiry.knowledge() }
 pub fn App.is_under_way(self) -> Bool { @inquiry.heard.size > 1 and @mode is not :finished(_, _) }
 
 pub fn App.stars(self, verdict: Verdict) -> Size {
-  spec kept_to_the_usual = @inquiry.asked.size <= @inquiry.puzzle.level.questions
+  spec kept_to_the_usual = @inquiry.asked.size <= @inquiry.puzzle.level.usual_questions
   claim (result == 3) == (verdict is :deduced and @hints.is_empty() and kept_to_the_usual)
   claim match verdict {
     :deduced => 2 <= result <= 3

@@ -22,7 +22,7 @@ test "whatever is pressed, the screen fits and the rules hold" (
     expect not screen.contains("…") and screen.lines().size == 24
 
     inquiry = player.app.inquiry
-    expect inquiry.puzzle == puzzle and inquiry.asked.size <= (allowance else level.questions)
+    expect inquiry.puzzle == puzzle and inquiry.asked.size <= (allowance else level.usual_questions)
     expect inquiry.stories().has(puzzle.truth[..inquiry.heard.size])
     expect if player.app.marks is :pins(pinned) { pins.are_possible(pinned, inquiry.stories()) }
   }
@@ -83,7 +83,7 @@ const look_around: List<Text> = ["h", "\r", "n", "abcde", "s", "1\r", escape, "?
 
 test "after each answer, the screen is the same for every story that's left" {
   level = each(Level.all)
-  (puzzle, answers) = (day_at(level), each(0..=level.questions))
+  (puzzle, answers) = (day_at(level), each(0..=level.usual_questions))
   script = [" ".repeat(level.meetings) + "h\ry".repeat(answers)][..] + look_around
   for story in stories_after(puzzle, script) {
     expect_same_screens(puzzle, twin_of(puzzle, story), script)

@@ -29,7 +29,7 @@ fn expect_true_screen(app: App, screen: Str) {
   }
 
   expect rows[0].contains(
-    " {(puzzle.allowance else puzzle.level.questions) - app.inquiry.asked.size} question"
+    " {(puzzle.allowance else puzzle.level.usual_questions) - app.inquiry.asked.size} question"
   )
   if screen.contains("could have ended in") {
     expect screen.contains("ended in {count_endings(stories)} ways")
@@ -76,7 +76,7 @@ fn expect_true_screen(app: App, screen: Str) {
   is_offer = app.mode is :confirming
   is_settled = heard.size == puzzle.scenes.size and count_endings(stories) == 1
   expect screen.contains("An extra question rules out three stars.")
-    == (is_offer and app.inquiry.asked.size + 1 > puzzle.level.questions)
+    == (is_offer and app.inquiry.asked.size + 1 > puzzle.level.usual_questions)
   expect screen.contains("The ending is already settled.")
     == (is_offer and is_settled and not app.is_in_pencil())
 }
@@ -85,7 +85,7 @@ test "the screen is true at each scene, hint and answer" {
   puzzle = day_at(each(Level.all))
   expect puzzle.scenes.any(scene => scene.party.size == 3)
   var player = Player(puzzle)
-  for key in "x{" ".repeat(puzzle.level.meetings)}{"h\ry".repeat(puzzle.level.questions)}h".chars {
+  for key in "x{" ".repeat(puzzle.level.meetings)}{"h\ry".repeat(puzzle.level.usual_questions)}h".chars {
     screen = player.press("{key}").text()
     expect_true_screen(player.app, screen)
   }

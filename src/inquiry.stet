@@ -43,9 +43,9 @@ pub fn Inquiry.questions_left(self) -> Size {
 }
 
 // Returns how many questions she has asked beyond the level's usual number.
-pub fn Inquiry.extra_questions(self) -> Size { max(@asked.size - @puzzle.level.questions, 0) }
+pub fn Inquiry.extra_questions(self) -> Size { max(@asked.size - @puzzle.level.usual_questions, 0) }
 
-pub fn Inquiry.is_next_question_extra(self) -> Bool { @asked.size >= @puzzle.level.questions }
+pub fn Inquiry.is_next_question_extra(self) -> Bool { @asked.size >= @puzzle.level.usual_questions }
 
 // All that the screens are told of a day before the verdict.
 pub data Knowledge {

@@ -6,16 +6,21 @@ import ./hands { Hands, catalog }
 import ./ledger
 import ./questions { Question, can_settle, is_solvable, open_questions }
 
-pub table Level | title: Str | meetings: Size | trios: Size | questions: Size | min_endings: Size {
-  trainee       | "Trainee"  | 5              | 1           | 1               | 2
-  clerk         | "Clerk"    | 7              | 3           | 2               | 4
-  manager       | "Manager"  | 9              | 5           | 3               | 7
+// A level's days are made to need exactly its usual number of questions.
+pub table Level | title: Str | meetings: Size | trios: Size | usual_questions: Size
+    | min_endings: Size {
+  trainee | "Trainee" | 5 | 1 | 1 | 2
+  clerk   | "Clerk"   | 7 | 3 | 2 | 4
+  manager | "Manager" | 9 | 5 | 3 | 7
 }
 
 // A number of questions that the player has chosen to get, in place of a level's usual number.
 pub type Allowance = Int where 1 <= it <= 9
 
-pub fn Level.questions_with(self, allowance: Allowance?) -> Size { allowance else @questions }
+// Returns how many questions she gets.
+pub fn Level.questions_allowed(self, allowance: Allowance?) -> Size {
+  allowance else @usual_questions
+}
 
 // A day with more stories than this is too tangled to reason about, and slow to check.
 const max_stories = 40
@@ -34,7 +39,7 @@ pub type Puzzle {
   // What really happened obeys the rules, and every remark about it is true.
   claim fits(@truth, @scenes)
   // The player's questions are enough to leave one ending, whatever their answers are.
-  claim is_solvable(ledger.stories(@scenes), @level.questions_with(@allowance))
+  claim is_solvable(ledger.stories(@scenes), @level.questions_allowed(@allowance))
   claim @scenes.size > 0
 
 // Returns none if this isn't a true story, or if it would take luck to work out its ending.
@@ -48,17 +53,17 @@ pub fn Puzzle.checked(
   claim (result is not none)
     == (not (old scenes).is_empty()
       and fits(old truth, old scenes)
-      and is_solvable(ledger.stories(old scenes), level.questions_with(allowance)))
+      and is_solvable(ledger.stories(old scenes), level.questions_allowed(allowance)))
 
   if scenes.is_empty() or not fits(truth, scenes) { return none }
-  if not can_settle(ledger.stories(scenes), level.questions_with(allowance)) { return none }
+  if not can_settle(ledger.stories(scenes), level.questions_allowed(allowance)) { return none }
   Puzzle { level, number, scenes, truth, allowance }
 }
 
 pub fn Puzzle.questions_allowed(self) -> Size {
-  claim result == if @allowance is some(chosen) { chosen } else { @level.questions }
+  claim result == if @allowance is some(chosen) { chosen } else { @level.usual_questions }
 
-  @level.questions_with(@allowance)
+  @level.questions_allowed(@allowance)
 }
 
 pub fn Puzzle.places(self) -> List<Place> { @scenes.map(scene => scene.place) }
@@ -87,7 +92,7 @@ pub fn Puzzle.with_allowance(self, allowance: Allowance?) -> Puzzle {
   claim result.truth == @truth and have_the_same_meetings(result.scenes, @scenes)
   claim if result.questions_allowed() >= @questions_allowed() { result.scenes == @scenes }
 
-  allowed = @level.questions_with(allowance)
+  allowed = @level.questions_allowed(allowance)
   proof questions.spare_questions_do_no_harm(ledger.stories(@scenes), @questions_allowed(), allowed)
   var scenes = @scenes, rng = random.new(@number)
   while not can_settle(ledger.stories(scenes), allowed) {
@@ -190,15 +195,15 @@ fn candidate_remarks(scene: Scene, before: Hands, after: Hands, edit rng: Rng) -
 // A day is interesting if most bags go astray, every question is needed, and it matters which ones
 // are asked.
 fn is_interesting(possible: [Story], level: Level) -> Bool {
-  if not (level.min_endings <= ledger.ending_count(possible) <= 3.pow(level.questions)) {
+  if not (level.min_endings <= ledger.ending_count(possible) <= 3.pow(level.usual_questions)) {
     return false
   }
 
   if possible.any(story => stray_count(ledger.ending(story)) < 3) { return false }
-  if can_settle(possible, level.questions - 1) { return false }
+  if can_settle(possible, level.usual_questions - 1) { return false }
 
   open = open_questions(possible)
-  sound = open.count(question => question.is_sound(possible, level.questions))
+  sound = open.count(question => question.is_sound(possible, level.usual_questions))
   sound > 0 and sound * 2 <= open.size
 }
 

@@ -24,9 +24,9 @@ test "a day needs all of its questions and no more, whichever story is true" {
   puzzle = Puzzle.generate(level, each(1, 2, 3, 4, 5, 999_999))
   possible = ledger.stories(puzzle.scenes)
   expect possible.has(puzzle.truth) and ledger.ending_count(possible) >= level.min_endings
-  expect most_questions_asked(possible, level.questions) == level.questions
+  expect most_questions_asked(possible, level.usual_questions) == level.usual_questions
   open = open_questions(possible)
-  expect 2 * open.count(question => question.is_sound(possible, level.questions)) <= open.size
+  expect 2 * open.count(question => question.is_sound(possible, level.usual_questions)) <= open.size
   expect stray_count(ledger.ending(puzzle.truth)) >= 3
 }
 
@@ -69,7 +69,7 @@ test "every remark is news, even beside the others in its scene" {
 test "with at least the usual number of questions, the day is just as it was" {
   usual = Puzzle.generate(each(Level.all), 1)
   expect usual.with_allowance(none) == usual
-  for allowed in usual.level.questions..=9 {
+  for allowed in usual.level.usual_questions..=9 {
     puzzle = usual.with_allowance(allowed)
     expect puzzle.questions_allowed() == allowed
     expect puzzle.scenes == usual.scenes and puzzle.truth == usual.truth

@@ -46,7 +46,7 @@ fn expect_true_reply(app: App) {
 
 test "in every cell, what's said of a question that's refused is true" {
   puzzle = day_at(each(Level.all))
-  answers = each(0..=puzzle.level.questions)
+  answers = each(0..=puzzle.level.usual_questions)
   to_last_scene = " ".repeat(puzzle.level.meetings)
   var player = Player(puzzle)
   _ = player.press(to_last_scene + "h\ry".repeat(answers) + to_last_scene)

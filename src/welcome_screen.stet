@@ -27,7 +27,7 @@ pub fn show(edit app: App) {
   ink.heading("Choose your shift for day {known.number}{ink.pencil_note(app.is_in_pencil())}")
   for i, key in "123".char_list() {
     level = Level.all[i]
-    questions = level.questions_with(known.allowance).with_noun("question", "questions")
+    questions = level.questions_allowed(known.allowance).with_noun("question", "questions")
     line([
       accent("  {key}  "),
       strong(level.title.pad_end(10)),
