@@ -1,5 +1,5 @@
 // Games with a chosen number of questions, played by their keys.
-import ./app { App }
+import ./game { Game }
 import ./keys { clerk_home, trainee_home }
 import ./player { Player, hear_day, start_day }
 import ./puzzle { Level }
@@ -98,7 +98,7 @@ test "in pencil too, the usual number of questions can earn three stars" {
 
 test "the welcome screen shows what she'll get at each level, and that lasts through l" {
   (allowance, questions) = each((1, "1 question"), (4, "4 questions"))
-  var player = Player { app: App.at_welcome(1, in_pencil: false, allowance) }
+  var player = Player { app: Game.at_welcome(1, in_pencil: false, allowance) }
   for typed in ["", "1     {trainee_home}l"] {
     expect player.screen(typed).count("mix-ups, {questions}") == 3
   }
@@ -107,7 +107,7 @@ test "the welcome screen shows what she'll get at each level, and that lasts thr
 }
 
 test "if she doesn't choose, each level has its usual number, before l and after it" {
-  var player = Player { app: App.at_welcome(1, in_pencil: false) }
+  var player = Player { app: Game.at_welcome(1, in_pencil: false) }
   for typed in ["", "1     {trainee_home}l"] {
     screen = player.screen(typed)
     expect screen.contains("Trainee   5 mix-ups, 1 question")

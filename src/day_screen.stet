@@ -1,41 +1,41 @@
 // The main screen: the ledger, and below it the scene that the cursor is on.
 import extra/term_ui as ui
-import ./app { App }
 import ./cast { Bag }
 import ./chart { Chart }
 import ./day { Scene, Story }
+import ./game { Game }
 import ./ink { faint, line, plain }
 import ./ledger
 import ./marks { Marks }
 import ./pins
 import ./words
 
-pub fn show(edit app: App) {
-  known = app.knowledge()
+pub fn show(edit game: Game) {
+  known = game.knowledge()
   shown = Chart {
     scenes: known.heard,
     stories: known.stories,
-    marks: app.marks,
-    cursor: (app.moment, app.guest),
+    marks: game.marks,
+    cursor: (game.moment, game.guest),
   }
 
   possibilities = ledger.ending_count(known.stories).with_noun("possibility", "possibilities")
   questions = known.questions_left.with_noun("question", "questions")
-  status = if app.is_in_pencil() { questions } else { "{possibilities}, {questions}" }
-  ink.masthead(known, app.is_in_pencil(), status)
+  status = if game.is_in_pencil() { questions } else { "{possibilities}, {questions}" }
+  ink.masthead(known, game.is_in_pencil(), status)
   line(chart.guest_names())
   for moment in 0..known.heard.size { line(shown.scene_row(moment)) }
   for place in known.upcoming { line(chart.upcoming_row(place)) }
   line(shown.summary_row(if known.upcoming.is_empty() { "Evening" } else { "So far" }))
-  scene_report(known.heard[app.moment])
+  scene_report(known.heard[game.moment])
   ui.spacer()
-  notice = if app.notice.is_empty() { reminder(app.marks, known.stories) } else { app.notice }
+  notice = if game.notice.is_empty() { reminder(game.marks, known.stories) } else { game.notice }
   ui.text(notice, style: ink.blue)
   line(chart.legend())
-  if app.mode is :confirming {
-    confirming_keys(edit app)
+  if game.mode is :confirming {
+    confirming_keys(edit game)
   } else {
-    browsing_keys(edit app, known.upcoming.is_empty())
+    browsing_keys(edit game, known.upcoming.is_empty())
   }
 }
 
@@ -51,12 +51,12 @@ fn reminder(marks: Marks, stories: [Story]) -> Text {
   }
 }
 
-fn browsing_keys(edit app: App, has_heard_all: Bool) {
+fn browsing_keys(edit game: Game, has_heard_all: Bool) {
   next = ("Space", "next")
   move = ("←↑↓→", "move")
 
   // In pencil the line has room for just one of those.
-  ledger_keys: List<(Str, Str)> = if app.is_in_pencil() {
+  ledger_keys: List<(Str, Str)> = if game.is_in_pencil() {
     [if has_heard_all { move } else { next }, ("a-e", "cross out"), ("u", "undo")]
   } else {
     [next, move, ("a-e", "pin")]
@@ -65,29 +65,29 @@ fn browsing_keys(edit app: App, has_heard_all: Bool) {
   ink.key_line(
     ledger_keys + [("Enter", "ask"), ("h", "hint"), ("s", "send"), ("?", "help"), ("q", "quit")]
   )
-  if ui.is_pressed(:char(' ')) or ui.is_pressed(:down) { app.perform(:step_forward) }
-  if ui.is_pressed(:up) { app.perform(:step_back) }
-  if ui.is_pressed(:left) { app.perform(:previous_guest) }
-  if ui.is_pressed(:right) { app.perform(:next_guest) }
-  if ui.is_pressed(:enter) { app.perform(:propose_question) }
-  if ui.is_pressed(:char('h')) { app.perform(:give_hint) }
-  if ui.is_pressed(:char('s')) { app.perform(:open_desk) }
-  if ui.is_pressed(:char('?')) { app.perform(:open_help) }
-  if ui.is_pressed(:char('u')) { app.perform(:undo_crossing) }
-  if ui.is_pressed(:char('x')) { app.perform(:clear_marks) }
+  if ui.is_pressed(:char(' ')) or ui.is_pressed(:down) { game.perform(:step_forward) }
+  if ui.is_pressed(:up) { game.perform(:step_back) }
+  if ui.is_pressed(:left) { game.perform(:previous_guest) }
+  if ui.is_pressed(:right) { game.perform(:next_guest) }
+  if ui.is_pressed(:enter) { game.perform(:propose_question) }
+  if ui.is_pressed(:char('h')) { game.perform(:give_hint) }
+  if ui.is_pressed(:char('s')) { game.perform(:open_desk) }
+  if ui.is_pressed(:char('?')) { game.perform(:open_help) }
+  if ui.is_pressed(:char('u')) { game.perform(:undo_crossing) }
+  if ui.is_pressed(:char('x')) { game.perform(:clear_marks) }
 
   for bag in Bag.all {
     if ui.is_pressed(:char(bag.letter.lower_ascii())) or ui.is_pressed(:char(bag.letter)) {
-      app.perform(:toggle_mark(bag))
+      game.perform(:toggle_mark(bag))
     }
   }
 }
 
 // Enter doesn't confirm, so that a key that's held down can't spend a question.
-fn confirming_keys(edit app: App) {
+fn confirming_keys(edit game: Game) {
   ink.key_line([("y", "spend a question"), ("n", "never mind")])
-  if ui.is_pressed(:char('y')) { app.perform(:confirm_question) }
-  if ui.is_pressed(:char('n')) or ui.is_pressed(:escape) { app.perform(:go_back) }
+  if ui.is_pressed(:char('y')) { game.perform(:confirm_question) }
+  if ui.is_pressed(:char('n')) or ui.is_pressed(:escape) { game.perform(:go_back) }
 }
 
 fn scene_report(scene: Scene) {

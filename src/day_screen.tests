@@ -17,19 +17,19 @@ fn count_endings(stories: [Story]) -> Size {
   Set.of(stories.map(story => story[story.size - 1])).size
 }
 
-fn expect_true_screen(app: App, screen: Str) {
-  (puzzle, heard) = (app.inquiry.puzzle, app.inquiry.heard)
+fn expect_true_screen(game: Game, screen: Str) {
+  (puzzle, heard) = (game.inquiry.puzzle, game.inquiry.heard)
   rows = screen.lines()
   stories = ledger.stories(heard)
-  expect rows[0].contains("in pencil") == app.is_in_pencil()
-  if app.is_in_pencil() {
+  expect rows[0].contains("in pencil") == game.is_in_pencil()
+  if game.is_in_pencil() {
     expect not screen.contains("possibilit")
   } else {
     expect rows[0].contains(" {count_endings(stories)} possibilit")
   }
 
   expect rows[0].contains(
-    " {(puzzle.allowance else puzzle.level.usual_questions) - app.inquiry.asked.size} question"
+    " {(puzzle.allowance else puzzle.level.usual_questions) - game.inquiry.asked.size} question"
   )
   if screen.contains("could have ended in") {
     expect screen.contains("ended in {count_endings(stories)} ways")
@@ -37,9 +37,9 @@ fn expect_true_screen(app: App, screen: Str) {
 
   if screen.contains("Only one ending") { expect count_endings(stories) == 1 }
 
-  reading = Reading { header: rows[1], scenes: heard, stories, marks: app.marks }
+  reading = Reading { header: rows[1], scenes: heard, stories, marks: game.marks }
   for moment in 0..heard.size {
-    reading.expect_scene_row(rows[2 + moment], moment, moment == app.moment)
+    reading.expect_scene_row(rows[2 + moment], moment, moment == game.moment)
   }
 
   for moment in heard.size..puzzle.scenes.size {
@@ -52,33 +52,33 @@ fn expect_true_screen(app: App, screen: Str) {
   reading.expect_summary_row(below[0])
 
   // The report names who met, and has a line for each clue, which is true of what happened.
-  scene = heard[app.moment]
+  scene = heard[game.moment]
   expect guests_named_in(below[2]) == scene.party
   quotations = below.filter(row => row.contains("“"))
   expect quotations.size == scene.clues.size
   for i, row in quotations {
     statement =
-      english.understand(row.trim().cut_text(" (").0, hands_before(puzzle.truth, app.moment))
+      english.understand(row.trim().cut_text(" (").0, hands_before(puzzle.truth, game.moment))
     expect statement.guest == scene.clues[i].subject()
-      and statement.is_true(puzzle.truth[app.moment])
+      and statement.is_true(puzzle.truth[game.moment])
   }
 
   // The offer of a question lists every answer that it could get, or in pencil the whole party.
-  if app.mode is :confirming {
+  if game.mode is :confirming {
     offer = below.first_where(row => row.contains("It was ")) else panic("no answers in {screen}")
     givers = Guest.all.filter(giver => stories.any(story => {
-      hands_before(story, app.moment).bag_of(giver) == story[app.moment].bag_of(app.guest)
+      hands_before(story, game.moment).bag_of(giver) == story[game.moment].bag_of(game.guest)
     }))
 
-    expect guests_named_in(offer) == if app.is_in_pencil() { scene.party } else { givers }
+    expect guests_named_in(offer) == if game.is_in_pencil() { scene.party } else { givers }
   }
 
-  is_offer = app.mode is :confirming
+  is_offer = game.mode is :confirming
   is_settled = heard.size == puzzle.scenes.size and count_endings(stories) == 1
   expect screen.contains("An extra question rules out three stars.")
-    == (is_offer and app.inquiry.asked.size + 1 > puzzle.level.usual_questions)
+    == (is_offer and game.inquiry.asked.size + 1 > puzzle.level.usual_questions)
   expect screen.contains("The ending is already settled.")
-    == (is_offer and is_settled and not app.is_in_pencil())
+    == (is_offer and is_settled and not game.is_in_pencil())
 }
 
 test "the screen is true at each scene, hint and answer" {

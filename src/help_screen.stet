@@ -1,12 +1,12 @@
 // The page of instructions.
 import extra/term_ui as ui
-import ./app { App }
+import ./game { Game }
 import ./ink
 import ./inquiry { Knowledge }
 
-pub fn show(edit app: App) {
-  paragraphs = instructions(app.knowledge(), app.is_in_pencil())
-  ink.heading("How to play{ink.pencil_note(app.is_in_pencil())}")
+pub fn show(edit game: Game) {
+  paragraphs = instructions(game.knowledge(), game.is_in_pencil())
+  ink.heading("How to play{ink.pencil_note(game.is_in_pencil())}")
   ui.column(gap: 1, () => {
     for (topic, text) in paragraphs {
       ui.row(() => {
@@ -18,7 +18,7 @@ pub fn show(edit app: App) {
 
   ui.spacer()
   ink.key_line([("Esc", "back")])
-  if ui.is_pressed(:escape) or ui.is_pressed(:char('?')) { app.perform(:go_back) }
+  if ui.is_pressed(:escape) or ui.is_pressed(:char('?')) { game.perform(:go_back) }
 }
 
 // Returns each topic with its paragraph.

@@ -4,7 +4,7 @@ import io
 import screen_io { ScreenIo }
 import terminal
 import extra/term_ui as ui
-import ./app { App }
+import ./game { Game }
 import ./puzzle { Allowance, DayNumber, Level, Puzzle, last_day }
 import ./view
 
@@ -24,10 +24,10 @@ Options is cli.Cli {
 const time_to_stop = 5s
 
 // Takes over the terminal, runs the view until it ends, and then puts the terminal back.
-fn run_on_screen(edit app: App) -> ui.Ending {
+fn run_on_screen(edit game: Game) -> ui.Ending {
   (ending, received) = terminal.full_screen(time_to_stop, screen => with ScreenIo = screen.io() {
     options = ui.Options { uses_mouse: false, uses_alt: false }
-    ui.run(edit app, options, (edit draft, edit provider) => with ui.View = edit provider {
+    ui.run(edit game, options, (edit draft, edit provider) => with ui.View = edit provider {
       view.show(edit draft)
     })
   })
@@ -40,13 +40,13 @@ fn run_on_screen(edit app: App) -> ui.Ending {
 fn main() -> u8 {
   options = cli.read<Options>("bluebags") catch e { return cli.report(e) }
   day = options.day else (1 + Random.below(last_day))
-  var app = if options.level is some(level) {
-    App(Puzzle.generate(level, day).with_allowance(options.questions), options.pencil)
+  var game = if options.level is some(level) {
+    Game(Puzzle.generate(level, day).with_allowance(options.questions), options.pencil)
   } else {
-    App.at_welcome(day, options.pencil, options.questions)
+    Game.at_welcome(day, options.pencil, options.questions)
   }
 
-  ending = run_on_screen(edit app) catch e {
+  ending = run_on_screen(edit game) catch e {
     return io.report(1, "bluebags: can't use the terminal: {e}")
   }
 

@@ -1,5 +1,5 @@
 // Nothing that she does during one day counts on the next, by n or by l.
-import ./app { App }
+import ./game { Game }
 import ./keys { trainee_home }
 import ./player { Player, hear_day, start_day }
 import ./puzzle { Allowance, Level, Puzzle }
@@ -17,16 +17,16 @@ test "one day's hint doesn't cost a star on the next" {
 }
 
 // Goes on from a verdict in each way. It compares whole games, so it covers fields that are added.
-fn expect_fresh_starts(finished: App) {
+fn expect_fresh_starts(finished: Game) {
   (known, in_pencil) = (finished.knowledge(), finished.is_in_pencil())
   var player = Player { app: finished }
   _ = player.press("l")
-  expect player.app == App.at_welcome(known.number + 1, in_pencil, known.allowance)
+  expect player.app == Game.at_welcome(known.number + 1, in_pencil, known.allowance)
   for (typed, level) in [("n", known.level), ("l1", :trainee), ("l2", :clerk), ("l3", :manager)] {
     player = Player { app: finished }
     _ = player.press(typed)
     next = Puzzle.generate(level, known.number + 1).with_allowance(known.allowance)
-    expect player.app == App(next, in_pencil)
+    expect player.app == Game(next, in_pencil)
   }
 }
 

@@ -1,6 +1,6 @@
 // Games in pencil, played by their keys. Most are on the trainee's first day.
-import ./app { App }
 import ./cast { Guest }
+import ./game { Game }
 import ./keys { escape, trainee_home, typing }
 import ./player { Player, hear_day, start_day }
 import ./screen_reader { bags_in_row }
@@ -98,7 +98,7 @@ test "a question lists everyone in the mix-up, and its answer crosses nothing ou
 }
 
 test "p switches pencil at the welcome screen, which shows the choice" {
-  var player = Player { app: App.at_welcome(1, in_pencil: false) }
+  var player = Player { app: Game.at_welcome(1, in_pencil: false) }
   expect player.screen().contains("Pencil    off") and not player.screen().contains("in pencil")
   expect player.screen("p").contains("Pencil    on")
     and player.screen().contains("day 1, in pencil")
@@ -107,7 +107,7 @@ test "p switches pencil at the welcome screen, which shows the choice" {
 }
 
 test "switching pencil on and off again gives the usual game" {
-  var player = Player { app: App.at_welcome(1, in_pencil: false) }
+  var player = Player { app: Game.at_welcome(1, in_pencil: false) }
   screen = player.screen("pp1     ")
   expect screen.contains("2 possibilities, 1 question") and not screen.contains("pencil")
   expect bags_in_row(screen, "Evening") == "D AE C AE B"

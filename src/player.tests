@@ -1,18 +1,18 @@
 // Plays whole games for tests, by pressing keys and looking at the screen.
 import extra/term_ui as ui
 import extra/tui { Frame }
-import ./app { App }
 import ./cast { Guest }
+import ./game { Game }
 import ./keys { down, escape, right, typing, up }
 import ./puzzle { Allowance, DayNumber, Level, Puzzle }
 import ./samples { goggles_day }
 import ./view
 import ./words
 
-pub data Player { app: App, session: ui.Session = ui.Session.new((80, 24)) }
+pub data Player { app: Game, session: ui.Session = ui.Session.new((80, 24)) }
 
 pub fn Player.new(take puzzle: Puzzle, in_pencil: Bool = false) -> Player {
-  Player { app: App(puzzle, in_pencil) }
+  Player { app: Game(puzzle, in_pencil) }
 }
 
 // Starts a generated day, and leaves her at check-in.

@@ -1,8 +1,8 @@
 // Reads the game's replies as a player would, and checks each clause against the stories that fit
 // the clues. A new clause fails the tests until its meaning is written here.
-import ./app { App }
 import ./cast { Guest }
 import ./day { hands_before }
+import ./game { Game }
 import ./keys { right, up }
 import ./ledger
 import ./player { Player }
@@ -11,9 +11,9 @@ import ./questions { open_questions }
 import ./samples { day_at }
 
 // GUEST stands for the guest under the cursor, and COUNT for the number of endings.
-fn is_true(clause: Str, app: App) -> Bool {
-  (moment, guest, stories) = (app.moment, app.guest, app.inquiry.stories())
-  (party, allowed) = (app.inquiry.heard[moment].party, app.inquiry.questions_left())
+fn is_true(clause: Str, game: Game) -> Bool {
+  (moment, guest, stories) = (game.moment, game.guest, game.inquiry.stories())
+  (party, allowed) = (game.inquiry.heard[moment].party, game.inquiry.questions_left())
   endings = ledger.ending_count(stories)
   match clause {
     "GUEST wasn't in a mix-up here" => not party.has(guest)
@@ -27,21 +27,21 @@ fn is_true(clause: Str, app: App) -> Bool {
     "It could have ended in COUNT ways" => endings > 1
     "and you'll have to guess" => endings > 1 and allowed == 0
     "Press s to send the owners" | "Press s to send the owners to their bags" =>
-      app.inquiry.has_heard_all()
+      game.inquiry.has_heard_all()
     "Try asking about GUEST here" | "Whatever the answer is" =>
-      allowed > 0 and app.question().is_open(stories)
-    "you'll be able to finish" => app.question().is_sound(stories, allowed)
+      allowed > 0 and game.question().is_open(stories)
+    "you'll be able to finish" => game.question().is_sound(stories, allowed)
     "No question is sure to settle it now" | "so you may have to guess" =>
       not questions.can_settle(stories, allowed)
     else => panic("what does the game mean by {clause}")
   }
 }
 
-fn expect_true_reply(app: App) {
-  endings = ledger.ending_count(app.inquiry.stories())
-  reply = app.notice.replace(app.guest.first_name, "GUEST").replace(" {endings} ", " COUNT ")
+fn expect_true_reply(game: Game) {
+  endings = ledger.ending_count(game.inquiry.stories())
+  reply = game.notice.replace(game.guest.first_name, "GUEST").replace(" {endings} ", " COUNT ")
   clauses = reply.replace(", ", ". ").trim_suffix(".").split_text(". ")
-  expect clauses.filter(clause => not is_true(clause, app)) == []
+  expect clauses.filter(clause => not is_true(clause, game)) == []
 }
 
 test "in every cell, what's said of a question that's refused is true" {
@@ -62,13 +62,13 @@ test "in every cell, what's said of a question that's refused is true" {
 }
 
 // Takes a hint now, and after every run of questions that she could go on to ask.
-fn expect_true_hints(app: App) {
-  var hinted = copy app
+fn expect_true_hints(game: Game) {
+  var hinted = copy game
   hinted.perform(:give_hint)
   expect_true_reply(hinted)
-  if app.inquiry.questions_left() == 0 { return }
-  for question in open_questions(app.inquiry.stories()) {
-    var answered = copy app
+  if game.inquiry.questions_left() == 0 { return }
+  for question in open_questions(game.inquiry.stories()) {
+    var answered = copy game
     while answered.moment != question.moment {
       answered.perform(if answered.moment < question.moment { :step_forward } else { :step_back })
     }
@@ -80,15 +80,15 @@ fn expect_true_hints(app: App) {
 }
 
 test "whatever she has asked, what a hint says is true" {
-  var app = App(Puzzle.generate(each(Level.all), each(11, 12, 13)))
-  while not app.inquiry.has_heard_all() { app.perform(:step_forward) }
-  expect_true_hints(app)
+  var game = Game(Puzzle.generate(each(Level.all), each(11, 12, 13)))
+  while not game.inquiry.has_heard_all() { game.perform(:step_forward) }
+  expect_true_hints(game)
 }
 
 test "with more or fewer questions than usual, what a hint says is still true" {
   (level, allowance) =
     each((Level.trainee, 9), (Level.clerk, 1), (Level.clerk, 3), (Level.manager, 2))
-  var app = App(day_at(level).with_allowance(allowance))
-  while not app.inquiry.has_heard_all() { app.perform(:step_forward) }
-  expect_true_hints(app)
+  var game = Game(day_at(level).with_allowance(allowance))
+  while not game.inquiry.has_heard_all() { game.perform(:step_forward) }
+  expect_true_hints(game)
 }

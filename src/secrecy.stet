@@ -1,9 +1,9 @@
 // The proof that nothing the player does gives away what she hasn't heard. Two games that look
 // alike still do after any action, however their truths and their later scenes differ, unless a
 // witness says something different in them. Nothing in the game calls this.
-part of app
+part of game
 
-pub fn gives_nothing_away(edit one: App, edit other: App, action: Action) -> ProofOnly<Bool>
+pub fn gives_nothing_away(edit one: Game, edit other: Game, action: Action) -> ProofOnly<Bool>
     fails nothing {
   claim result
 
@@ -19,7 +19,7 @@ pub fn gives_nothing_away(edit one: App, edit other: App, action: Action) -> Pro
 }
 
 // Games that look alike are drawn from the same facts.
-pub proof fn screens_are_told_the_same(one: App, other: App) {
+pub proof fn screens_are_told_the_same(one: Game, other: Game) {
   require look_alike(one, other)
   require one.inquiry.puzzle.number == other.inquiry.puzzle.number
   require one.inquiry.puzzle.places() == other.inquiry.puzzle.places()
@@ -27,9 +27,9 @@ pub proof fn screens_are_told_the_same(one: App, other: App) {
 }
 
 // They're the same, but for their puzzles' truths and what's in their scenes.
-spec fn look_alike(one: App, other: App) -> Bool {
+spec fn look_alike(one: Game, other: Game) -> Bool {
   (mine, theirs) = (one.inquiry, other.inquiry)
-  identical(one, App { ..other, inquiry: mine })
+  identical(one, Game { ..other, inquiry: mine })
     and mine.heard == theirs.heard
     and mine.asked == theirs.asked
     and mine.puzzle.level == theirs.puzzle.level
@@ -38,7 +38,7 @@ spec fn look_alike(one: App, other: App) -> Bool {
 }
 
 // Three things are meant to tell her something: the next scene, an answer and the verdict.
-spec fn reveals_the_same(one: App, other: App, action: Action) -> Bool {
+spec fn reveals_the_same(one: Game, other: Game, action: Action) -> Bool {
   (mine, theirs) = (one.inquiry.puzzle, other.inquiry.puzzle)
   next = one.inquiry.heard.size
   match action {

@@ -140,7 +140,7 @@ test "the fullest verdict fits, with hints, extra questions and a wrong crossing
 }
 
 test "the first day follows the last" {
-  var app = App(Puzzle.generate(:trainee, last_day))
+  var app = Game(Puzzle.generate(:trainee, last_day))
   app.play_next_day()
   expect app.inquiry.puzzle.number == 1
 }

@@ -45,7 +45,7 @@ pub type Action =
 // A piece of advice. It's the same one whichever clues are named for it.
 pub type Hint = question(Question) | cross_out(Crossing) | restore(Crossing)
 
-pub type App {
+pub type Game {
   // This is private because it holds the truth, and the scenes that are still to come.
   inquiry: Inquiry,
   pub readonly mode: Mode = :browsing,
@@ -62,14 +62,14 @@ pub type App {
 }
   claim @moment < @inquiry.heard.size
 
-pub fn App.new(take puzzle: Puzzle, in_pencil: Bool = false) -> App {
+pub fn Game.new(take puzzle: Puzzle, in_pencil: Bool = false) -> Game {
   claim result.is_fresh()
 
-  App { inquiry: Inquiry(puzzle), marks: Marks(in_pencil), notice: notices.day_begins }
+  Game { inquiry: Inquiry(puzzle), marks: Marks(in_pencil), notice: notices.day_begins }
 }
 
 // Nothing that she has done is left to count for or against her.
-spec fn App.is_fresh(self) -> Bool {
+spec fn Game.is_fresh(self) -> Bool {
   @inquiry.heard == @inquiry.puzzle.scenes[..1]
     and @inquiry.asked.is_empty()
     and @hints.is_empty()
@@ -81,28 +81,28 @@ spec fn App.is_fresh(self) -> Bool {
 }
 
 // Starts at the welcome screen, where the player chooses the level at which to play this day.
-pub fn App.at_welcome(number: DayNumber, in_pencil: Bool, allowance: Allowance? = none) -> App {
-  App {
-    ..App(Puzzle.generate(:trainee, number).with_allowance(allowance), in_pencil),
+pub fn Game.at_welcome(number: DayNumber, in_pencil: Bool, allowance: Allowance? = none) -> Game {
+  Game {
+    ..Game(Puzzle.generate(:trainee, number).with_allowance(allowance), in_pencil),
     mode: :welcome,
   }
 }
 
-pub fn App.is_in_pencil(self) -> Bool { @marks is :pencil(_) }
+pub fn Game.is_in_pencil(self) -> Bool { @marks is :pencil(_) }
 
 // The choice can't change during a day.
-pub fn App.switch_pencil(edit self) {
+pub fn Game.switch_pencil(edit self) {
   require @mode is :welcome
 
   @marks = Marks(in_pencil: not @is_in_pencil())
 }
 
-pub fn App.knowledge(self) -> Knowledge { @inquiry.knowledge() }
+pub fn Game.knowledge(self) -> Knowledge { @inquiry.knowledge() }
 
 // A day has something to lose from its first mix-up, which follows check-in, until its verdict.
-pub fn App.is_under_way(self) -> Bool { @inquiry.heard.size > 1 and @mode is not :finished(_, _) }
+pub fn Game.is_under_way(self) -> Bool { @inquiry.heard.size > 1 and @mode is not :finished(_, _) }
 
-pub fn App.stars(self, verdict: Verdict) -> Size {
+pub fn Game.stars(self, verdict: Verdict) -> Size {
   spec kept_to_the_usual = @inquiry.asked.size <= @inquiry.puzzle.level.usual_questions
   claim (result == 3) == (verdict is :deduced and @hints.is_empty() and kept_to_the_usual)
   claim match verdict {
@@ -119,37 +119,37 @@ pub fn App.stars(self, verdict: Verdict) -> Size {
   }
 }
 
-pub fn App.start(edit self, level: Level) {
+pub fn Game.start(edit self, level: Level) {
   claim @is_fresh()
 
   @deal(level, @inquiry.puzzle.number)
 }
 
-pub fn App.play_next_day(edit self) {
+pub fn Game.play_next_day(edit self) {
   claim @is_fresh()
 
   @deal(@inquiry.puzzle.level, @next_day())
 }
 
-pub fn App.choose_another_level(edit self) {
+pub fn Game.choose_another_level(edit self) {
   claim @inquiry.puzzle.allowance == old @inquiry.puzzle.allowance and @is_fresh()
 
-  self = App.at_welcome(@next_day(), @is_in_pencil(), @inquiry.puzzle.allowance)
+  self = Game.at_welcome(@next_day(), @is_in_pencil(), @inquiry.puzzle.allowance)
 }
 
 // Starts a day afresh, and keeps only her choices of pencil and of questions.
-fn App.deal(edit self, level: Level, number: DayNumber) {
+fn Game.deal(edit self, level: Level, number: DayNumber) {
   claim @inquiry.puzzle.allowance == old @inquiry.puzzle.allowance and @is_fresh()
 
   puzzle = Puzzle.generate(level, number).with_allowance(@inquiry.puzzle.allowance)
-  self = App(puzzle, @is_in_pencil())
+  self = Game(puzzle, @is_in_pencil())
 }
 
 // The first day follows the last.
-fn App.next_day(self) -> DayNumber { @inquiry.puzzle.number % last_day + 1 }
+fn Game.next_day(self) -> DayNumber { @inquiry.puzzle.number % last_day + 1 }
 
 // The screens have no other way to change a game, so what's proved of this covers every key.
-pub fn App.perform(edit self, action: Action) {
+pub fn Game.perform(edit self, action: Action) {
   claim @inquiry.puzzle == old @inquiry.puzzle
   claim action is :confirm_question or @inquiry.asked == old @inquiry.asked
   claim action is :confirm_question | :step_forward or @inquiry == old @inquiry
@@ -173,7 +173,7 @@ pub fn App.perform(edit self, action: Action) {
 
   // Being asked whether to give up, and saying no, changes nothing else.
   claim if action is :propose_giving_up | :keep_playing {
-    identical(self, App { ..old self, is_asked_to_give_up: action is :propose_giving_up })
+    identical(self, Game { ..old self, is_asked_to_give_up: action is :propose_giving_up })
   }
 
   match action {
@@ -197,7 +197,7 @@ pub fn App.perform(edit self, action: Action) {
   }
 }
 
-fn App.step_back(edit self) {
+fn Game.step_back(edit self) {
   claim @inquiry == old @inquiry
 
   @notice.clear()
@@ -205,7 +205,7 @@ fn App.step_back(edit self) {
 }
 
 // Moves to the next scene, and plays it if it hasn't been heard yet.
-fn App.step_forward(edit self) {
+fn Game.step_forward(edit self) {
   claim @inquiry.asked == old @inquiry.asked and @inquiry.puzzle == old @inquiry.puzzle
   spec next = (old @inquiry).heard.size
   claim if old @moment + 1 >= next and next < @inquiry.puzzle.scenes.size {
@@ -234,17 +234,17 @@ fn App.step_forward(edit self) {
 }
 
 // The cursor wraps round from the last guest to the first.
-fn App.shift_guest(edit self, offset: Int) {
+fn Game.shift_guest(edit self, offset: Int) {
   claim @inquiry == old @inquiry
 
   @notice.clear()
   @guest = Guest.all[(Int(@guest) + offset).floor_mod(Guest.all.size)]
 }
 
-pub fn App.question(self) -> Question { Question { moment: @moment, guest: @guest } }
+pub fn Game.question(self) -> Question { Question { moment: @moment, guest: @guest } }
 
 // Offers to ask about the cell under the cursor, or says why that can't be done.
-fn App.propose_question(edit self) {
+fn Game.propose_question(edit self) {
   claim @inquiry == old @inquiry and @question() == (old self).question()
 
   // She's offered each question that the clues leave in doubt, for as long as she has one left.
@@ -265,7 +265,7 @@ fn App.propose_question(edit self) {
 }
 
 // In pencil, an offer applies no clue for her.
-fn App.offer(self) -> Offer {
+fn Game.offer(self) -> Offer {
   scene = @inquiry.heard[@moment]
   (answers, is_settled) = if @is_in_pencil() {
     (scene.party, false)
@@ -287,7 +287,7 @@ fn App.offer(self) -> Offer {
   }
 }
 
-fn App.confirm_question(edit self) {
+fn Game.confirm_question(edit self) {
   claim @inquiry.asked == old @inquiry.asked + [(old self).question()]
   claim @inquiry.puzzle == old @inquiry.puzzle
   claim if old @marks is :pins(pinned) {
@@ -302,7 +302,7 @@ fn App.confirm_question(edit self) {
   @review_pins()
 }
 
-fn App.go_back(edit self) {
+fn Game.go_back(edit self) {
   claim @inquiry == old @inquiry
 
   @mode = :browsing
@@ -310,20 +310,20 @@ fn App.go_back(edit self) {
 }
 
 // In pencil, only a hint may count the endings or say that they're settled.
-fn App.next_step(self) -> Text {
+fn Game.next_step(self) -> Text {
   if not @is_in_pencil() { return @outlook() }
   notices.time_to_cross_out
 }
 
 // Says where things stand, once the whole day has been heard.
-fn App.outlook(self) -> Text {
+fn Game.outlook(self) -> Text {
   possible = @inquiry.stories()
   if ledger.is_settled(possible) { return notices.one_ending }
   notices.several_endings(ledger.ending_count(possible), can_ask: @inquiry.questions_left() > 0)
 }
 
 // In pencil, her ledger is put right before she's given any advice.
-fn App.give_hint(edit self) {
+fn Game.give_hint(edit self) {
   claim @inquiry == old @inquiry
 
   // The cursor goes to the bag to put right, or else to the question that's advised, and only such
@@ -361,7 +361,7 @@ spec fn is_counted_once(hint: Hint, before: [Hint], after: [Hint]) -> Bool {
   if before.has(hint) { after == before } else { after == before + [hint] }
 }
 
-fn App.point_out(edit self, correction: Correction) {
+fn Game.point_out(edit self, correction: Correction) {
   proved require correction.crossing().moment < @inquiry.heard.size
   claim @inquiry == old @inquiry
 
@@ -375,7 +375,7 @@ fn App.point_out(edit self, correction: Correction) {
   @notice = notices.correction(correction, @inquiry.heard)
 }
 
-fn App.advice_in_words(self, advice: Advice) -> Text {
+fn Game.advice_in_words(self, advice: Advice) -> Text {
   match advice {
     :hear_the_rest => notices.hear_the_rest
     :settled => @outlook()
@@ -386,7 +386,7 @@ fn App.advice_in_words(self, advice: Advice) -> Text {
 }
 
 // Pins this bag under the cursor, or in pencil crosses it out. Doing so again takes that back.
-fn App.toggle_mark(edit self, bag: Bag) {
+fn Game.toggle_mark(edit self, bag: Bag) {
   claim @inquiry == old @inquiry
   spec guess = Pin { moment: old @moment, guest: old @guest, bag }
   claim if old @marks is :pins(before) {
@@ -420,7 +420,7 @@ fn App.toggle_mark(edit self, bag: Bag) {
   }
 }
 
-fn App.clear_marks(edit self) {
+fn Game.clear_marks(edit self) {
   claim @inquiry == old @inquiry
 
   @notice.clear()
@@ -430,7 +430,7 @@ fn App.clear_marks(edit self) {
   }
 }
 
-fn App.undo_crossing(edit self) {
+fn Game.undo_crossing(edit self) {
   claim @inquiry == old @inquiry
 
   if edit @marks is :pencil(own) {
@@ -439,7 +439,7 @@ fn App.undo_crossing(edit self) {
 }
 
 // Takes out the pins that a new clue has disproved, and says so ahead of any other notice.
-fn App.review_pins(edit self) {
+fn Game.review_pins(edit self) {
   claim @inquiry == old @inquiry
   claim @marks == match old @marks {
     :pins(pinned) => :pins(pins.surviving(pinned, @inquiry.stories()))
@@ -453,7 +453,7 @@ fn App.review_pins(edit self) {
   }
 }
 
-fn App.open_desk(edit self) {
+fn Game.open_desk(edit self) {
   claim @inquiry == old @inquiry
   claim @mode == if @inquiry.has_heard_all() { :at_desk } else { old @mode }
 
@@ -468,7 +468,7 @@ fn App.open_desk(edit self) {
 }
 
 // Sends the owner under the cursor to this guest's room, and moves on to the next owner.
-fn App.direct_to(edit self, host: Guest) {
+fn Game.direct_to(edit self, host: Guest) {
   claim @inquiry == old @inquiry
   claim every owner: Guest {
     @directions.get(owner) == if owner == old @guest { host } else { (old @directions).get(owner) }
@@ -478,7 +478,7 @@ fn App.direct_to(edit self, host: Guest) {
   @shift_guest(1)
 }
 
-fn App.send_owners(edit self) {
+fn Game.send_owners(edit self) {
   // The verdict is on the rooms that she chose, and there's none until each owner has their own.
   claim identical(@directions, old @directions) and @inquiry == old @inquiry
   claim if desk.flaw(@directions) is none {
