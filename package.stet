@@ -4,4 +4,4 @@ stet 55 sha384:26ddffcae810c9e652173bd82c143449b901fbec22662ef3d37be99e9c436ea6b
 limits src/main.stet
   may run nothing
   // A screen mustn't learn the truth by dealing the same day again.
-  only src/main, src/game may use src/puzzle.Puzzle.generate
+  only src/app may use src/puzzle.Puzzle.generate

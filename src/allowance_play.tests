@@ -1,5 +1,5 @@
 // Games with a chosen number of questions, played by their keys.
-import ./game { Game }
+import ./app { Setup }
 import ./keys { clerk_home, trainee_home }
 import ./player { Player, hear_day, start_day }
 import ./puzzle { Level }
@@ -53,7 +53,7 @@ test "before the day is over, the offer of an extra question has three lines" {
 test "an offer says that the ending is settled even if the question would cost no star" {
   var player = hear_day(:manager, 4)
   expect player.screen("h\ryh\ry").contains("1 possibility, 1 question")
-  offer = player.at("Breakfast", player.app.knowledge().heard[2].party[0], "\r")
+  offer = player.at("Breakfast", player.game().knowledge().heard[2].party[0], "\r")
   expect offer.contains(settled_warning) and not offer.contains(extra_warning)
 }
 
@@ -98,7 +98,7 @@ test "in pencil too, the usual number of questions can earn three stars" {
 
 test "the welcome screen shows what she'll get at each level, and that lasts through l" {
   (allowance, questions) = each((1, "1 question"), (4, "4 questions"))
-  var player = Player { app: Game.at_welcome(1, in_pencil: false, allowance) }
+  var player = Player { app: :welcome(Setup { number: 1, allowance }) }
   for typed in ["", "1     {trainee_home}l"] {
     expect player.screen(typed).count("mix-ups, {questions}") == 3
   }
@@ -107,7 +107,7 @@ test "the welcome screen shows what she'll get at each level, and that lasts thr
 }
 
 test "if she doesn't choose, each level has its usual number, before l and after it" {
-  var player = Player { app: Game.at_welcome(1, in_pencil: false) }
+  var player = Player { app: :welcome(Setup { number: 1 }) }
   for typed in ["", "1     {trainee_home}l"] {
     screen = player.screen(typed)
     expect screen.contains("Trainee   5 mix-ups, 1 question")
@@ -121,7 +121,7 @@ test "if she doesn't choose, each level has its usual number, before l and after
 test "with fewer questions than usual, an answer that she didn't ask for costs nothing" {
   var player = hear_day(:clerk, 1, allowance: 1)
   expect player.screen().contains("possibilities, 1 question")
-  heard = player.app.knowledge().heard
+  heard = player.game().knowledge().heard
   given = heard.first_where(scene => scene.clues.any(clue => clue is :took(_, _)))
     else panic("no answer was given")
   setting = words.setting(given.place)
@@ -130,8 +130,8 @@ test "with fewer questions than usual, an answer that she didn't ask for costs n
   // The hint is taken in a copy of the game, so that it costs no star in this one.
   var hinted = Player { app: player.app }
   _ = hinted.press("h")
-  title = words.setting(heard[hinted.app.moment].place).title
-  expect player.at(title, hinted.app.guest, "\ry").contains("1 possibility, 0 questions")
+  title = words.setting(heard[hinted.game().moment].place).title
+  expect player.at(title, hinted.game().guest, "\ry").contains("1 possibility, 0 questions")
   expect player.screen(clerk_home).contains("★★★")
 }
 

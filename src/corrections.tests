@@ -84,25 +84,25 @@ fn Model.read_clues(self, notice: Str) -> Int {
 
 // Crosses out what the hints say until the ledger is right, when it must match the game's own.
 fn follow_corrections(edit player: Player) {
-  known = player.app.knowledge()
+  known = player.game().knowledge()
   model = Model(known.heard)
   loop {
-    :pencil(own) = copy player.app.marks else panic("it's not in pencil")
+    :pencil(own) = copy player.game().marks else panic("it's not in pencil")
     screen = player.press("h").text()
-    expect player.app.marks == :pencil(own) and player.app.knowledge() == known
+    expect player.game().marks == :pencil(own) and player.game().knowledge() == known
     expect not screen.contains("…") and screen.contains("q quit")
     (crossing, fewest) = model.easiest(known.heard, own.crossings) else break
-    expect (player.app.moment, player.app.guest) == (crossing.moment, crossing.guest)
+    expect (player.game().moment, player.game().guest) == (crossing.moment, crossing.guest)
     expect screen.contains(
       "{crossing.guest.first_name} can't have {crossing.bag.letter} here. That follows from {fewest} clue"
     )
-    cited = model.read_clues(player.app.notice)
+    cited = model.read_clues(player.game().notice)
     expect u64(cited).count_ones() == fewest and model.is_enough(cited, crossing)
     _ = player.press("{crossing.bag.letter}")
   }
 
-  expect player.app.notice.starts_with("Your ledger is right. ")
-  :pencil(own) = player.app.marks else panic("it's not in pencil")
+  expect player.game().notice.starts_with("Your ledger is right. ")
+  :pencil(own) = player.game().marks else panic("it's not in pencil")
   for moment in 0..known.heard.size {
     expect pencil_row(known.heard, own.crossings, moment).map(cell => Set.of(cell))
       == Guest.all.map(guest => Set.of(ledger.possible_bags(known.stories, moment, guest)))
@@ -113,10 +113,10 @@ test "each hint names the easiest bag and a smallest set of clues, before and af
   (level, number) = each((Level.trainee, each(1..=8)), (Level.clerk, each(1..=3)))
   var player = hear_day(level, number, in_pencil: true)
   follow_corrections(edit player)
-  while player.app.notice.contains("Try asking") {
+  while player.game().notice.contains("Try asking") {
     _ = player.press("\ry")
     follow_corrections(edit player)
   }
 
-  expect player.app.notice.contains("Only one ending is left.")
+  expect player.game().notice.contains("Only one ending is left.")
 }

@@ -87,10 +87,10 @@ test "the screen is true at each scene, hint and answer" {
   var player = Player(puzzle)
   for key in "x{" ".repeat(puzzle.level.meetings)}{"h\ry".repeat(puzzle.level.usual_questions)}h".chars {
     screen = player.press("{key}").text()
-    expect_true_screen(player.app, screen)
+    expect_true_screen(player.game(), screen)
   }
 
-  expect player.app.notice.contains("Only one ending is left.")
+  expect player.game().notice.contains("Only one ending is left.")
 }
 
 test "the screen is true, and fits, if she asks about everybody as the day goes by" {
@@ -100,12 +100,12 @@ test "the screen is true, and fits, if she asks about everybody as the day goes 
     _ = player.press(" ")
     for step in 0..2 * Guest.all.size {
       screen = player.screen(if step % 2 == 0 { "\r" } else { "y{right}" })
-      expect_true_screen(player.app, screen)
+      expect_true_screen(player.game(), screen)
       expect screen.contains("q quit") or screen.contains("n never mind")
     }
   }
 
-  expect player.app.inquiry.asked.size == allowance
+  expect player.game().inquiry.asked.size == allowance
 }
 
 test "whatever is pressed, the screen is true" (
@@ -120,7 +120,7 @@ test "whatever is pressed, the screen is true" (
   _ = player.press(" ".repeat(head_start % 16))
   for choice in choices {
     screen = player.press(typing(choice)).text()
-    if player.app.mode is :browsing | :confirming { expect_true_screen(player.app, screen) }
+    if player.game().mode is :browsing | :confirming { expect_true_screen(player.game(), screen) }
   }
 }
 
@@ -151,10 +151,10 @@ test "a pin's count is of the endings that it leaves, however many stories lead 
 test "no key but y spends a question, or changes the evidence" {
   var player = Player(day_at(:trainee))
   _ = player.press("     h" + each("", "\r", "s", "?"))
-  before = player.app
+  before = player.game()
   for key in 1..u8(128) {
-    var trial = Player { app: before }
+    var trial = Player { app: player.app }
     _ = trial.press("{Char(key)}")
-    expect (trial.app.inquiry != before.inquiry) == (key == 'y' and before.mode is :confirming)
+    expect (trial.game().inquiry != before.inquiry) == (key == 'y' and before.mode is :confirming)
   }
 }

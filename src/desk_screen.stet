@@ -1,6 +1,7 @@
 // The evening's two screens: the lost property desk, and what the owners find.
 import extra/term_ui as ui
 import extra/tui { Run, Style }
+import ./app { App }
 import ./cast { Guest }
 import ./chart { Chart }
 import ./day { Story }
@@ -68,7 +69,7 @@ fn request(owner: Guest, host: Guest?, is_current: Bool) -> List<Run> {
 }
 
 // This is the only screen that's given the truth.
-pub fn show_verdict(edit game: Game, verdict: Verdict, truth: Story) {
+pub fn show_verdict(game: Game, verdict: Verdict, truth: Story) {
   known = game.knowledge()
   ink.masthead(known, game.is_in_pencil(), "What really happened")
   line(chart.guest_names())
@@ -90,9 +91,12 @@ pub fn show_verdict(edit game: Game, verdict: Verdict, truth: Story) {
   }
 
   line(chart.legend())
+}
+
+pub fn verdict_keys(edit app: App) {
   ink.key_line([("n", "next day"), ("l", "another level"), ("q", "quit")])
-  if ui.is_pressed(:char('n')) { game.play_next_day() }
-  if ui.is_pressed(:char('l')) { game.choose_another_level() }
+  if ui.is_pressed(:char('n')) { app.play_next_day() }
+  if ui.is_pressed(:char('l')) { app.choose_another_level() }
 }
 
 fn visit(owner: Guest, host: Guest, truth: [Hands]) -> List<Run> {

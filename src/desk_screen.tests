@@ -39,7 +39,7 @@ test "the cursor wraps round the owners, and their rooms are kept when she leave
   expect player.screen("\r").contains("Ada still needs a room to go to.")
 
   again = player.screen("25{escape}s")
-  expect line_with(again, "▸").contains("Ada wants") and player.app.notice == ""
+  expect line_with(again, "▸").contains("Ada wants") and player.game().notice == ""
   for (name, room) in [
     ("Ada", "102"),
     ("Ben", "105"),
@@ -61,7 +61,7 @@ test "the desk shows what could be so, and the replay what was" {
     header: desk_rows[2],
     scenes,
     stories: ledger.stories(scenes),
-    marks: player.app.marks,
+    marks: player.game().marks,
   }
 
   possible.expect_summary_row(desk_rows[4])

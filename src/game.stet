@@ -1,4 +1,4 @@
-// The state of the interface, and what the player can do to it. This module draws nothing.
+// A day in play, and what the player can do during it. This module draws nothing.
 import ./cast { Bag, Guest }
 import ./corrections { Correction }
 import ./day { Story }
@@ -9,13 +9,12 @@ import ./marks { Marks }
 import ./notices { Offer }
 import ./pencil { Crossing }
 import ./pins { Pin }
-import ./puzzle { Allowance, DayNumber, Level, Puzzle, last_day }
+import ./puzzle { Allowance, DayNumber, Level, Puzzle }
 import ./questions { Question, is_in_doubt }
 
 part secrecy
 
 pub type Mode =
-  | welcome
   | reading_help
   | browsing
   | confirming  // She's about to spend a question on the cell under the cursor.
@@ -69,7 +68,7 @@ pub fn Game.new(take puzzle: Puzzle, in_pencil: Bool = false) -> Game {
 }
 
 // Nothing that she has done is left to count for or against her.
-spec fn Game.is_fresh(self) -> Bool {
+pub spec fn Game.is_fresh(self) -> Bool {
   @inquiry.heard == @inquiry.puzzle.scenes[..1]
     and @inquiry.asked.is_empty()
     and @hints.is_empty()
@@ -80,22 +79,12 @@ spec fn Game.is_fresh(self) -> Bool {
     }
 }
 
-// Starts at the welcome screen, where the player chooses the level at which to play this day.
-pub fn Game.at_welcome(number: DayNumber, in_pencil: Bool, allowance: Allowance? = none) -> Game {
-  Game {
-    ..Game(Puzzle.generate(:trainee, number).with_allowance(allowance), in_pencil),
-    mode: :welcome,
-  }
-}
+// The day's puzzle is private, but these three give nothing away.
+pub fn Game.level(self) -> Level { @inquiry.puzzle.level }
+pub fn Game.number(self) -> DayNumber { @inquiry.puzzle.number }
+pub fn Game.allowance(self) -> Allowance? { @inquiry.puzzle.allowance }
 
 pub fn Game.is_in_pencil(self) -> Bool { @marks is :pencil(_) }
-
-// The choice can't change during a day.
-pub fn Game.switch_pencil(edit self) {
-  require @mode is :welcome
-
-  @marks = Marks(in_pencil: not @is_in_pencil())
-}
 
 pub fn Game.knowledge(self) -> Knowledge { @inquiry.knowledge() }
 
@@ -118,35 +107,6 @@ pub fn Game.stars(self, verdict: Verdict) -> Size {
     :wrong => 0
   }
 }
-
-pub fn Game.start(edit self, level: Level) {
-  claim @is_fresh()
-
-  @deal(level, @inquiry.puzzle.number)
-}
-
-pub fn Game.play_next_day(edit self) {
-  claim @is_fresh()
-
-  @deal(@inquiry.puzzle.level, @next_day())
-}
-
-pub fn Game.choose_another_level(edit self) {
-  claim @inquiry.puzzle.allowance == old @inquiry.puzzle.allowance and @is_fresh()
-
-  self = Game.at_welcome(@next_day(), @is_in_pencil(), @inquiry.puzzle.allowance)
-}
-
-// Starts a day afresh, and keeps only her choices of pencil and of questions.
-fn Game.deal(edit self, level: Level, number: DayNumber) {
-  claim @inquiry.puzzle.allowance == old @inquiry.puzzle.allowance and @is_fresh()
-
-  puzzle = Puzzle.generate(level, number).with_allowance(@inquiry.puzzle.allowance)
-  self = Game(puzzle, @is_in_pencil())
-}
-
-// The first day follows the last.
-fn Game.next_day(self) -> DayNumber { @inquiry.puzzle.number % last_day + 1 }
 
 // The screens have no other way to change a game, so what's proved of this covers every key.
 pub fn Game.perform(edit self, action: Action) {

@@ -1,7 +1,8 @@
 // Whole games, played by pressing keys at random on generated days.
 import ./day { Clue, Scene, Story }
 import ./keys { escape, right, room_keys, typing }
-import ./player { Player }
+import ./player { Player, start_day }
+import ./puzzle { last_day }
 import ./samples { day_at }
 import ./screen_reader { prose }
 import ./words
@@ -21,10 +22,10 @@ test "whatever is pressed, the screen fits and the rules hold" (
     screen = player.press(typing(choice)).text()
     expect not screen.contains("…") and screen.lines().size == 24
 
-    inquiry = player.app.inquiry
+    inquiry = player.game().inquiry
     expect inquiry.puzzle == puzzle and inquiry.asked.size <= (allowance else level.usual_questions)
     expect inquiry.stories().has(puzzle.truth[..inquiry.heard.size])
-    expect if player.app.marks is :pins(pinned) { pins.are_possible(pinned, inquiry.stories()) }
+    expect if player.game().marks is :pins(pinned) { pins.are_possible(pinned, inquiry.stories()) }
   }
 }
 
@@ -47,10 +48,10 @@ fn twin_of(puzzle: Puzzle, story: Story) -> Puzzle {
 fn stories_after(puzzle: Puzzle, script: [Text], in_pencil: Bool = false) -> List<Story> {
   var player = Player(puzzle, in_pencil)
   for typed in script {
-    if player.app.mode is not :finished(_, _) { _ = player.press(typed) }
+    if player.game().mode is not :finished(_, _) { _ = player.press(typed) }
   }
 
-  player.app.inquiry.stories()
+  player.game().inquiry.stories()
 }
 
 // Compares each screen before the verdict, down to its colors.
@@ -58,7 +59,7 @@ fn expect_same_screens(puzzle: Puzzle, twin: Puzzle, script: [Text], in_pencil: 
   var one = Player(puzzle, in_pencil), other = Player(twin, in_pencil)
   for typed in script {
     (mine, theirs) = (one.press(typed), other.press(typed))
-    if one.app.mode is :finished(_, _) { return }
+    if one.game().mode is :finished(_, _) { return }
     expect mine.text() == theirs.text()
     expect mine.runs() == theirs.runs()
   }
@@ -115,11 +116,11 @@ test "the fullest page has room for a hint that names a dozen clues, or nine wit
   _ = player.press("         ")
   names: List<Text> =
     List.filled(count - answers, "13:30 Cleo") + List.filled(answers, "16:15 Cleo (answer)")
-  player.app.notice =
+  player.game().notice =
     "Cleo can't have A here. That follows from {count} clues: {words.listed(names, "and")}."
 
   // A scene has at most two remarks, and two answers leave nothing more to ask of it.
-  remarks = player.app.inquiry.heard[player.app.moment].clues.size
+  remarks = player.game().inquiry.heard[player.game().moment].clues.size
   screen = player.press("").text()
   expect screen.lines().count(row => row.is_blank()) == 4 - remarks
   expect screen.count("(answer)") == answers and screen.contains("q quit")
@@ -129,10 +130,10 @@ test "the fullest verdict fits, with hints, extra questions and a wrong crossing
   puzzle = day_at(:manager).with_allowance(9)
   var player = Player(puzzle, in_pencil: true)
   _ = player.press(" \ry".repeat(6) + "   abcde")
-  while player.app.inquiry.advice() is :ask(question) { player.app.inquiry.ask(question) }
-  player.app.hints = List.filled(100, Hint.question(player.app.question()))
+  while player.game().inquiry.advice() is :ask(question) { player.game().inquiry.ask(question) }
+  player.game().hints = List.filled(100, Hint.question(player.game().question()))
   screen = player.screen("s{room_keys(ledger.ending(puzzle.truth))}\r")
-  extras = player.app.inquiry.asked.size - 3
+  extras = player.game().inquiry.asked.size - 3
   expect prose(screen).contains(
     "★★☆ Five bags home, with 100 hints from the night porter and {extras} extra questions."
   )
@@ -140,7 +141,7 @@ test "the fullest verdict fits, with hints, extra questions and a wrong crossing
 }
 
 test "the first day follows the last" {
-  var app = Game(Puzzle.generate(:trainee, last_day))
-  app.play_next_day()
-  expect app.inquiry.puzzle.number == 1
+  var player = start_day(:trainee, last_day)
+  player.app.play_next_day()
+  expect player.game().inquiry.puzzle.number == 1
 }

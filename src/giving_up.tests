@@ -96,7 +96,7 @@ test "whatever is pressed, saying no after every key makes no difference" (
   _ = player.press(" ".repeat(1 + head_start % 16))
   for choice in choices {
     (frame, before) = (player.press(typing(choice)), player.app)
-    if before.mode is :finished(_, _) { break }
+    if player.game().mode is :finished(_, _) { break }
     expect player.screen("q").contains(question)
     expect player.press("n").runs() == frame.runs() and player.app == before
   }

@@ -65,7 +65,7 @@ fn about_questions(known: Knowledge, in_pencil: Bool) -> Text {
 }
 
 fn how_many_questions(known: Knowledge) -> Text {
-  (usual, allowed) = (known.level.usual_questions, known.level.questions_allowed(known.allowance))
+  (usual, allowed) = (known.level.usual_questions, known.questions_allowed)
   if allowed > usual {
     "You need only {usual.with_noun("question", "questions")}, if you choose well, and any more cost the third star."
   } else if allowed < usual {

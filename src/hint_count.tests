@@ -24,16 +24,16 @@ test "restoring a bag and crossing it out are two hints, however often each is g
 test "the same advice adds nothing when it names another clue" {
   var player = start_day(:trainee, 3, in_pencil: true)
   advice = "Ada can't have C here. That follows from 1 clue:"
-  expect player.screen("     hah").contains("{advice} 12:00 Ada.") and player.app.hints.size == 2
+  expect player.screen("     hah").contains("{advice} 12:00 Ada.") and player.game().hints.size == 2
   expect player.at("Shuttle", :cleo, "\ryh").contains("{advice} 8:30 Cleo (answer).")
-  expect player.app.hints.size == 2
+  expect player.game().hints.size == 2
 }
 
 // Takes a hint, and notes its advice by the cell and the first sentence, which names no clue.
 // Returns the keys that would follow that advice, or none if it gives none.
 fn take_hint(edit player: Player, edit given: Set<Text>) -> Text? {
   _ = player.press("h")
-  advice = player.app.notice.trim_prefix("Your ledger is right. ").cut('.').0
+  advice = player.game().notice.trim_prefix("Your ledger is right. ").cut('.').0
   if advice == "Only one ending is left" { return none }
   _ = given.add("{player.cursor()}: {advice}")
   if advice.starts_with("Try asking") { return "\ry" }

@@ -2,7 +2,7 @@
 // This is the only way that the truth reaches her before the end.
 import ./day { Clue, Place, Scene, Story, fits }
 import ./ledger
-import ./puzzle { Allowance, DayNumber, Level, Puzzle }
+import ./puzzle { DayNumber, Level, Puzzle }
 import ./questions { Question, best_question, have_one_ending, is_good_start, is_solvable, left_by }
 
 pub type Inquiry {
@@ -51,10 +51,10 @@ pub fn Inquiry.is_next_question_extra(self) -> Bool { @asked.size >= @puzzle.lev
 pub data Knowledge {
   level: Level,
   number: DayNumber,
-  allowance: Allowance?,
   heard: List<Scene>,
   upcoming: List<Place>,
   stories: List<Story>,
+  questions_allowed: Size,
   questions_left: Size,
   extra_questions: Size,
 }
@@ -66,10 +66,10 @@ pub fn Inquiry.knowledge(self) -> Knowledge {
   Knowledge {
     level: @puzzle.level,
     number: @puzzle.number,
-    allowance: @puzzle.allowance,
     heard: @heard,
     upcoming: @puzzle.places()[@heard.size..],
     stories: @stories(),
+    questions_allowed: @puzzle.questions_allowed(),
     questions_left: @questions_left(),
     extra_questions: @extra_questions(),
   }

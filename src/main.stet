@@ -4,8 +4,8 @@ import io
 import screen_io { ScreenIo }
 import terminal
 import extra/term_ui as ui
-import ./game { Game }
-import ./puzzle { Allowance, DayNumber, Level, Puzzle, last_day }
+import ./app { App, Setup }
+import ./puzzle { Allowance, DayNumber, Level, last_day }
 import ./view
 
 // Work out who ended the day with whose bag.
@@ -24,10 +24,10 @@ Options is cli.Cli {
 const time_to_stop = 5s
 
 // Takes over the terminal, runs the view until it ends, and then puts the terminal back.
-fn run_on_screen(edit game: Game) -> ui.Ending {
+fn run_on_screen(edit app: App) -> ui.Ending {
   (ending, received) = terminal.full_screen(time_to_stop, screen => with ScreenIo = screen.io() {
     options = ui.Options { uses_mouse: false, uses_alt: false }
-    ui.run(edit game, options, (edit draft, edit provider) => with ui.View = edit provider {
+    ui.run(edit app, options, (edit draft, edit provider) => with ui.View = edit provider {
       view.show(edit draft)
     })
   })
@@ -39,14 +39,11 @@ fn run_on_screen(edit game: Game) -> ui.Ending {
 
 fn main() -> u8 {
   options = cli.read<Options>("bluebags") catch e { return cli.report(e) }
-  day = options.day else (1 + Random.below(last_day))
-  var game = if options.level is some(level) {
-    Game(Puzzle.generate(level, day).with_allowance(options.questions), options.pencil)
-  } else {
-    Game.at_welcome(day, options.pencil, options.questions)
-  }
+  number = options.day else (1 + Random.below(last_day))
+  var app = App.welcome(Setup { number, in_pencil: options.pencil, allowance: options.questions })
+  if options.level is some(level) { app.start(level) }
 
-  ending = run_on_screen(edit game) catch e {
+  ending = run_on_screen(edit app) catch e {
     return io.report(1, "bluebags: can't use the terminal: {e}")
   }
 

@@ -1,4 +1,5 @@
 // Nothing that she does during one day counts on the next, by n or by l.
+import ./app { Setup }
 import ./game { Game }
 import ./keys { trainee_home }
 import ./player { Player, hear_day, start_day }
@@ -18,15 +19,15 @@ test "one day's hint doesn't cost a star on the next" {
 
 // Goes on from a verdict in each way. It compares whole games, so it covers fields that are added.
 fn expect_fresh_starts(finished: Game) {
-  (known, in_pencil) = (finished.knowledge(), finished.is_in_pencil())
-  var player = Player { app: finished }
+  (puzzle, in_pencil) = (finished.inquiry.puzzle, finished.is_in_pencil())
+  (number, allowance) = (puzzle.number + 1, puzzle.allowance)
+  var player = Player { app: :playing(finished) }
   _ = player.press("l")
-  expect player.app == Game.at_welcome(known.number + 1, in_pencil, known.allowance)
-  for (typed, level) in [("n", known.level), ("l1", :trainee), ("l2", :clerk), ("l3", :manager)] {
-    player = Player { app: finished }
+  expect player.app == :welcome(Setup { number, in_pencil, allowance })
+  for (typed, level) in [("n", puzzle.level), ("l1", :trainee), ("l2", :clerk), ("l3", :manager)] {
+    player = Player { app: :playing(finished) }
     _ = player.press(typed)
-    next = Puzzle.generate(level, known.number + 1).with_allowance(known.allowance)
-    expect player.app == Game(next, in_pencil)
+    expect player.app == start_day(level, number, allowance, in_pencil).app
   }
 }
 
@@ -37,12 +38,12 @@ test "no hint, question, pin, crossing, undo history or room carries over" {
   _ = player.at("Pool", :ada, "\ry")
   verdict = player.at("Breakfast", :dev, "\rye{trainee_home}")
   expect verdict.contains("with 1 hint from the night porter and 1 extra question.")
-  match player.app.marks {
+  match player.game().marks {
     :pins(pinned) => expect pinned.size == 1
     :pencil(own) => expect own.crossings.size == 1 and own.earlier.size == 1
   }
 
-  expect_fresh_starts(player.app)
+  expect_fresh_starts(player.game())
 }
 
 test "whatever is pressed during a day, the next is as if she had started with it" (
@@ -55,7 +56,7 @@ test "whatever is pressed during a day, the next is as if she had started with i
   var player = Player(day_at(level).with_allowance(allowance), in_pencil)
   player.play_to_the_evening(choices)
   expect player.screen("s12345\r").contains("What really happened")
-  expect_fresh_starts(player.app)
+  expect_fresh_starts(player.game())
 }
 
 test "l keeps her choices from the last day to the first, and pencil can then be switched off" {

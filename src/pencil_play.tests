@@ -1,6 +1,6 @@
 // Games in pencil, played by their keys. Most are on the trainee's first day.
+import ./app { Setup }
 import ./cast { Guest }
-import ./game { Game }
 import ./keys { escape, trainee_home, typing }
 import ./player { Player, hear_day, start_day }
 import ./screen_reader { bags_in_row }
@@ -28,7 +28,7 @@ test "whatever is pressed but h, nothing counts the endings before the verdict" 
   var player = hear_day(:trainee, 1, in_pencil: true)
   for choice in choices {
     screen = player.screen(typing(choice).replace("h", ""))
-    if player.app.mode is :finished(_, _) { break }
+    if player.game().mode is :finished(_, _) { break }
     expect not counts_endings(screen)
   }
 }
@@ -64,9 +64,9 @@ test "u never takes back a scene, a question or a hint" {
   var player = hear_day(:trainee, 1, in_pencil: true)
   _ = player.screen("h")
   _ = player.at("Breakfast", :dev, "a\ry")
-  before = player.app
+  before = player.game()
   _ = player.screen("uuu")
-  expect player.app.knowledge() == before.knowledge() and player.app.hints == before.hints
+  expect player.game().knowledge() == before.knowledge() and player.game().hints == before.hints
   expect before.hints.size == 1 and before.knowledge().questions_left == 0
   expect bags_in_row(player.screen(), "Evening") == unmarked_evening
 }
@@ -98,7 +98,7 @@ test "a question lists everyone in the mix-up, and its answer crosses nothing ou
 }
 
 test "p switches pencil at the welcome screen, which shows the choice" {
-  var player = Player { app: Game.at_welcome(1, in_pencil: false) }
+  var player = Player { app: :welcome(Setup { number: 1 }) }
   expect player.screen().contains("Pencil    off") and not player.screen().contains("in pencil")
   expect player.screen("p").contains("Pencil    on")
     and player.screen().contains("day 1, in pencil")
@@ -107,7 +107,7 @@ test "p switches pencil at the welcome screen, which shows the choice" {
 }
 
 test "switching pencil on and off again gives the usual game" {
-  var player = Player { app: Game.at_welcome(1, in_pencil: false) }
+  var player = Player { app: :welcome(Setup { number: 1 }) }
   screen = player.screen("pp1     ")
   expect screen.contains("2 possibilities, 1 question") and not screen.contains("pencil")
   expect bags_in_row(screen, "Evening") == "D AE C AE B"

@@ -1,6 +1,7 @@
 // Plays whole games for tests, by pressing keys and looking at the screen.
 import extra/term_ui as ui
 import extra/tui { Frame }
+import ./app { App }
 import ./cast { Guest }
 import ./game { Game }
 import ./keys { down, escape, right, typing, up }
@@ -9,10 +10,10 @@ import ./samples { goggles_day }
 import ./view
 import ./words
 
-pub data Player { app: Game, session: ui.Session = ui.Session.new((80, 24)) }
+pub data Player { app: App, session: ui.Session = ui.Session.new((80, 24)) }
 
 pub fn Player.new(take puzzle: Puzzle, in_pencil: Bool = false) -> Player {
-  Player { app: Game(puzzle, in_pencil) }
+  Player { app: :playing(Game(puzzle, in_pencil)) }
 }
 
 // Starts a generated day, and leaves her at check-in.
@@ -46,6 +47,13 @@ pub fn sample_frame(typed: Str, size: (Int, Int) = (80, 24)) -> Frame {
 
 pub fn sample_screen(typed: Str) -> Text { sample_frame(typed).text() }
 
+pub fn Player.game(self) -> edit Game {
+  match edit @app {
+    :playing(current) => current
+    :welcome(_) => panic("she's at the welcome screen")
+  }
+}
+
 pub fn Player.press(edit self, typed: Str) -> Frame {
   // A session ignores keys once it has quit, which would cut a random game short.
   if @session.has_quit() { self = Player { app: @app } }
@@ -58,11 +66,11 @@ pub fn Player.screen(edit self, typed: Str = "") -> Text { @press(typed).text() 
 
 // Hears the whole day, and types each choice that doesn't end it. Leaves her on the ledger.
 pub fn Player.play_to_the_evening(edit self, choices: [u8]) {
-  _ = @press(" ".repeat(@app.knowledge().level.meetings))
+  _ = @press(" ".repeat(@game().knowledge().level.meetings))
   for choice in choices {
     before = @app
     _ = @press(typing(choice))
-    if @app.mode is :finished(_, _) { self = Player { app: before } }
+    if @game().mode is :finished(_, _) { self = Player { app: before } }
   }
 
   _ = @press(escape)
@@ -70,14 +78,14 @@ pub fn Player.play_to_the_evening(edit self, choices: [u8]) {
 
 // Moves the cursor to this cell by the arrows, and types there.
 pub fn Player.at(edit self, title: Str, guest: Guest, typed: Str = "") -> Text {
-  heard = @app.knowledge().heard
+  heard = @game().knowledge().heard
   moment =
     heard.find_where(scene => words.setting(scene.place).title == title) else panic("no {title}")
-  across = (Int(guest) - Int(@app.guest)).floor_mod(Guest.all.size)
+  across = (Int(guest) - Int(@game().guest)).floor_mod(Guest.all.size)
   @screen(up.repeat(heard.size) + down.repeat(moment) + right.repeat(across) + typed)
 }
 
 // Returns the scene and the guest that the cursor is on.
 pub fn Player.cursor(self) -> Text {
-  "{words.setting(@app.knowledge().heard[@app.moment].place).title} {@app.guest.first_name}"
+  "{words.setting(@game().knowledge().heard[@game().moment].place).title} {@game().guest.first_name}"
 }

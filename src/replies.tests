@@ -53,7 +53,7 @@ test "in every cell, what's said of a question that's refused is true" {
   for _ in puzzle.scenes {
     for _ in Guest.all {
       _ = player.press("\r")
-      if player.app.mode is not :confirming { expect_true_reply(player.app) }
+      if player.game().mode is not :confirming { expect_true_reply(player.game()) }
       _ = player.press("n{right}")
     }
 

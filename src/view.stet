@@ -1,5 +1,6 @@
 // Places the page in the window, and chooses which screen it shows.
 import extra/term_ui as ui
+import ./app { App }
 import ./day_screen
 import ./desk_screen
 import ./game { Game }
@@ -8,7 +9,7 @@ import ./ink { page_columns, page_rows }
 import ./welcome_screen
 
 // This runs again after every key, so it changes the state only inside a handler.
-pub fn show(edit game: Game) {
+pub fn show(edit app: App) {
   ui.with_size((columns, rows) => {
     if columns < page_columns or rows < page_rows {
       ui.text("This game needs a window of {page_columns} by {page_rows}. Enlarge it, or press q.")
@@ -18,22 +19,36 @@ pub fn show(edit game: Game) {
 
     margins = ((columns - page_columns) / 2 + 1, (rows - page_rows) / 2)
     ui.column(height: :fill, padding: margins, () => {
-      if game.is_asked_to_give_up { ask_to_give_up(edit game) } else { show_mode(edit game) }
+      if edit app is :playing(game) and game.is_asked_to_give_up {
+        ask_to_give_up(edit game)
+      } else {
+        show_screen(edit app)
+        if ui.is_pressed(:char('q')) { quit_or_ask(edit app) }
+      }
     })
   })
 }
 
-fn show_mode(edit game: Game) {
-  match game.mode {
-    :welcome => welcome_screen.show(edit game)
-    :reading_help => help_screen.show(edit game)
-    :browsing | :confirming => day_screen.show(edit game)
-    :at_desk => desk_screen.show(edit game)
-    :finished(verdict, truth) => desk_screen.show_verdict(edit game, verdict, truth)
+fn show_screen(edit app: App) {
+  match edit app {
+    :welcome(setup) => welcome_screen.show(edit app, copy setup)
+    :playing(game) => match game.mode {
+      :reading_help => help_screen.show(edit game)
+      :browsing | :confirming => day_screen.show(edit game)
+      :at_desk => desk_screen.show(edit game)
+      :finished(verdict, truth) => {
+        desk_screen.show_verdict(game, verdict, truth)
+        desk_screen.verdict_keys(edit app)
+      }
+    }
   }
+}
 
-  if ui.is_pressed(:char('q')) {
-    if game.is_under_way() { game.perform(:propose_giving_up) } else { ui.quit() }
+fn quit_or_ask(edit app: App) {
+  if edit app is :playing(game) and game.is_under_way() {
+    game.perform(:propose_giving_up)
+  } else {
+    ui.quit()
   }
 }
 

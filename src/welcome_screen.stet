@@ -1,7 +1,7 @@
 // The first screen, where the player chooses a level.
 import extra/term_ui as ui
+import ./app { App, Setup }
 import ./cast { Bag }
-import ./game { Game }
 import ./ink { accent, line, plain, strong }
 import ./puzzle { Level }
 
@@ -13,8 +13,7 @@ const premise = """
   Replay the day, listen to what people noticed, ask the staff a question or two, and send each owner to the room where their bag ended up.
   """
 
-pub fn show(edit game: Game) {
-  known = game.knowledge()
+pub fn show(edit app: App, setup: Setup) {
   ui.label("")
   for row in bag_picture {
     ui.label(row.repeat(Bag.all.size), style: ink.blue, align: :center)
@@ -24,27 +23,27 @@ pub fn show(edit game: Game) {
   ui.label("")
   ui.text(premise)
   ui.label("")
-  ink.heading("Choose your shift for day {known.number}{ink.pencil_note(game.is_in_pencil())}")
+  ink.heading("Choose your shift for day {setup.number}{ink.pencil_note(setup.in_pencil)}")
   for i, key in "123".char_list() {
     level = Level.all[i]
-    questions = level.questions_allowed(known.allowance).with_noun("question", "questions")
+    questions = level.questions_allowed(setup.allowance).with_noun("question", "questions")
     line([
       accent("  {key}  "),
       strong(level.title.pad_end(10)),
       plain("{level.meetings} mix-ups, {questions}"),
     ])
-    if ui.is_pressed(:char(key)) { game.start(level) }
+    if ui.is_pressed(:char(key)) { app.start(level) }
   }
 
   ui.label("")
-  choice = if game.is_in_pencil() {
+  choice = if setup.in_pencil {
     "on: you cross bags out yourself"
   } else {
     "off: the game crosses bags out for you"
   }
 
   line([accent("  p  "), strong("Pencil".pad_end(10)), plain(choice)])
-  if ui.is_pressed(:char('p')) { game.switch_pencil() }
+  if ui.is_pressed(:char('p')) { app.switch_pencil() }
 
   ui.spacer()
   ink.key_line([("1-3", "start"), ("p", "pencil"), ("q", "quit")])
