@@ -5,7 +5,6 @@ import ./inquiry { Inquiry, Knowledge }
 import ./ledger
 import ./marks { Marks }
 import ./pencil
-import ./pins { Pin }
 
 // For each owner, the guest whose room they're sent to. That may be their own.
 pub type Directions = Map<Guest, Guest>
@@ -45,15 +44,10 @@ pub fn is_ruled_out(owner: Guest, host: Guest, known: Knowledge, marks: Marks) -
 }
 
 // Without pencil, she's never warned away from the room where a bag really is.
-pub proof fn never_marks_the_right_room(
-  inquiry: Inquiry,
-  pinned: List<Pin>,
-  owner: Guest,
-  host: Guest,
-) {
-  require inquiry.has_heard_all()
+pub proof fn never_marks_the_right_room(inquiry: Inquiry, marks: Marks, owner: Guest, host: Guest) {
+  require inquiry.has_heard_all() and marks is :pins(_)
   require inquiry.puzzle.truth[inquiry.puzzle.truth.size - 1].bag_of(host) == owner.own_bag
-  claim not is_ruled_out(owner, host, inquiry.knowledge(), :pins(pinned))
+  claim if inquiry.knowledge() returns known { not is_ruled_out(owner, host, known, marks) }
 }
 
 // A win is `lucky` if the clues still left another ending.
