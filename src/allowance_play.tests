@@ -1,7 +1,7 @@
 // Games with a chosen number of questions, played by their keys.
 import ./app { Setup }
 import ./keys { clerk_home, trainee_home }
-import ./player { Player, hear_day, start_day }
+import ./player { Player, hear_day }
 import ./puzzle { Level }
 import ./screen_reader { bags_in_row, heading, prose }
 import ./words
@@ -22,50 +22,6 @@ test "an extra question costs the third star" {
   _ = player.at("Breakfast", :dev, "\ry")
   expect player.screen(trainee_home).contains("★★☆ Five bags home, with 1 extra question.")
   expect heading(player.screen("n")) == "Trainee, day 2 1 possibility, 2 questions"
-}
-
-const extra_warning = "An extra question rules out three stars."
-const settled_warning = "The ending is already settled."
-
-test "an offer warns of an extra question, and without pencil of a settled ending" {
-  in_pencil = each(false, true)
-  var player = hear_day(:trainee, 2, allowance: 2, in_pencil)
-  first = player.at("Beach", :dev, "\r")
-  expect first.contains("y spend a question")
-  expect not first.contains(extra_warning) and not first.contains(settled_warning)
-  _ = player.press("y")
-  second = player.at("Pool", :ada, "\r")
-  expect second.contains(extra_warning) and second.contains(settled_warning) == not in_pencil
-  (reply, verdict) = each(("n", "★★★"), ("y", "★★☆ Five bags home, with 1 extra question."))
-  expect player.screen("{reply}s15234\r").contains(verdict)
-}
-
-test "before the day is over, the offer of an extra question has three lines" {
-  var player = start_day(:trainee, 4, allowance: 2)
-  offer = player.screen(" \ry \r").lines().map(line => "{line.trim()}")
-  expect offer[19..22].join("\n") == """
-    Ask the waiter who put down the bag that Ben picked up?
-    It was Dev or Eva. A later remark may tell you for free.
-    An extra question rules out three stars.
-    """
-}
-
-test "an offer says that the ending is settled even if the question would cost no star" {
-  var player = hear_day(:manager, 4)
-  expect player.screen("h\ryh\ry").contains("1 possibility, 1 question")
-  offer = player.at("Breakfast", player.game().knowledge().heard[2].party[0], "\r")
-  expect offer.contains(settled_warning) and not offer.contains(extra_warning)
-}
-
-// A scene has at most two remarks, and two answers leave nothing more to ask of it.
-test "a manager's fullest scene has room for the longest offer" {
-  var player = hear_day(:manager, 38, allowance: 9)
-  _ = player.press("h\ry".repeat(3))
-  _ = player.at("Lunch", :ada, "\ry")
-  offer = player.at("Lunch", :cleo, "\r")
-  expect offer.count("“") == 3 and offer.contains("Ask the waitress")
-  expect offer.contains(settled_warning) and offer.contains(extra_warning)
-  expect offer.contains("n never mind") and not offer.contains("…")
 }
 
 test "a hint as well costs no more, and the verdict mentions both" {

@@ -1,12 +1,11 @@
 // Reads the whole main screen back, on generated days.
 import ./cast { Guest }
 import ./chart_reader { Reading }
-import ./day { Story, hands_before }
+import ./day { hands_before }
 import ./english
-import ./hands { Hands }
 import ./keys { right, typing, up }
 import ./player { Player }
-import ./puzzle { Allowance, Level, Puzzle }
+import ./puzzle { Allowance, Level }
 import ./samples { day_at }
 
 fn guests_named_in(text: Str) -> List<Guest> {
@@ -124,21 +123,6 @@ test "whatever is pressed, the screen is true" (
   }
 }
 
-test "one possibility so far isn't a settled ending" {
-  scenes: List<Scene> = [
-    Scene { place: :check_in, party: [] },
-    Scene { place: :shuttle, party: [:ada, :ben] },
-    Scene { place: :pool, party: [:ada, :ben], clues: [:holds(:ada, :alarm_clock)] },
-    Scene { place: :lunch, party: [:dev, :eva] },
-  ]
-  truth = List.filled(scenes.size, Hands.on_arrival())
-  puzzle = Puzzle.checked(:trainee, 1, scenes, truth) else panic("it's not fair")
-  var player = Player(puzzle)
-  offer = player.screen("  \r")
-  expect offer.contains("1 possibility") and offer.contains("A later remark may tell you for free.")
-  expect not offer.contains("settled")
-}
-
 test "a pin's count is of the endings that it leaves, however many stories lead to each" {
   puzzle = day_at(:manager)
   stories = ledger.stories(puzzle.scenes)
@@ -146,15 +130,4 @@ test "a pin's count is of the endings that it leaves, however many stories lead 
   var player = Player(puzzle)
   screen = player.press("a{" ".repeat(puzzle.level.meetings)}{up}").text()
   expect screen.contains("that leaves {count_endings(stories)} possibilities")
-}
-
-test "no key but y spends a question, or changes the evidence" {
-  var player = Player(day_at(:trainee))
-  _ = player.press("     h" + each("", "\r", "s", "?"))
-  before = player.game()
-  for key in 1..u8(128) {
-    var trial = Player { app: player.app }
-    _ = trial.press("{Char(key)}")
-    expect (trial.game().inquiry != before.inquiry) == (key == 'y' and before.mode is :confirming)
-  }
 }

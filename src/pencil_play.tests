@@ -3,13 +3,8 @@ import ./app { Setup }
 import ./cast { Guest }
 import ./keys { escape, trainee_home, typing }
 import ./player { Player, hear_day, start_day }
-import ./screen_reader { bags_in_row }
-
-fn counts_endings(screen: Str) -> Bool {
-  ["possibilit", "ending", "ended in", "settle", "guess"].any(word => screen.contains(word))
-}
-
-const unmarked_evening = "ACDE ABCDE AC ACDE ABCDE"
+import ./samples { unmarked_evening }
+import ./screen_reader { bags_in_row, counts_endings }
 
 test "the ledger and the desk apply no clue, and nothing counts the endings" {
   var player = hear_day(:trainee, 1, in_pencil: true)
@@ -82,19 +77,6 @@ test "the key line has the keys for crossing out, and none for pins" {
   rest = "a-e cross out  u undo  Enter ask  h hint  s send  ? help  q quit"
   expect player.screen().contains("Space next  {rest}")
   expect player.screen("     ").contains("←↑↓→ move  {rest}")
-}
-
-test "a question lists everyone in the mix-up, and its answer crosses nothing out" {
-  var player = hear_day(:trainee, 1, in_pencil: true)
-  refused = player.at("Spa", :ben, "\r")
-  expect refused.contains("The clues already show who put down") and refused.contains("1 question")
-  expect player.at("Breakfast", :dev, "\r").contains("It was Ada, Dev or Eva.")
-  answered = player.screen("y")
-  expect answered.contains("The waiter: “Dev left with the bag that Eva put down.”")
-  expect bags_in_row(answered, "Evening") == unmarked_evening and not counts_endings(answered)
-  expect player.screen(trainee_home).count("★") == 3
-  expect bags_in_row(player.screen("n     "), "Evening") == "ACD BCDE ACD BCDE BCDE"
-  expect player.screen().contains("Trainee, day 2, in pencil")
 }
 
 test "p switches pencil at the welcome screen, which shows the choice" {

@@ -42,3 +42,6 @@ pub fn meetings_of(parties: [(Guest, Guest, Guest)]) -> List<Scene> {
 
 // One of three generated scenes.
 pub type Row = Size where it < 3
+
+// The Evening row of the trainee's first day, in pencil, with nothing crossed out.
+pub const unmarked_evening = "ACDE ABCDE AC ACDE ABCDE"

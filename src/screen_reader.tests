@@ -28,3 +28,8 @@ pub fn bags_in_row(screen: Str, label: Str) -> Text {
     .map(cell => "{cell.trim_chars(ascii_set(" []"))}")
     .join(" ")
 }
+
+// Returns whether anything counts the endings, or says that they're settled.
+pub fn counts_endings(screen: Str) -> Bool {
+  ["possibilit", "ending", "ended in", "settle", "guess"].any(word => screen.contains(word))
+}

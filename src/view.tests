@@ -35,42 +35,6 @@ test "a small window says what size is needed" {
   expect sample_frame("", (200, 60)).text().contains("Check-in")
 }
 
-test "a question is spent only when it's confirmed" {
-  prompt = sample_screen("   \r")
-  expect prompt.contains("Ask the waitress who put down the bag that Ben picked up?")
-  expect prompt.contains("It was Ben or Eva. A later remark may tell you for free.")
-  expect sample_screen("   \r{each("\r", "n", escape, "ny")}").contains("2 questions")
-
-  answered = sample_screen("   \ry")
-  expect answered.contains("The waitress: “Ben left with the bag that Eva put down.”")
-  expect answered.contains("1 possibility, 1 question")
-  expect words_in_row(answered, "Lunch") == "▸12:00 Lunch B [E]” C A [D]"
-}
-
-test "a question that can't be asked says why" {
-  expect sample_screen(" {right}\r").contains("Ben wasn't in a mix-up here.")
-  expect sample_screen("  {up}\r")
-    .contains("The clues already show who put down the bag that Ada picked up.")
-  expect sample_screen(" \ry  \ry \r").contains("You have no questions left.")
-}
-
-test "knowing who put a bag down isn't knowing which bag it is" {
-  var player = hear_day(:trainee, 1)
-  frame = player.press("\r")
-  expect ui.highlighted_text(frame).trim() == "[AE]"
-  expect frame.text().contains("The clues already show who put down the bag that Ben picked up.")
-}
-
-test "a guest may miss a mix-up that their own bag is in" {
-  screen = sample_screen("    {right}\r")
-  expect words_in_row(screen, "Sunset bar") == "▸18:30 Sunset bar [BC] DE [BC] A DE"
-  expect screen.contains("Ben wasn't in a mix-up here.")
-}
-
-test "with no questions left, she isn't told to save one or to ask somebody else" {
-  expect sample_screen(" \ry  \ry{each("", "{right}")}\r").contains("You have no questions left.")
-}
-
 test "hints lead to one ending" {
   expect sample_screen("h").contains("Hear the whole day first.")
   expect sample_screen("    h\ryh\ry").contains("Only one ending is left.")
