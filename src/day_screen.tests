@@ -4,9 +4,10 @@ import ./chart_reader { Reading }
 import ./day { hands_before }
 import ./english
 import ./keys { right, typing, up }
-import ./player { Player }
+import ./player { Player, sample_screen, start_day }
 import ./puzzle { Allowance, Level }
 import ./samples { day_at }
+import ./screen_reader { words_in_row }
 
 fn guests_named_in(text: Str) -> List<Guest> {
   Guest.all.filter(guest => text.contains(guest.first_name))
@@ -130,4 +131,24 @@ test "a pin's count is of the endings that it leaves, however many stories lead 
   var player = Player(puzzle)
   screen = player.press("a{" ".repeat(puzzle.level.meetings)}{up}").text()
   expect screen.contains("that leaves {count_endings(stories)} possibilities")
+}
+
+test "a scene shows who met, and what each of them could be holding" {
+  screen = sample_screen(" ")
+  expect words_in_row(screen, "Shuttle") == "▸ 8:30 Shuttle [AD] B C [AD] E"
+  expect screen.contains("Ada and Dev sling their bags") and screen.contains("2 possibilities")
+}
+
+test "a remark changes the rows above it and below it" {
+  screen = sample_screen("  ")
+  expect screen.contains("Ben: “Who put the diving goggles in my bag?” (has D)")
+  expect words_in_row(screen, "Shuttle") == "8:30 Shuttle [D] ┼ ┼ [A] │"
+  expect words_in_row(sample_screen("    "), "Evening") == "Evening BC DE BC A DE"
+}
+
+test "in pencil, the key line has the keys for crossing out, and none for pins" {
+  var player = start_day(:trainee, 1, in_pencil: true)
+  rest = "a-e cross out  u undo  Enter ask  h hint  s send  ? help  q quit"
+  expect player.screen().contains("Space next  {rest}")
+  expect player.screen("     ").contains("←↑↓→ move  {rest}")
 }

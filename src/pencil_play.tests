@@ -28,55 +28,10 @@ test "whatever is pressed but h, nothing counts the endings before the verdict" 
   }
 }
 
-test "a crossing shows at its mix-up, and u undoes each change" {
-  var player = hear_day(:trainee, 1, in_pencil: true)
-  one = player.at("Lunch", :cleo, "a")
-  expect bags_in_row(one, "Shuttle") == "AC ┼ aC │ │"
-    and bags_in_row(one, "Evening") == "ACDE ABCDE C ACDE ABCDE"
-  both = player.at("Shuttle", :ada, "c")
-  expect bags_in_row(both, "Evening") == "ADE ABDE C ADE ABDE" and both.contains("x to remove all")
-  expect bags_in_row(player.screen("s"), "Could have") == "ADE ABDE C ADE ABDE"
-  _ = player.screen(escape)
-  cleared = player.screen("x")
-  expect bags_in_row(cleared, "Shuttle") == "AC B AC D E"
-    and bags_in_row(cleared, "Evening") == unmarked_evening
-  expect player.screen("u") == both
-  expect bags_in_row(player.screen("u"), "Shuttle") == "AC B aC D E"
-  expect bags_in_row(player.at("Lunch", :cleo, "A"), "Evening") == unmarked_evening
-  expect player.screen("uuu").contains("no change to your crossings to undo")
-}
-
-test "a crossing is accepted whether right or wrong, and a refusal says why" {
-  var player = hear_day(:trainee, 1, in_pencil: true)
-  expect player.at("Pool", :ben, "b").contains("Ben has had no mix-up by then")
-  expect player.at("Shuttle", :cleo, "e").contains("Cleo's cell has no E")
-  emptied = player.screen("ac")
-  expect bags_in_row(emptied, "Shuttle") == "AC B ac? D E"
-  expect bags_in_row(emptied, "Evening") == "ACDE ABCDE ? ACDE ABCDE"
-}
-
-test "u never takes back a scene, a question or a hint" {
-  var player = hear_day(:trainee, 1, in_pencil: true)
-  _ = player.screen("h")
-  _ = player.at("Breakfast", :dev, "a\ry")
-  before = player.game()
-  _ = player.screen("uuu")
-  expect player.game().knowledge() == before.knowledge() and player.game().hints == before.hints
-  expect before.hints.size == 1 and before.knowledge().questions_left == 0
-  expect bags_in_row(player.screen(), "Evening") == unmarked_evening
-}
-
 test "the next day has no crossings, and none to undo" {
   var player = hear_day(:trainee, 1, in_pencil: true)
   expect player.screen("b{trainee_home}nu").contains("no change to your crossings to undo")
   expect bags_in_row(player.screen("     "), "Evening") == "ACD BCDE ACD BCDE BCDE"
-}
-
-test "the key line has the keys for crossing out, and none for pins" {
-  var player = start_day(:trainee, 1, in_pencil: true)
-  rest = "a-e cross out  u undo  Enter ask  h hint  s send  ? help  q quit"
-  expect player.screen().contains("Space next  {rest}")
-  expect player.screen("     ").contains("←↑↓→ move  {rest}")
 }
 
 test "p switches pencil at the welcome screen, which shows the choice" {

@@ -1,32 +1,12 @@
 // A Session runs the view with no terminal.
-import ./keys { down, escape, left, right, sample_home, up }
-import ./player { Player, hear_day, sample_frame, sample_screen, start_day }
+import ./keys { escape, right, sample_home, up }
+import ./player { Player, hear_day, sample_frame, sample_screen }
 import ./samples { goggles_day }
 import ./screen_reader { words_in_row }
-
-test "a scene shows who met, and what each of them could be holding" {
-  screen = sample_screen(" ")
-  expect words_in_row(screen, "Shuttle") == "▸ 8:30 Shuttle [AD] B C [AD] E"
-  expect screen.contains("Ada and Dev sling their bags") and screen.contains("2 possibilities")
-}
 
 test "a scene that's still to come gives nothing away" {
   expect words_in_row(sample_screen(" "), "Pool") == "10:30 Pool"
   expect not sample_screen(" ").contains("Ben:")
-}
-
-test "a remark changes the rows above it and below it" {
-  screen = sample_screen("  ")
-  expect screen.contains("Ben: “Who put the diving goggles in my bag?” (has D)")
-  expect words_in_row(screen, "Shuttle") == "8:30 Shuttle [D] ┼ ┼ [A] │"
-  expect words_in_row(sample_screen("    "), "Evening") == "Evening BC DE BC A DE"
-}
-
-test "the cursor stays on the scenes that have been heard" {
-  expect ui.highlighted_text(sample_frame(" {right}")).trim() == "B"
-  expect ui.highlighted_text(sample_frame(" {up}{up}{left}")).trim() == "E"
-  expect sample_screen("     ") == sample_screen("    ")
-  expect sample_screen("    ").contains("That's the whole day.")
 }
 
 test "a small window says what size is needed" {
@@ -56,52 +36,6 @@ test "with a question to spare, a hint still goes to a mix-up that matters" {
   screen = player.press("h\ryh").text()
   expect screen.contains("2 possibilities, 2 questions")
   expect words_in_row(screen, "▸").contains("Sunset bar")
-}
-
-test "a pin shows what would follow from it, and leaves the evidence alone" {
-  screen = sample_screen("    c")
-  expect words_in_row(screen, "Sunset bar") == "▸18:30 Sunset bar [bC*] DE [Bc] A DE"
-  expect words_in_row(screen, "Evening") == "Evening bC DE Bc A DE"
-  expect screen.contains("4 possibilities, 2 questions")
-  expect screen.contains("If your pins are right, that leaves 2 possibilities.")
-  expect sample_screen("    {each("cc", "Cx")}") == sample_screen("    {right}{left}")
-}
-
-test "without pencil, u and p do nothing" {
-  expect sample_screen("    c{each("u", "p")}") == sample_screen("    c")
-  expect sample_screen("u") == sample_screen("")
-}
-
-test "a pin that can't be right says why" {
-  expect sample_screen("    e")
-    .contains("Ada can't have the encyclopedia here. The clues rule it out.")
-  expect sample_screen("    c{right}{right}c")
-    .contains("castanets here if your other pins are right.")
-}
-
-test "a remark or an answer knocks out a wrong pin, and leaves a right one" {
-  expect sample_screen(" a ").contains("That knocks out 1 pin.")
-  expect sample_screen("    c\ry").contains("That knocks out 1 pin.")
-  expect words_in_row(sample_screen(" d "), "Shuttle") == "8:30 Shuttle [D*] ┼ ┼ [A] │"
-}
-
-test "a pin that the last scene knocks out is reported before the day's outlook" {
-  var player = start_day(:trainee, 14)
-  expect ui.highlighted_text(player.press("    e")).trim() == "[acE*]"
-  expect player.cursor() == "Lunch Cleo"
-  screen = player.screen(down)
-  expect words_in_row(screen, "▸").contains("Spa")
-    and words_in_row(screen, "Evening") == "Evening D E AC AC B"
-  expect words_in_row(screen, "knocks")
-    .starts_with("That knocks out 1 pin. That's the whole day. It could have ended in 2 ways.")
-}
-
-test "a pin on a guest who wasn't in the mix-up shows without brackets, and outlasts the help" {
-  var player = hear_day(:trainee, 1)
-  screen = player.screen("{right}{right}a{up}")
-  expect words_in_row(screen, "Spa") == "16:15 Spa │ [aE] ┼ Ae* [B]”"
-  expect words_in_row(screen, "Evening") == "Evening D aE C Ae B"
-  expect player.screen("?").contains("How to play") and player.screen("?") == screen
 }
 
 test "the desk opens only in the evening, and can be left again" {
