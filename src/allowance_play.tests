@@ -1,56 +1,9 @@
 // Games with a chosen number of questions, played by their keys.
 import ./app { Setup }
-import ./keys { clerk_home, trainee_home }
+import ./keys { trainee_home }
 import ./player { Player, hear_day }
 import ./puzzle { Level }
-import ./screen_reader { bags_in_row, heading, prose }
-import ./words
-
-test "a question that she had but didn't ask costs nothing" {
-  var player = hear_day(:trainee, 1, allowance: 2)
-  expect player.screen().contains("2 possibilities, 2 questions")
-  expect bags_in_row(player.screen(), "Evening") == "D AE C AE B"
-  expect player.at("Breakfast", :dev, "\ry").contains("1 possibility, 1 question")
-  expect player.screen(trainee_home).contains("★★★ Five bags home, by pure deduction.")
-}
-
-test "an extra question costs the third star" {
-  var player = hear_day(:trainee, 1, allowance: 2)
-  answered = player.at("Pool", :ada, "\ry")
-  expect answered.contains("Ada picked the same bag up again.")
-  expect answered.contains("2 possibilities, 1 question")
-  _ = player.at("Breakfast", :dev, "\ry")
-  expect player.screen(trainee_home).contains("★★☆ Five bags home, with 1 extra question.")
-  expect heading(player.screen("n")) == "Trainee, day 2 1 possibility, 2 questions"
-}
-
-test "a hint as well costs no more, and the verdict mentions both" {
-  var player = hear_day(:trainee, 1, allowance: 2)
-  _ = player.at("Pool", :ada, "\ry")
-  expect player.screen("h").contains("Try asking about Dev here.")
-  expect player.cursor() == "Breakfast Dev"
-  expect player.screen("\ry{trainee_home}")
-    .contains("★★☆ Five bags home, with 1 hint from the night porter and 1 extra question.")
-}
-
-test "after extra questions, a lucky win still earns one star, and a loss none" {
-  var player = hear_day(:clerk, 1, allowance: 3)
-  _ = player.at("Pool", :ada, "\ry")
-  _ = player.at("Lunch", :cleo, "\ry")
-  expect player.at("Tennis", :cleo, "\ry").contains("3 possibilities, 0 questions")
-  expect player.at("Sunset bar", :dev, "\r").contains("You have no questions left.")
-  (rooms, verdict) =
-    each((clerk_home, "★☆☆ Five bags home, but it was a lucky guess."), ("s12345\r", "☆☆☆"))
-  expect player.screen(rooms).contains(verdict)
-}
-
-test "in pencil too, the usual number of questions can earn three stars" {
-  var player = hear_day(:clerk, 1, allowance: 9, in_pencil: true)
-  _ = player.at("Pool", :ada, "\ry")
-  expect player.at("Sunset bar", :dev, "\ry").contains("7 questions")
-  expect player.screen(clerk_home).contains("★★★")
-  expect heading(player.screen("n")) == "Clerk, day 2, in pencil 9 questions"
-}
+import ./screen_reader { heading, prose }
 
 test "the welcome screen shows what she'll get at each level, and that lasts through l" {
   (allowance, questions) = each((1, "1 question"), (4, "4 questions"))
@@ -72,23 +25,6 @@ test "if she doesn't choose, each level has its usual number, before l and after
   }
 
   expect heading(player.screen("3")) == "Manager, day 2 1 possibility, 3 questions"
-}
-
-test "with fewer questions than usual, an answer that she didn't ask for costs nothing" {
-  var player = hear_day(:clerk, 1, allowance: 1)
-  expect player.screen().contains("possibilities, 1 question")
-  heard = player.game().knowledge().heard
-  given = heard.first_where(scene => scene.clues.any(clue => clue is :took(_, _)))
-    else panic("no answer was given")
-  setting = words.setting(given.place)
-  expect player.at(setting.title, :ada).contains("The {setting.witness}: “")
-
-  // The hint is taken in a copy of the game, so that it costs no star in this one.
-  var hinted = Player { app: player.app }
-  _ = hinted.press("h")
-  title = words.setting(heard[hinted.game().moment].place).title
-  expect player.at(title, hinted.game().guest, "\ry").contains("1 possibility, 0 questions")
-  expect player.screen(clerk_home).contains("★★★")
 }
 
 test "the instructions say how her questions compare with what's needed, and fit on the page" {

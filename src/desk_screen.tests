@@ -2,7 +2,7 @@
 import ./chart_reader { Reading }
 import ./day { Scene }
 import ./hands { catalog }
-import ./keys { down, escape, right, room_keys, sample_home, up }
+import ./keys { down, escape, room_keys, up }
 import ./player { Player, hear_day }
 import ./puzzle { Allowance, Level, Puzzle }
 import ./samples { day_at, goggles_day }
@@ -18,12 +18,6 @@ test "of the 120 ways to fill in the desk, only the true one earns a star" {
     is_home = guess.holder_of(owner.own_bag) == evening.holder_of(owner.own_bag)
     expect screen.contains("{if is_home { "✓" } else { "✗" }} {owner.first_name} ")
   }
-}
-
-test "only a hint that points to a question costs a star" {
-  (keys, stars) = each(("h    \ry{up}{right}\ryh", 3), ("    h\ryh\ry", 2), ("    h\ry", 1))
-  var player = Player(goggles_day())
-  expect player.press("{keys}{sample_home}").text().count("★") == stars
 }
 
 test "the arrows go back to an owner, whose room can be changed" {

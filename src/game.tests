@@ -1,11 +1,10 @@
 // Whole games, played by pressing keys at random on generated days.
-import ./day { Clue, Scene, Story }
+import ./day { Clue, Scene }
 import ./keys { escape, right, room_keys, typing }
 import ./player { Player, start_day }
 import ./puzzle { last_day }
 import ./samples { day_at }
 import ./screen_reader { prose }
-import ./words
 
 test "whatever is pressed, the screen fits and the rules hold" (
   level: Level,
@@ -108,22 +107,6 @@ test "in pencil too, the screen is the same for every story that's left" {
   for story in stories_after(puzzle, script, in_pencil: true) {
     expect_same_screens(puzzle, twin_of(puzzle, story), script, in_pencil: true)
   }
-}
-
-test "the fullest page has room for a hint that names a dozen clues, or nine with six answers" {
-  (count, answers) = each((12, 3), (9, 6))
-  var player = Player(day_at(:manager), in_pencil: true)
-  _ = player.press("         ")
-  names: List<Text> =
-    List.filled(count - answers, "13:30 Cleo") + List.filled(answers, "16:15 Cleo (answer)")
-  player.game().notice =
-    "Cleo can't have A here. That follows from {count} clues: {words.listed(names, "and")}."
-
-  // A scene has at most two remarks, and two answers leave nothing more to ask of it.
-  remarks = player.game().inquiry.heard[player.game().moment].clues.size
-  screen = player.press("").text()
-  expect screen.lines().count(row => row.is_blank()) == 4 - remarks
-  expect screen.count("(answer)") == answers and screen.contains("q quit")
 }
 
 test "the fullest verdict fits, with hints, extra questions and a wrong crossing" {

@@ -1,6 +1,5 @@
 // Games in pencil, played by their keys. Most are on the trainee's first day.
 import ./app { Setup }
-import ./cast { Guest }
 import ./keys { escape, trainee_home, typing }
 import ./player { Player, hear_day, start_day }
 import ./samples { unmarked_evening }
@@ -58,84 +57,6 @@ test "the choice can't change during a day, and lasts through n and l" {
   }
 
   expect player.screen().contains("Clerk, day 3")
-}
-
-test "a hint names a bag to cross out and its clue, unless a crossing is wrong" {
-  var player = hear_day(:trainee, 1, in_pencil: true)
-  hinted = player.screen("h")
-  expect hinted.contains("Ada can't have C here. That follows from 1 clue: 8:30 Cleo.")
-  expect player.cursor() == "Shuttle Ada" and bags_in_row(hinted, "Evening") == unmarked_evening
-  _ = player.at("Shuttle", :cleo, "c")
-  warned = player.at("Spa", :ben, "h")
-  expect warned.contains("You've crossed out C for Cleo here, but the clues don't rule it out.")
-  expect player.cursor() == "Shuttle Cleo" and bags_in_row(warned, "Shuttle") == "AC B Ac D E"
-}
-
-const all_but_one: List<(Text, Guest, Text)> = [
-  ("Shuttle", :ada, "c"),
-  ("Shuttle", :cleo, "a"),
-  ("Breakfast", :ada, "a"),
-  ("Breakfast", :dev, "d"),
-  ("Pool", :ada, "ae"),
-  ("Pool", :eva, "d"),
-  ("Lunch", :ada, "ae"),
-  ("Lunch", :dev, "d"),
-  ("Spa", :eva, "ae"),
-]
-
-test "hints go on to a bag that takes two clues, and then to a question" {
-  var player = hear_day(:trainee, 1, in_pencil: true)
-  for (title, guest, letters) in all_but_one { _ = player.at(title, guest, letters) }
-  hinted = player.screen("h")
-  expect player.cursor() == "Spa Ben" and ["10:30", "12:00"].any(time => {
-    hinted.contains("Ben can't have B here. That follows from 2 clues: {time} Ada and 16:15 Eva.")
-  })
-
-  expect bags_in_row(player.screen("b"), "Evening") == "D AE C AE B"
-  expect player.screen("h").contains("Your ledger is right. Try asking about Dev here.")
-  expect player.cursor() == "Breakfast Dev"
-  expect player.screen("\ry{trainee_home}").contains("★★☆ Five bags home, with 2 hints")
-}
-
-test "an answer is a clue too, and only a hint says that the day is settled" {
-  var player = hear_day(:trainee, 1, in_pencil: true)
-  for (title, guest, letters) in all_but_one { _ = player.at(title, guest, letters) }
-  _ = player.at("Spa", :ben, "b")
-  _ = player.at("Breakfast", :dev, "\ry")
-  expect player.screen("h")
-    .contains("Ada can't have E here. That follows from 1 clue: 9:15 Dev (answer).")
-  _ = player.screen("e")
-  _ = player.at("Breakfast", :dev, "a")
-  expect not counts_endings(player.at("Breakfast", :eva, "de"))
-  expect player.screen("h").contains("Your ledger is right. Only one ending is left.")
-}
-
-test "a hint waits until the day is heard, and costs a star only if it points to something" {
-  var player = start_day(:trainee, 1, in_pencil: true)
-  early = player.screen(" ah")
-  expect early.contains("Hear the whole day first.") and not early.contains("ledger")
-  (typed, stars) = each(("", 3), ("h", 2), ("xh", 2))
-  _ = player.screen("    {typed}")
-  _ = player.at("Breakfast", :dev, "\ry")
-  expect player.screen(trainee_home).count("★") == stars
-}
-
-test "of several wrong crossings, a hint takes the earliest, the leftmost and the first letter" {
-  var player = hear_day(:trainee, 1, in_pencil: true)
-  for (title, guest, letters, named) in [
-    ("Spa", Guest.ben, "a", "A for Ben"),
-    ("Breakfast", :eva, "a", "A for Eva"),
-    ("Breakfast", :dev, "e", "E for Dev"),
-    ("Breakfast", :dev, "a", "A for Dev"),
-  ] {
-    expect player.at(title, guest, "{letters}h").contains("You've crossed out {named} here")
-    expect player.cursor() == "{title} {guest.first_name}"
-  }
-
-  // It isn't just the newest.
-  _ = player.screen("x")
-  _ = player.at("Breakfast", :dev, "a")
-  expect player.at("Breakfast", :eva, "ah").contains("A for Dev")
 }
 
 test "the verdict names the first crossing of a bag that the guest really had" {

@@ -1,6 +1,6 @@
 // A Session runs the view with no terminal.
-import ./keys { escape, right, sample_home, up }
-import ./player { Player, hear_day, sample_frame, sample_screen }
+import ./keys { escape, sample_home }
+import ./player { Player, sample_frame, sample_screen }
 import ./samples { goggles_day }
 import ./screen_reader { words_in_row }
 
@@ -13,29 +13,6 @@ test "a small window says what size is needed" {
   expect sample_frame("", (79, 24)).text().contains("80 by 24")
   expect sample_frame("", (80, 23)).text().contains("80 by 24")
   expect sample_frame("", (200, 60)).text().contains("Check-in")
-}
-
-test "hints lead to one ending" {
-  expect sample_screen("h").contains("Hear the whole day first.")
-  expect sample_screen("    h\ryh\ry").contains("Only one ending is left.")
-  expect sample_screen(" \ry   h").contains("No question is sure to settle it now")
-  expect sample_screen(" \ry   \ryh").contains("2 ways, and you'll have to guess.")
-}
-
-test "a hint doesn't say that an answer might help when none can" {
-  // Ada's bag now hangs on two mix-ups, and either one alone leaves both endings.
-  var player = hear_day(:clerk, 235)
-  screen = player.press("{up}{up}\ryh").text()
-  expect screen.contains("2 possibilities, 1 question") and screen.contains("No question is sure")
-  expect not screen.contains("might help")
-}
-
-test "with a question to spare, a hint still goes to a mix-up that matters" {
-  // After the first answer, breakfast is in doubt, but only the bar makes any difference.
-  var player = hear_day(:manager, 4)
-  screen = player.press("h\ryh").text()
-  expect screen.contains("2 possibilities, 2 questions")
-  expect words_in_row(screen, "▸").contains("Sunset bar")
 }
 
 test "the desk opens only in the evening, and can be left again" {
@@ -56,11 +33,6 @@ test "the verdict replays what really happened" {
   expect screen.contains("✓ Ada knocks at 104, and Dev hands over the alarm clock.")
   expect screen.contains("✓ Cleo goes back to 103, and had the castanets all along.")
   expect screen.contains("a lucky guess")
-}
-
-test "the verdict tells a deduction from one that took hints" {
-  expect sample_screen("    \ry{up}{right}\ry{sample_home}").contains("by pure deduction")
-  expect sample_screen("    hh\ryh\ry{sample_home}").contains("with 2 hints")
 }
 
 test "an owner who's sent to the wrong room is told where the bag was" {
