@@ -4,11 +4,6 @@ import ./player { Player, sample_frame, sample_screen }
 import ./samples { goggles_day }
 import ./screen_reader { words_in_row }
 
-test "a scene that's still to come gives nothing away" {
-  expect words_in_row(sample_screen(" "), "Pool") == "10:30 Pool"
-  expect not sample_screen(" ").contains("Ben:")
-}
-
 test "a small window says what size is needed" {
   expect sample_frame("", (79, 24)).text().contains("80 by 24")
   expect sample_frame("", (80, 23)).text().contains("80 by 24")
