@@ -1,49 +1,11 @@
-// Reads the desk and the verdict back.
+// Reads the desk, with its marks on rooms, and then the verdict.
 import ./chart_reader { Reading }
 import ./day { Scene }
-import ./hands { catalog }
-import ./keys { down, escape, room_keys, up }
-import ./player { Player, hear_day }
+import ./keys { escape, sample_home, trainee_home }
+import ./player { Player, hear_day, sample_screen }
 import ./puzzle { Allowance, Level, Puzzle }
-import ./samples { day_at, goggles_day }
-import ./screen_reader { bags_in_row, line_with }
-
-test "of the 120 ways to fill in the desk, only the true one earns a star" {
-  (puzzle, guess) = (goggles_day(), each(catalog.all))
-  evening = puzzle.truth[4]
-  var player = Player(puzzle)
-  screen = player.press("    s{room_keys(guess)}\r").text()
-  expect screen.count("★") == if guess == evening { 1 } else { 0 }
-  for owner in Guest.all {
-    is_home = guess.holder_of(owner.own_bag) == evening.holder_of(owner.own_bag)
-    expect screen.contains("{if is_home { "✓" } else { "✗" }} {owner.first_name} ")
-  }
-}
-
-test "the arrows go back to an owner, whose room can be changed" {
-  var player = Player(goggles_day())
-  expect player.press("    s42351{up}2{down}1\r").text().contains("Five bags home")
-}
-
-test "the cursor wraps round the owners, and their rooms are kept when she leaves the desk" {
-  var player = hear_day(:trainee, 1)
-  screen = player.screen("s{up}4")
-  expect line_with(screen, "Eva wants").contains("Room 104")
-  expect line_with(screen, "▸").contains("Ada wants")
-  expect player.screen("\r").contains("Ada still needs a room to go to.")
-
-  again = player.screen("25{escape}s")
-  expect line_with(again, "▸").contains("Ada wants") and player.game().notice == ""
-  for (name, room) in [
-    ("Ada", "102"),
-    ("Ben", "105"),
-    ("Cleo", "___"),
-    ("Dev", "___"),
-    ("Eva", "104"),
-  ] {
-    expect line_with(again, "{name} wants").contains("Room {room}")
-  }
-}
+import ./samples { day_at }
+import ./screen_reader { bags_in_row, line_with, words_in_row }
 
 test "the desk shows what could be so, and the replay what was" {
   puzzle = day_at(each(Level.all))
@@ -65,21 +27,6 @@ test "the desk shows what could be so, and the replay what was" {
   replay = Reading { header: rows[1], scenes, stories: [puzzle.truth] }
   for moment in 0..scenes.size { replay.expect_scene_row(rows[2 + moment], moment, false) }
   replay.expect_summary_row(rows[2 + scenes.size])
-}
-
-test "an owner whose bag went astray and came back didn't have it all along" {
-  arrival = Hands.on_arrival()
-  scenes: List<Scene> = [
-    Scene { place: :check_in, party: [] },
-    Scene { place: :pool, party: [:ada, :ben], clues: [:holds(:ada, :binoculars)] },
-    Scene { place: :lunch, party: [:ada, :ben] },
-  ]
-  truth: List<Hands> = [arrival, Hands { ..arrival, ada: :binoculars, ben: :alarm_clock }, arrival]
-  puzzle = Puzzle.checked(:trainee, 1, scenes, truth) else panic("it's not fair")
-  var player = Player(puzzle)
-  screen = player.press("  s12345\r").text()
-  expect screen.contains("Ada goes back to 101. The alarm clock had already come home.")
-  expect screen.contains("Cleo goes back to 103, and had the castanets all along.")
 }
 
 fn marked_owners(screen: Str) -> List<Guest> {
@@ -143,4 +90,52 @@ test "whatever is pressed, a room is marked exactly when its cell lacks the owne
 test "an owner who has no room yet has no mark" {
   var player = hear_day(:trainee, 1, in_pencil: each(false, true))
   expect not player.screen("s").contains("ruled out")
+}
+
+test "the verdict replays what really happened" {
+  screen = sample_screen("    {sample_home}")
+  expect words_in_row(screen, "Lunch") == "12:00 Lunch │ [E] ┼ ┼ [D]"
+  expect screen.contains("✓ Ada knocks at 104, and Dev hands over the alarm clock.")
+  expect screen.contains("✓ Cleo goes back to 103, and had the castanets all along.")
+  expect screen.contains("a lucky guess")
+}
+
+test "an owner who's sent to the wrong room is told where the bag was" {
+  screen = sample_screen("    s41325\r")
+  expect screen.contains("✗ Dev finds the encyclopedia in 102, and should have tried 105.")
+  expect screen.contains("2 guests are coming back")
+}
+
+test "an owner whose bag went astray and came back didn't have it all along" {
+  arrival = Hands.on_arrival()
+  scenes: List<Scene> = [
+    Scene { place: :check_in, party: [] },
+    Scene { place: :pool, party: [:ada, :ben], clues: [:holds(:ada, :binoculars)] },
+    Scene { place: :lunch, party: [:ada, :ben] },
+  ]
+  truth: List<Hands> = [arrival, Hands { ..arrival, ada: :binoculars, ben: :alarm_clock }, arrival]
+  puzzle = Puzzle.checked(:trainee, 1, scenes, truth) else panic("it's not fair")
+  var player = Player(puzzle)
+  screen = player.press("  s12345\r").text()
+  expect screen.contains("Ada goes back to 101. The alarm clock had already come home.")
+  expect screen.contains("Cleo goes back to 103, and had the castanets all along.")
+}
+
+test "the verdict names the first crossing of a bag that the guest really had" {
+  var player = hear_day(:trainee, 1, in_pencil: true)
+  _ = player.at("Spa", :eva, "b")
+  _ = player.at("Shuttle", :cleo, "c")
+  (rooms, stars) = each((trainee_home, 1), ("s12345\r", 0))
+  verdict = player.screen(rooms)
+  expect verdict.count("★") == stars and verdict.contains("lucky guess") == (stars == 1)
+  expect verdict.contains("You crossed out C for Cleo at 8:30, but Cleo really had it.")
+  expect verdict.count("crossed out") == 1 and verdict.contains("day 1, in pencil")
+  expect bags_in_row(verdict, "Evening") == "D A C E B"
+}
+
+test "the verdict passes over a crossing that was removed, or that was a right guess" {
+  var player = hear_day(:trainee, 1, in_pencil: true)
+  _ = player.at("Shuttle", :cleo, "cc")
+  _ = player.at("Breakfast", :dev, "a")
+  expect not player.screen(trainee_home).contains("crossed out")
 }

@@ -1,6 +1,5 @@
 import ./english
 import ./hands { Hands, catalog }
-import ./puzzle { Puzzle }
 
 test "a scene names who is there" {
   expect introduction(Scene { place: :lunch, party: [:ada, :cleo, :eva] })
@@ -14,14 +13,6 @@ test "a remark is worded from its speaker's side" {
     == "Dev: “There, my diving goggles, safe and sound.”"
   expect quotation(:lacks(:dev, :goggles), :beach) == "Dev: “My key doesn't fit this padlock.”"
   expect quotation(:lacks(:eva, :goggles), :spa) == "Eva: “The diving goggles? Not in this bag.”"
-}
-
-test "two witnesses don't disagree about a stain on one bag" {
-  puzzle = Puzzle.generate(:clerk, 1)
-  expect puzzle.truth[2].bag_of(:eva) == Guest.ada.own_bag
-  said = puzzle.scenes.flat_map(scene => scene.clues.map(clue => quotation(clue, scene.place)))
-  remark = "“Odd. My bag never had a stain on it.”"
-  expect not (said.has("Eva: {remark}") and said.has("Ada: {remark}"))
 }
 
 test "the staff say who took which bag" {

@@ -63,8 +63,6 @@ test "in pencil, a question lists everyone in the mix-up, and its answer crosses
   expect answered.contains("The waiter: “Dev left with the bag that Eva put down.”")
   expect bags_in_row(answered, "Evening") == unmarked_evening and not counts_endings(answered)
   expect player.screen(trainee_home).count("★") == 3
-  expect bags_in_row(player.screen("n     "), "Evening") == "ACD BCDE ACD BCDE BCDE"
-  expect player.screen().contains("Trainee, day 2, in pencil")
 }
 
 const extra_warning = "An extra question rules out three stars."

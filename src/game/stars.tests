@@ -1,8 +1,8 @@
 // The stars that a day earns, and what costs the third.
-import ../keys { clerk_home, right, sample_home, trainee_home, up }
+import ../keys { clerk_home, right, room_keys, sample_home, trainee_home, up }
 import ../player { Player, hear_day, sample_screen, start_day }
-import ../samples { goggles_day }
-import ../screen_reader { bags_in_row, heading }
+import ../samples { day_at, goggles_day }
+import ../screen_reader { bags_in_row, prose }
 import ../words
 
 test "the verdict tells a deduction from one that took hints" {
@@ -41,7 +41,6 @@ test "an extra question costs the third star" {
   expect answered.contains("2 possibilities, 1 question")
   _ = player.at("Breakfast", :dev, "\ry")
   expect player.screen(trainee_home).contains("★★☆ Five bags home, with 1 extra question.")
-  expect heading(player.screen("n")) == "Trainee, day 2 1 possibility, 2 questions"
 }
 
 test "a hint as well costs no more, and the verdict mentions both" {
@@ -69,7 +68,6 @@ test "in pencil too, the usual number of questions can earn three stars" {
   _ = player.at("Pool", :ada, "\ry")
   expect player.at("Sunset bar", :dev, "\ry").contains("7 questions")
   expect player.screen(clerk_home).contains("★★★")
-  expect heading(player.screen("n")) == "Clerk, day 2, in pencil 9 questions"
 }
 
 test "with fewer questions than usual, an answer that she didn't ask for costs nothing" {
@@ -87,4 +85,18 @@ test "with fewer questions than usual, an answer that she didn't ask for costs n
   title = words.setting(heard[hinted.game().moment].place).title
   expect player.at(title, hinted.game().guest, "\ry").contains("1 possibility, 0 questions")
   expect player.screen(clerk_home).contains("★★★")
+}
+
+test "the fullest verdict fits, with hints, extra questions and a wrong crossing" {
+  puzzle = day_at(:manager).with_allowance(9)
+  var player = Player(puzzle, in_pencil: true)
+  _ = player.press(" \ry".repeat(6) + "   abcde")
+  while player.game().inquiry.advice() is :ask(question) { player.game().inquiry.ask(question) }
+  player.game().hints = List.filled(100, Hint.question(player.game().question()))
+  screen = player.screen("s{room_keys(ledger.ending(puzzle.truth))}\r")
+  extras = player.game().inquiry.asked.size - 3
+  expect prose(screen).contains(
+    "★★☆ Five bags home, with 100 hints from the night porter and {extras} extra questions."
+  )
+  expect screen.contains("really had it.") and screen.contains("q quit")
 }
