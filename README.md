@@ -1,59 +1,118 @@
 # Five Identical Blue Bags
 
-A deduction game for the terminal. Five guests bring identical bags to a resort, and keep putting them down together. Step through their day while a ledger tracks who could be holding whose bag, spend your few questions well, and send each owner to the right room.
+This is a deduction game for one player, in the terminal. Five guests bring identical bags to a resort, and all day long they keep putting them down together. You run the lost property desk. You replay their day, listen to what people noticed, and ask the staff a few questions. You win if you then send every owner to the room where their bag ended up. Every day can be solved without luck.
 
+## Starting the game
+The game needs a UTF-8 terminal of at least 80 by 24. Build it with `stet build`, and then run `tmp/main`. That picks a random day, and asks you to choose a level. These options can be used together:
+
+| Option | What it does |
+|-|-|
+| `--level trainee` | Starts at that level without asking. A `trainee` usually gets one question, a `clerk` two and a `manager` three. |
+| `--day 42` | Plays that day, which is the same every time at the same level. Days run from 1 to 999999, and the first follows the last. |
+| `--pencil` | Leaves the deducing to you. See [In pencil](#in-pencil). |
+| `--questions 5` | Gives you that many questions a day. See [Choosing your questions](#choosing-your-questions). |
+
+Nothing is saved. If the window is too small, the game waits for you to enlarge it. Until you do, only q and Ctrl-C work, and both quit at once.
+
+## Your first day
     stet build
-    tmp/main                            # a random day
-    tmp/main --day 42 --level manager   # the same day every time
-    tmp/main --pencil                   # do the crossing out yourself
-    tmp/main --questions 5              # five questions a day, at any level
+    tmp/main --level trainee --day 1
 
-It needs a UTF-8 terminal of at least 80 by 24. The levels are `trainee`, `clerk` and `manager`, with one, two and three questions unless you choose otherwise. Nothing is saved.
+**1. Press Space five times** to hear the whole day. Each scene is a mix-up, in which two or three guests put their bags down together. Each of them leaves with one bag, which may be the one that they came with. Witnesses make remarks, and always tell the truth. A ledger keeps track of it all:
+
+                             Ada        Ben        Cleo       Dev        Eva
+       8:00 Check-in          A          B          C          D          E
+       8:30 Shuttle          [A]─────────┼─────────[C]”        │          │
+       9:15 Breakfast        [DE]”───────┼──────────┼─────────[AE]──────[ADE]
+      10:30 Pool             [D]”────────┼──────────┼──────────┼─────────[AE]
+      12:00 Lunch            [D]”────────┼──────────┼─────────[AE]        │
+     ▸16:15 Spa               D         [AE]─────── C ──────── AE ───────[B]”
+            Evening           D          AE         C          AE         B
+
+Each bag goes by its owner's initial, and each cell shows the bags that the guest could have when that scene is over. The guests in brackets were in the mix-up. A line down a column stands for the same bags as the cell above, and ” marks a guest that there's a clue about. The ledger applies each clue for you, both earlier and later.
+
+The Evening row shows what's still in doubt. Ben and Dev have A and E, but either could have either. Dev has had the same bag since breakfast, so that's the mix-up to ask about.
+
+**2. Press Up three times and Right twice,** which moves the cursor to Dev at Breakfast. **Press Enter,** and the game offers a question:
+
+     Ask the waiter who put down the bag that Dev picked up?
+     It was Ada or Eva.
+
+**3. Press y** to spend your one question. The waiter says, “Dev left with the bag that Eva put down.” That leaves one ending:
+
+            Evening           D          A          C          E          B
+
+**4. Press s** to go to the desk. The guests have rooms 101 to 105, from left to right, and the keys 1 to 5 choose a room for each owner in turn. Ben has Ada's bag, so Ada goes to 102. Cleo has her own, so she goes to her own room. **Press 2, 5, 3, 1 and 4, and then Enter.** The verdict shows what really happened, and ends:
+
+     ✓ Ada knocks at 102, and Ben hands over the alarm clock.
+     ✓ Ben knocks at 105, and Eva hands over the binoculars.
+     ✓ Cleo goes back to 103, and had the castanets all along.
+     ✓ Dev knocks at 101, and Ada hands over the diving goggles.
+     ✓ Eva knocks at 104, and Dev hands over the encyclopedia.
+
+     ★★★ Five bags home, by pure deduction. The desk closes early.
+
+Now n starts the next day, l lets you choose another level for it, and q quits.
 
 ## How to play
-Each bag goes by its owner's initial. Each row of the ledger is a scene, and shows the bags that each guest could have when it's over. Guests in brackets put their bags down together. Here Ben has found Dev's goggles at the pool, so Ada must have picked them up on the shuttle:
+With the level's usual number of questions, the remarks always leave several endings, and you have just enough questions to get down to one. Choose them with care. At least half of the first questions that you could ask have an answer that would leave you having to guess.
 
-                           Ada        Ben        Cleo       Dev        Eva
-     8:00 Check-in          A          B          C          D          E
-     8:30 Shuttle          [D]─────────┼──────────┼─────────[A]         │
-    10:30 Pool             [B]────────[D]”        │          │          │
-    12:00 Lunch             │         [DE]────────┼──────────┼─────────[DE]
-
-With the level's usual number of questions, the remarks always leave several endings. You have just enough questions to get down to one, and at least half of the first questions that you could ask have an answer that would leave you needing luck.
-
-| Key, on the ledger | What it does |
+| Key | What it does on the ledger |
 |-|-|
-| Space, arrows | Play the next scene, and move about the ledger |
-| a to e | Pin a guess that this guest has that bag, and see what follows. The same letter unpins it, and x unpins them all |
-| Enter, then y | Ask who had put down the bag that this guest picked up |
-| h | Point to a good question |
-| s | Go to the desk. There, 1 to 5 choose each owner's room, and Enter sends them |
-| ? | Instructions |
-| q | Quit. From the first mix-up until the verdict, it asks first: y quits, and n or Esc goes back. Ctrl-C never asks |
+| Space or Down | Moves to the next scene, and plays it if it's new. The other arrows move about the ledger. |
+| Enter, then y | Asks who had put down the bag that this guest picked up. You can ask about any scene that you've heard, even before the day is over. |
+| a to e | Pins a guess that this guest has that bag. The same letter unpins it, and x unpins them all. |
+| h | Points to a good question, once you've heard the whole day. |
+| s | Goes to the desk, once you've heard the whole day. |
+| ? | Shows the instructions. |
+| q | Quits, or asks whether to give up. |
 
-The desk puts "ruled out" after an owner's room if that room's "Could have" cell lacks their bag. Pins don't count, and you can send the owner there anyway. Once the day is heard and one ending is left, the offer of a question says that it's already settled.
+Only a to e also work as capitals, so the other letters do nothing while Caps Lock is on.
+
+**Pins** are free, and show what would follow from a guess: the bags that it would rule out turn to lower case. A pin that the clues or your other pins rule out is refused. A new clue takes out the pins that it disproves, and if two then clash, the older one stays.
+
+**An offer of a question** says that the ending is already settled, if you've heard the day and only one ending is left.
+
+**At the desk,** Up and Down move between the owners, and Esc goes back to the ledger. Enter sends them once they all have different rooms, and that's final. The desk puts "ruled out" after an owner's room if that room's "Could have" cell lacks their bag. Pins don't count, and the room stays chosen, so you can send the owner there anyway.
+
+**Giving up** takes two keys from the first mix-up until the verdict. In that time q replaces the screen with "Give up this day?". Then y quits, n or Esc goes back, and other keys do nothing. Ctrl-C never asks.
+
+## Stars
+| Stars | How you earn them |
+|-|-|
+| ★★★ | You win with only one ending left, with no hint that pointed to anything, and with no more than the level's usual number of questions. |
+| ★★☆ | You win with only one ending left, but a hint pointed to a question or to a bag, or you asked an extra question. |
+| ★☆☆ | You win by a lucky guess, while the clues still left another ending. |
+| ☆☆☆ | You send an owner to the wrong room. |
+
+A verdict of two stars says how many hints and extra questions you took. The same advice counts as one hint, however often you're given it that day.
 
 ## In pencil
-To do the deducing yourself, start with `--pencil`, or press p at the welcome screen. The days are the same, but the ledger applies no clue, and until the verdict only a hint counts the endings. A guest in a mix-up has every bag that anyone in it brought, less those that you've crossed out. Here Cleo says that she has her own bag, so A is crossed out for her, and C is still to be crossed out for Ada:
+To do the deducing yourself, start with `--pencil`, or press p at the welcome screen. The choice lasts through n and l, and can't change during a day. The days are the same, but the ledger applies no clue, and until the verdict only a hint counts the endings or says that they're settled. A guest in a mix-up has every bag that anyone in it brought, less those that you've crossed out.
 
-                           Ada        Ben        Cleo       Dev        Eva
-     8:00 Check-in          A          B          C          D          E
-     8:30 Shuttle          [AC]────────┼─────────[aC]”       │          │
-     9:15 Breakfast       [ACDE]”──────┼──────────┼────────[ACDE]─────[ACDE]
+    tmp/main --pencil --level trainee --day 1
 
-Nothing stops a wrong crossing, and a cell with no bag left shows "?". An answer is one more clue, and crosses nothing out. The desk marks rooms by your own ledger, right or wrong, and no offer says that the ending is settled. If you leave a bag crossed out that the guest really had, the verdict names the first one. There are no pins, and these keys differ:
+Press Space, and Cleo says that she has her own bag. Press Right twice and then a, to cross out A for her, and press Space again. Since Cleo has C, that's still to be crossed out for Ada:
 
-| Key, in pencil | What it does |
+                             Ada        Ben        Cleo       Dev        Eva
+       8:00 Check-in          A          B          C          D          E
+       8:30 Shuttle          [AC]────────┼─────────[aC]”       │          │
+     ▸ 9:15 Breakfast       [ACDE]”───── B ──────── C ───────[ACDE]─────[ACDE]
+
+Nothing stops a wrong crossing, and a cell with no bag left shows "?". An answer is one more clue, and crosses nothing out. The desk marks rooms by your own ledger, right or wrong. If you leave a bag crossed out that the guest really had, the verdict names the first one. There are no pins, and these keys differ:
+
+| Key | What it does in pencil |
 |-|-|
-| a to e | Cross that bag out at this guest's last mix-up, at or before the cursor. The same letter restores it |
-| x, u | Remove all your crossings, and undo your last change to them, again and again |
-| h | Once the day is heard, point to a bag that you've crossed out but could still be there. Failing that, point to the bag that the fewest clues rule out, and name those clues. Failing that, say that your ledger is right, and give the usual hint. A hint that points to anything costs the third star |
+| a to e | Crosses that bag out at this guest's last mix-up, at or before the cursor. The same letter restores it. |
+| x | Removes all your crossings. |
+| u | Undoes your last change to the crossings, and can go back to the start of the day. |
+| h | Once you've heard the whole day, points to a bag that you've crossed out but could still be there. Failing that, it points to the bag that the fewest clues rule out, and names those clues. Failing that, it says that your ledger is right, and gives the usual hint. |
 
 ## Choosing your questions
-`--questions N` gives you N questions each day, from 1 to 9, in place of the level's usual number. It works with the other options, and lasts through n and l. Who meets on a day, and what really happened, are the same whatever N is. Questions that you don't ask cost nothing, and don't carry over.
+`--questions N` gives you N questions each day, from 1 to 9, in place of the level's usual number. It holds at every level, and lasts through n and l. Who meets on a day, and what really happened, are the same whatever N is. Questions that you don't ask cost nothing, and don't carry over.
 
-- **More than usual.** Each question that you ask beyond the usual number is an extra one, and its offer warns you. A win by deduction with any of those earns two stars, with or without hints, and the verdict says how many you asked.
-- **Fewer than usual.** The day would take luck, so the staff give some answers unasked, until your questions are enough. You hear those with their scenes, and they cost nothing.
+- **With more than usual,** each question that you ask beyond the usual number is an extra one, even once the ending is settled. Its offer always warns you that it rules out three stars, in pencil too.
+- **With fewer than usual,** the day would take luck, so the staff give some answers unasked, until your questions are enough. You hear those with their scenes, like any other answer, and they cost no question and no star.
 
 ## What's proved
 The numbers are those of the rules in NOTES.md. A story is one way that the day could have gone, and its ending is who has which bag in the evening.
